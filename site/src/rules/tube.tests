@@ -1,0 +1,21 @@
+test "SCAR becomes CARE and then AREA" {
+  var tube = Tube("SCAR")
+  tube.hold('E')
+  tube.rebuild(Move { shed: 1, word: "CARE" })
+  tube.hold('A')
+  tube.rebuild(Move { shed: 1, word: "AREA" })
+  expect tube.word() == "AREA" and tube.loose == ""
+  expect tube.has_been("SCAR") and tube.has_been("CARE") and not tube.has_been("SCARE")
+}
+
+test "a move needs all of the loose stones, and no others" {
+  var tube = Tube("SCAR")
+  area = Move { shed: 2, word: "AREA" }
+  tube.hold('E')
+  expect not tube.is_ready_for(area)
+  tube.hold('A')
+  tube.hold('S')
+  expect not tube.is_ready_for(area)
+  tube.keep_loose(2)
+  expect tube.is_ready_for(area)
+}
