@@ -5,6 +5,7 @@ pub const longest_word = 10
 
 // The words are in alphabetical order, and are frozen so that a copy of a game can share them.
 pub type Vocabulary { pub readonly words: Frozen<List<Text>> }
+  claim every word in @words { word.size <= longest_word }
 
 pub fn Vocabulary.new(words: [Text]) -> Vocabulary {
   var distinct = List<Text>()

@@ -1,0 +1,133 @@
+// The larva, its tube and the stream that it builds from. Only this file can change them, so its
+// claims hold whatever the rest of the game does.
+import ../words/vocabulary { Vocabulary, longest_word }
+import ./growth { Instar, instar_at }
+import ./joining { Move, first_legal_move, least_kept }
+import ./stream { Slot, Stream }
+import ./tube { Letter, Tube }
+
+pub const most_loose = longest_word - least_kept
+
+pub type Larva {
+  pub readonly vocabulary: Vocabulary,
+  pub readonly tube: Tube,
+  pub readonly growth: Int,
+  pub readonly stream: Stream,
+  // The move whose letters the stream keeps in the water.
+  pub readonly promise: Move?,
+}
+  // The stream supplies a legal continuation whenever the vocabulary contains one.
+  claim is_fair(@promise, @tube.word(), instar_at(@growth).length, @vocabulary.words)
+  claim @stream.promised == letters_for(@promise, @tube.word())
+
+spec fn is_fair(promise: Move?, case: Str, length: Int, words: [Text]) -> Bool {
+  match promise {
+    some(move) => move.is_legal(case, length, words)
+    none => every move: Move { not move.is_legal(case, length, words) }
+  }
+}
+
+fn letters_for(promise: Move?, case: Str) -> Text {
+  if promise is some(move) { move.added_to(case) } else { "" }
+}
+
+// The planner may propose anything, or nothing. Its choice stands only if it's legal.
+fn fair_promise(proposed: Move?, case: Str, length: Int, words: [Text]) -> Move? {
+  claim is_fair(result, case, length, words)
+
+  if proposed is some(move) and move.is_legal(case, length, words) { return move }
+  first_legal_move(case, length, words)
+}
+
+pub fn Larva.new(vocabulary: Vocabulary, word: Str, proposed: Move?) -> Larva {
+  claim result.tube.word() == word and result.tube.loose.is_empty()
+
+  promise = fair_promise(proposed, word, instar_at(0).length, vocabulary.words)
+  stream = Stream { promised: letters_for(promise, word) }
+  Larva { vocabulary, tube: Tube(word), growth: 0, stream, promise }
+}
+
+pub fn Larva.instar(self) -> Instar { instar_at(@growth) }
+
+// How many letters its next case has to have.
+pub fn Larva.length(self) -> Int { @instar().length }
+
+// This is the only way that a letter gets to the mouth. It returns false if the mouth is full.
+pub fn Larva.catch_stone(edit self, slot: Slot) -> Bool {
+  claim result == (old @tube.loose.size < most_loose)
+  claim if result {
+    @tube.loose.bytes == (old @tube.loose).bytes + [old @stream.letter(slot)]
+  }
+
+  claim if not result { @tube.loose == old @tube.loose }
+  claim identical(self, Larva { ..old self, tube: @tube }) and @tube.cases == old @tube.cases
+
+  if @tube.loose.size >= most_loose { return false }
+  @tube.hold(@stream.letter(slot))
+  true
+}
+
+// Lets go of all the loose stones but the first `count`.
+pub fn Larva.keep_loose(edit self, count: Size) {
+  claim @tube.loose.bytes.is_prefix_of((old @tube.loose).bytes) and @tube.cases == old @tube.cases
+
+  @tube.keep_loose(count)
+}
+
+// Puts a new letter in a slot, unless that slot is keeping the promise.
+pub fn Larva.restock(edit self, slot: Slot, letter: Letter) {
+  claim @tube == old @tube
+
+  @stream.others[slot] = letter
+}
+
+pub fn Larva.can_bind(self, move: Move) -> Bool {
+  move.is_legal(@tube.word(), @length(), @vocabulary.words) and @tube.is_ready_for(move)
+}
+
+// Wearing a word for a second time is allowed, but doesn't feed the larva.
+pub fn Larva.growth_after(self, move: Move) -> Int {
+  require move.continues(@tube.word())
+
+  if @tube.has_been(move.word) { @growth } else { @growth + move.added_to(@tube.word()).size }
+}
+
+// Cements the loose stones and sheds the tail. `proposed` is a suggestion for the next promise.
+pub fn Larva.bind(edit self, move: Move, proposed: Move?) {
+  require @can_bind(move)
+
+  // Added letters come only from gravel that was caught, and each stone is used once.
+  claim @tube.word().bytes == (old @tube.word()).bytes[move.shed..] + (old @tube.loose).bytes
+  claim @tube.loose.is_empty()
+  claim @vocabulary.words.has(@tube.word()) and @tube.word().size >= old @length()
+
+  growth = @growth_after(move)
+  promise = fair_promise(proposed, move.word, instar_at(growth).length, @vocabulary.words)
+  @tube.rebuild(move)
+  @growth = growth
+  @stream.promised = letters_for(promise, move.word)
+  @promise = promise
+}
+
+// The harm to rule out is a player who's stranded though a word exists. Whatever they've caught or
+// wasted so far, they can drop it, catch stones that are in the water now, and bind them.
+pub proof fn is_never_stranded(larva: Larva, possible: Move) {
+  require possible.is_legal(larva.tube.word(), larva.length(), larva.vocabulary.words)
+  claim if can_build_from_water(larva) returns can_build { can_build }
+}
+
+fn can_build_from_water(take larva: Larva) -> Bool {
+  claim result == (old larva.promise is not none)
+
+  move = copy larva.promise else return false
+  needed = copy larva.stream.promised
+  larva.keep_loose(0)
+  for slot in 0..needed.size {
+    invariant larva.promise == move and larva.stream.promised == needed
+    invariant larva.tube.loose.bytes == needed.bytes[..slot]
+
+    if not larva.catch_stone(slot) { return false }
+  }
+
+  larva.can_bind(move)
+}
