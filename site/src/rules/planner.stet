@@ -1,0 +1,97 @@
+// Looks ahead through the vocabulary, to choose what the stream should offer and to foresee dead
+// ends. None of the game's rules depends on this file being right.
+import random { Rng }
+import ../words/vocabulary { Vocabulary }
+import ./growth { full_growth, instar_at }
+import ./joining { Move, least_kept }
+import ./larva { Larva }
+import ./mineral { weight_of }
+import ./tube { Letter }
+
+// The share of new stones that are chosen because some word needs them.
+const helpful_share = 0.75
+
+// Every legal move from `case` whose added letters begin with `loose`, from the least shed to the
+// most.
+pub fn moves_from(vocabulary: Vocabulary, case: Str, loose: Str, length: Int) -> List<Move> {
+  var moves = List<Move>()
+  for shed in 0..=case.size - least_kept {
+    for word in vocabulary.starting_with("{case[shed..]}{loose}") {
+      if word.size >= length and word.size > case.size - shed { moves.push(Move { shed, word }) }
+    }
+  }
+
+  moves
+}
+
+// A case, and how far the larva had grown once it had built it.
+data Stage { word: Text, growth: Int }
+
+// A life so far, which may go on past the real larva's into moves that are only imagined.
+pub type Life { stages: List<Stage> }
+
+pub fn Life.new(cases: [Move]) -> Life {
+  var life = Life { stages: [Stage { word: cases[0].word, growth: 0 }] }
+  for move in cases[1..] { life.stages.push(life.stage_after(move)) }
+  life
+}
+
+fn Life.now(self) -> read Stage { @stages[@stages.size - 1] }
+
+fn Life.has_worn(self, word: Str) -> Bool { @stages.any(stage => stage.word == word) }
+
+fn Life.stage_after(self, move: Move) -> Stage {
+  food = if @has_worn(move.word) { 0 } else { move.added_to(@now().word).size }
+  Stage { word: move.word, growth: @now().growth + food }
+}
+
+fn Life.moves(self, vocabulary: Vocabulary) -> List<Move> {
+  moves_from(vocabulary, @now().word, "", instar_at(@now().growth).length)
+}
+
+// Whether some run of legal moves that begins with this one ends in hatching, floods aside.
+pub fn Life.can_hatch_after(self, move: Move, vocabulary: Vocabulary) -> Bool {
+  stage = @stage_after(move)
+  if stage.growth >= full_growth { return true }
+
+  // The larva has gone round in a circle without growing.
+  if @stages.has(stage) { return false }
+  longer = Life { stages: @stages + [stage] }
+  longer.moves(vocabulary).any(next => longer.can_hatch_after(next, vocabulary))
+}
+
+// Picks a move that leads on to hatching. It prefers a new word, then one that weighs at least
+// `weight`, and then one that's not much longer than it has to be.
+pub fn Life.propose(self, vocabulary: Vocabulary, weight: Int, edit rng: Rng) -> Move? {
+  roomy = instar_at(@now().growth).length + 2
+  var moves = @moves(vocabulary)
+  rng.shuffle(edit moves)
+  moves.sort_by(
+    move => (
+      @has_worn(move.word),
+      max(0, weight - weight_of(move.word)),
+      max(roomy, move.word.size),
+    )
+  )
+  moves.first_where(move => @can_hatch_after(move, vocabulary))
+}
+
+// Chooses the letter for a new stone. Most often it's one that the water lacks and that a word
+// needs, so that the player's own idea gets its letters too, and not only the promised word.
+pub fn next_letter(larva: Larva, edit rng: Rng) -> Letter {
+  if rng.chance(helpful_share) and rng.choice(missing_letters(larva)) is some(letter) {
+    return letter
+  }
+
+  word = larva.vocabulary.words[rng.below(larva.vocabulary.words.size)]
+  Letter(word[rng.below(word.size)])
+}
+
+// For each word that could still be finished, the first letter that it would have to wait for.
+fn missing_letters(larva: Larva) -> List<Letter> {
+  (case, loose) = (larva.tube.word(), larva.tube.loose)
+  moves_from(larva.vocabulary, case, loose, larva.length()).filter_map(move => {
+    needed = move.added_to(case).bytes[loose.size..]
+    Letter(try needed.first_where(letter => not larva.stream.has(Letter(letter))))
+  })
+}

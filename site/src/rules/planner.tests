@@ -1,0 +1,54 @@
+import random
+import ../words/english { built_in_words }
+
+const all_words = built_in_words()
+
+fn born_in(word: Str) -> Life { Life([Move { shed: 0, word }]) }
+
+fn every_legal_move(case: Str, length: Int) -> List<Move> {
+  var moves = List<Move>()
+  for shed in 0..case.size {
+    for word in all_words.words {
+      move = Move { shed, word }
+      if move.continues(case) and word.size >= length { moves.push(move) }
+    }
+  }
+
+  moves
+}
+
+test "the quick search finds just the moves that the rule allows" {
+  case = each("SCAR", "CARE", "HEAVY", "DRIFTING", "ARE")
+  length = each(3, 7)
+  expect moves_from(all_words, case, "", length) == every_legal_move(case, length)
+}
+
+test "a dead end is seen from two moves away" {
+  vocabulary = Vocabulary(["CARE", "AREA", "EASY"])
+  expect not born_in("SCAR").can_hatch_after(Move { shed: 1, word: "CARE" }, vocabulary)
+  expect born_in("SCAR").can_hatch_after(Move { shed: 1, word: "CARE" }, all_words)
+}
+
+test "words that only lead round in a circle are a dead end" {
+  vocabulary = Vocabulary(["AREA", "REAR"])
+  expect not born_in("CARE").can_hatch_after(Move { shed: 1, word: "AREA" }, vocabulary)
+}
+
+test "the way to hatching may pass through a worn word, and may end in any word" {
+  life = Life { stages: [Stage { word: "AREA", growth: 44 }, Stage { word: "REAR", growth: 46 }] }
+  area = Move { shed: 2, word: "AREA" }
+  expect life.can_hatch_after(area, Vocabulary(["AREA", "EARTHLY"]))
+  expect not life.can_hatch_after(area, Vocabulary(["AREA", "EARTH"]))
+}
+
+test "the proposal is heavy enough, and leads on" (seed: u8) {
+  var rng = random.new(seed)
+  move = born_in("SCAR").propose(all_words, 9, edit rng) else panic("SCAR has many ways on")
+  expect weight_of(move.word) >= 9
+  expect not moves_from(all_words, move.word, "", 4).is_empty()
+}
+
+test "the stream favors letters that a word is waiting for" {
+  larva = Larva(Vocabulary(["CARE", "CARP", "CARVE"]), "SCAR", Move { shed: 1, word: "CARE" })
+  expect missing_letters(larva) == ['P', 'V']
+}
