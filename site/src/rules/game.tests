@@ -1,0 +1,129 @@
+import ../words/english { built_in_words }
+
+const all_words = built_in_words()
+
+// Lets stones drift by until the letter turns up, as a player would, and catches it.
+fn wait_for(edit game: Game, letter: u8) {
+  for turn in 0..stone_count * 20 {
+    slot = turn % stone_count
+    if game.larva.stream.letter(slot) == letter {
+      expect game.catch_stone(slot)
+      return
+    }
+
+    game.restock(slot)
+  }
+
+  panic("the letter never came")
+}
+
+fn catch_letters(edit game: Game, letters: Str) {
+  for letter in letters.bytes { wait_for(edit game, letter) }
+}
+
+fn build(edit game: Game, trim: Int, letters: Str) -> Verdict? {
+  game.set_trim(trim)
+  catch_letters(edit game, letters)
+  game.bind()
+}
+
+test "a case scores its weight for each letter that it kept" {
+  var game = Game(all_words, "SCAR", :brook, 1)
+  _ = build(edit game, 1, "E")
+  expect game.word() == "CARE" and game.score() == 15
+  _ = build(edit game, 0, "A")
+  expect game.word() == "AREA" and game.score() == 27
+  _ = build(edit game, 0, "R")
+  _ = build(edit game, 0, "EA")
+  expect game.word() == "AREA" and game.score() == 39
+}
+
+test "a flood is judged by the bound case, and an equal weight holds" {
+  var game = Game(all_words, "SCAR", :brook, 1)
+  _ = build(edit game, 0, "E")
+  expect game.weight() == 6 and game.pass_time(59_999) is none
+  expect game.pass_time(1) == :held
+  catch_letters(edit game, "D")
+  expect game.pass_time(60_000) == :torn and game.floods.anchors == 2
+}
+
+test "the third lost anchor ends the game, and nothing happens after that" {
+  var game = Game(all_words, "SCAR", :torrent, 1)
+  catch_letters(edit game, "E")
+  for _ in 0..3 { expect game.pass_time(30_000) == :torn }
+  expect game.ending() == :swept_away
+  expect game.pass_time(30_000) is none and not game.catch_stone(0)
+  _ = game.bind()
+  expect game.word() == "SCAR"
+}
+
+test "in the pool, a flood follows every second case and ignores the clock" {
+  var game = Game(all_words, "SCAR", :pool, 1)
+  expect game.pass_time(9_999_999) is none
+  expect build(edit game, 1, "E") is none
+  expect build(edit game, 0, "A") == :torn
+}
+
+test "a word that nothing continues is foreseen, and ends the game" {
+  var game = Game(all_words, "SCAR", :brook, 1)
+  expect game.is_dead_end(Move { shed: 0, word: "SCARF" })
+  _ = build(edit game, 0, "F")
+  expect game.ending() == :walled_in
+}
+
+test "following the hints hatches the larva, and scores only for its anchors" (seed: u16) {
+  set_time_limit(120s)
+  var game = Game(all_words, "SCAR", :brook, seed)
+  while not game.is_over() {
+    game.take_hint()
+    promised = copy game.larva.stream.promised
+    catch_letters(edit game, promised)
+    expect game.draft is :ready(move) and move == game.hint()
+    _ = game.bind()
+  }
+
+  expect game.ending() == :hatched and game.word().size >= 7 and game.score() == 150
+}
+
+type Step =
+  | grab(Slot)
+  | grab_promised
+  | let_go(u8)
+  | trim(i8)
+  | hint
+  | drift(Slot)
+  | bind
+  | wait(u16)
+
+// This keeps its own account of what was caught, and checks each new case against the brief.
+test "no run of steps breaks the brief's rules" (seed: u8, steps: List<Step>) {
+  set_time_limit(120s)
+  var game = Game(all_words, "SCAR", :brook, seed), caught = ""
+  for step in steps {
+    before = copy game.word()
+    match step {
+      :grab(slot) => {
+        letter = game.larva.stream.letter(slot)
+        if game.catch_stone(slot) { caught.push(letter) }
+      }
+      :grab_promised => for slot in 0..game.larva.stream.promised.size {
+        letter = game.larva.stream.letter(slot)
+        if game.catch_stone(slot) { caught.push(letter) }
+      }
+      :let_go(count) => game.keep_loose(count)
+      :trim(count) => game.set_trim(count)
+      :hint => game.take_hint()
+      :drift(slot) => game.restock(slot)
+      :bind => _ = game.bind()
+      :wait(milliseconds) => _ = game.pass_time(milliseconds)
+    }
+
+    if game.word() != before {
+      kept = game.word().strip_suffix(caught) else panic("a letter was added without being caught")
+      expect kept.size >= 2 and before.ends_with(kept) and all_words.has(game.word())
+    }
+
+    expect caught.starts_with(game.loose())
+    caught = game.loose()
+  }
+}
