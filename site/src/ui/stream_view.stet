@@ -1,0 +1,48 @@
+// The canvas, and the loop that paints it.
+import browser
+import ../paint/backdrop { paint_backdrop }
+import ../paint/water { paint_water }
+import ../scene/current { Current }
+import ../scene/stage { Stage }
+
+// A hidden tab gets no frames, so a long gap between two counts as a short one.
+const longest_frame = 0.25
+
+// Beyond this, more pixels cost a phone time and don't look any sharper.
+const highest_pixel_ratio = 2.0
+
+fn measure(canvas: HTMLCanvasElement) -> (Stage, F64) {
+  stage = Stage {
+    width: F64(max(canvas.client_width, 1)),
+    height: F64(max(canvas.client_height, 1)),
+  }
+
+  (stage, min(window.device_pixel_ratio, highest_pixel_ratio))
+}
+
+fn paint_until_resized(canvas: HTMLCanvasElement) {
+  (stage, ratio) = measure(canvas)
+  backdrop = paint_backdrop(stage, ratio)
+  canvas.width = backdrop.width
+  canvas.height = backdrop.height
+  pen = canvas.get_context("2d") else panic("this browser can't draw on a canvas")
+  pen.scale(ratio, ratio)
+
+  var current = Current {}
+  var last_frame: F64? = none
+  while measure(canvas) == (stage, ratio) {
+    pen.draw_image(backdrop, 0, 0, stage.width, stage.height)
+    paint_water(pen, stage, current)
+    now = await Window.next_frame()
+    current.advance(min((now - (last_frame else now)) / 1000.0, longest_frame), 0.0)
+    last_frame = now
+  }
+}
+
+fn animate(canvas: HTMLCanvasElement) {
+  loop { await paint_until_resized(canvas) }
+}
+
+pub view StreamView() {
+  <canvas role="img" aria-label="The stream" on.mount={await animate(element)}></canvas>
+}
