@@ -8,3 +8,8 @@ pub fn Stage.zoom(self) -> F64 { min(@height / 660.0, 0.62 + @width / 2400.0).cl
 pub fn Stage.surface(self) -> F64 { (@height * 0.2).clamp(60.0, 150.0) }
 pub fn Stage.bed(self) -> F64 { @height - 74.0 * @zoom() }
 pub fn Stage.depth(self) -> F64 { @bed() - @surface() }
+
+// Gravel drifts between these two heights, clear of both the surface and the larva.
+pub fn Stage.highest_lane(self) -> F64 { @surface() + 50.0 * @zoom() }
+pub fn Stage.lowest_lane(self) -> F64 { @bed() - 140.0 * @zoom() }
+pub fn Stage.gravel_radius(self) -> F64 { 27.0 * @zoom() }

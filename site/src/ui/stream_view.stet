@@ -1,9 +1,9 @@
 // The canvas, and the loop that paints it.
 import browser
 import ../paint/backdrop { paint_backdrop }
-import ../paint/water { paint_water }
-import ../scene/current { Current }
+import ../paint/picture { paint_picture }
 import ../scene/stage { Stage }
+import ./session
 
 // A hidden tab gets no frames, so a long gap between two counts as a short one.
 const longest_frame = 0.25
@@ -27,14 +27,14 @@ fn paint_until_resized(canvas: HTMLCanvasElement) {
   canvas.height = backdrop.height
   pen = canvas.get_context("2d") else panic("this browser can't draw on a canvas")
   pen.scale(ratio, ratio)
+  session.resize(stage)
 
-  var current = Current {}
   var last_frame: F64? = none
   while measure(canvas) == (stage, ratio) {
     pen.draw_image(backdrop, 0, 0, stage.width, stage.height)
-    paint_water(pen, stage, current)
+    paint_picture(pen, session.scene, session.game)
     now = await Window.next_frame()
-    current.advance(min((now - (last_frame else now)) / 1000.0, longest_frame), 0.0)
+    session.advance(min((now - (last_frame else now)) / 1000.0, longest_frame))
     last_frame = now
   }
 }
@@ -44,5 +44,9 @@ fn animate(canvas: HTMLCanvasElement) {
 }
 
 pub view StreamView() {
-  <canvas role="img" aria-label="The stream" on.mount={await animate(element)}></canvas>
+  <canvas
+    role="img"
+    aria-label="The stream carries {session.letters_in_view}"
+    on.mount={await animate(element)}
+  ></canvas>
 }

@@ -1,0 +1,65 @@
+// Lettered stones, in the water or in the case.
+import browser
+import math { tau }
+import ../rules/mineral { Mineral, mineral_of }
+import ../scene/point { Point }
+import ./brush { Pen, fade, noise, oval, placed }
+
+pub const typeface = `"Iowan Old Style", "Palatino Linotype", Georgia, "DejaVu Serif", serif`
+
+// A stone is drawn with this radius and then scaled, since some browsers won't set tiny type.
+const radius = 30.0
+const corner_count = 8
+
+data Colors { lit: Str, shaded: Str, ink: Str }
+
+table colors_of(mineral: Mineral) -> Colors {
+  :quartz => Colors { lit: "#fbf1d8", shaded: "#cdb384", ink: "#3d2c18" }
+  :slate  => Colors { lit: "#8399c4", shaded: "#3d4a73", ink: "#ffffff" }
+  :garnet => Colors { lit: "#dc5f63", shaded: "#842238", ink: "#fff4ea" }
+}
+
+pub fn paint_stone(pen: Pen, letter: u8, shape: Int, at: Point, size: F64, tilt: F64) {
+  mineral = mineral_of(letter)
+  colors = colors_of(mineral)
+  placed(pen, at, size / radius, tilt, () => {
+    trace_pebble(pen, shape)
+    pen.fill_style = fade(pen, -radius, radius, [colors.lit, colors.shaded])
+    pen.fill()
+    pen.stroke_style = "rgb(16 26 30 / 0.55)"
+    pen.line_width = 1.6
+    pen.stroke()
+    oval(pen, Point(10.0, -20.0), 9.0, 3.0, "rgb(255 255 255 / 0.3)", tilt: 0.4)
+    write_letter(pen, letter, colors.ink)
+
+    // The dots give the weight to people who can't tell the colors apart.
+    for dot in 0..mineral.weight {
+      oval(pen, Point(F64(2 * dot + 1 - mineral.weight) * 3.6, 18.5), 2.1, 2.1, colors.ink)
+    }
+  })
+}
+
+fn write_letter(pen: Pen, letter: u8, color: Str) {
+  pen.font = "bold 33px {typeface}"
+  pen.text_align = :center
+  pen.fill_style = color
+  pen.fill_text("{Char(letter)}", 0, 10)
+}
+
+fn corner(shape: Int, number: Int) -> Point {
+  wrapped = number % corner_count
+  angle = tau * (F64(wrapped) + noise(shape, wrapped) * 0.5) / F64(corner_count)
+  Point(angle.cos(), angle.sin()) * (radius * (0.98 + 0.17 * noise(shape, wrapped + corner_count)))
+}
+
+// Joins the middles of a rough polygon's sides with curves, as water would have worn it.
+fn trace_pebble(pen: Pen, shape: Int) {
+  start = (corner(shape, 0) + corner(shape, 1)) / 2.0
+  pen.begin_path()
+  pen.move_to(start.x, start.y)
+  for number in 1..=corner_count {
+    point = corner(shape, number)
+    middle = (point + corner(shape, number + 1)) / 2.0
+    pen.quadratic_curve_to(point.x, point.y, middle.x, middle.y)
+  }
+}
