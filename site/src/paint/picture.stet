@@ -3,12 +3,14 @@ import browser
 import ../rules/game { Game }
 import ../scene/scene { Scene }
 import ./brush { Pen }
+import ./case { paint_case }
 import ./stones { paint_stone }
 import ./water { paint_water }
 
 pub fn paint_picture(pen: Pen, scene: Scene, game: Game) {
   paint_water(pen, scene.stage, scene.current)
   paint_gravel(pen, scene, game)
+  paint_case(pen, scene.masonry, scene.masonry.row(scene.stage), game, scene.current.seconds)
 }
 
 fn paint_gravel(pen: Pen, scene: Scene, game: Game) {
