@@ -22,4 +22,8 @@ canvas {
   position: absolute;
   width: 100%;
   height: 100%;
+  outline: none;
+  cursor: pointer;
+  touch-action: manipulation;
+  -webkit-tap-highlight-color: transparent;
 }

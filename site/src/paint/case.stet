@@ -1,11 +1,13 @@
 // The larva in its case, with the stones that it's adding and shedding.
 import browser
 import ../rules/game { Game }
-import ../scene/masonry { Masonry, Row, debris_seconds }
+import ../scene/masonry { Masonry, Row, debris_seconds, place_count }
 import ../scene/point { Point }
-import ./brush { Pen, faded, oval, placed }
+import ./brush { Pen, curve, faded, oval, placed }
 import ./creature { paint_body, paint_head, paint_tube }
-import ./stones { paint_stone }
+import ./stones { paint_empty_place, paint_stone }
+
+const silk = "rgb(245 255 250 / 0.85)"
 
 pub fn paint_case(pen: Pen, masonry: Masonry, row: Row, game: Game, seconds: F64) {
   placed(pen, row.tail, row.pitch, 0.0, () => {
@@ -16,7 +18,29 @@ pub fn paint_case(pen: Pen, masonry: Masonry, row: Row, game: Game, seconds: F64
     paint_tube(pen, masonry.tube_length)
   })
 
+  for index in masonry.pieces.size..place_count(game) {
+    paint_empty_place(pen, row.place(index), row.stone_radius())
+  }
+
+  paint_silk(pen, masonry, row, game)
   paint_pieces(pen, masonry, row, game, seconds)
+  if game.shed() > 0 { paint_cut(pen, row.along(F64(game.shed())), row.pitch) }
+}
+
+// A thread runs from the jaws to each stone that's being reeled in.
+fn paint_silk(pen: Pen, masonry: Masonry, row: Row, game: Game) {
+  jaws = row.along(masonry.span + 1.25)
+  for piece in masonry.pieces[game.word().size..] {
+    slack = (jaws + piece.at) / 2.0 + Point(0.0, -row.pitch)
+    faded(pen, 1.5 - piece.age * 3.0, () => curve(pen, jaws, slack, piece.at, 1.5, silk))
+  }
+}
+
+fn paint_cut(pen: Pen, at: Point, pitch: F64) {
+  reach = Point(0.0, pitch * 0.95)
+  pen.set_line_dash([5, 7])
+  curve(pen, at - reach, at, at + reach, 3.0, "#ffe9ad")
+  pen.set_line_dash(List<F64>())
 }
 
 fn paint_pieces(pen: Pen, masonry: Masonry, row: Row, game: Game, seconds: F64) {

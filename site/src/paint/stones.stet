@@ -39,6 +39,16 @@ pub fn paint_stone(pen: Pen, letter: u8, shape: Int, at: Point, size: F64, tilt:
   })
 }
 
+pub fn paint_empty_place(pen: Pen, at: Point, size: F64) {
+  placed(pen, at, size * 0.9 / radius, 0.0, () => {
+    oval(pen, Point {}, radius, radius, "rgb(9 40 48 / 0.55)")
+    pen.set_line_dash([5, 6])
+    pen.stroke_style = "#e9f3cf"
+    pen.line_width = 1.8
+    pen.stroke()
+  })
+}
+
 fn write_letter(pen: Pen, letter: u8, color: Str) {
   pen.font = "bold 33px {typeface}"
   pen.text_align = :center

@@ -21,7 +21,7 @@ pub type Game {
   pub readonly draft: Draft = :bare,
   pub readonly is_hinted: Bool = false,
   // How many letters the player has asked to shed.
-  trim: Int = 0,
+  pub readonly trim: Int = 0,
   case_points: Int = 0,
   rng: Rng,
 }

@@ -32,7 +32,7 @@ pub data Masonry {
 pub fn place_count(game: Game) -> Int {
   filled = game.word().size + game.loose().size
   if game.is_over() { return filled }
-  max(filled, game.shed() + game.larva.length())
+  max(max(filled, game.word().size + 1), game.shed() + game.larva.length())
 }
 
 pub fn Masonry.new(game: Game, stage: Stage) -> Masonry {
@@ -70,4 +70,27 @@ pub fn Masonry.advance(edit self, seconds: F64, game: Game, stage: Stage) {
   }
 
   @debris.retain(piece => piece.age < debris_seconds)
+}
+
+// This goes by the places in the row, so a double click can't drop a stone that's still flying in.
+pub fn Masonry.piece_at(self, point: Point, stage: Stage) -> Int? {
+  row = @row(stage)
+  if (point.y - row.tail.y).abs() > row.pitch * 0.75 { return none }
+  ((point.x - row.tail.x) / row.pitch).floor().to_int(0, @pieces.size - 1)
+}
+
+// Gives the pieces from `from` up to `to` back to the stream.
+pub fn Masonry.release(edit self, from: Int, to: Int) {
+  @debris.append(@pieces[from..to].map(piece => Piece { ..piece, age: 0.0 }))
+  @pieces.remove_range(from, to)
+}
+
+// Drops the tail, and leaves the rest of the case where it was on the stage.
+pub fn Masonry.shed(edit self, count: Int) {
+  @release(0, count)
+
+  // After a quick run of words, these may not have caught up with the case yet.
+  @span = max(1.0, @span - F64(count))
+  @tube_length = max(1.0, @tube_length - F64(count))
+  @slide += F64(count) / 2.0
 }

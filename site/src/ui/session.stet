@@ -1,5 +1,8 @@
 // The game that's being played and its scene. Each function here keeps the two in step.
 import ../rules/game { Game }
+import ../rules/stream { Slot }
+import ../scene/masonry { Piece }
+import ../scene/point { Point }
 import ../scene/scene { Scene }
 import ../scene/stage { Stage }
 import ../words/english { built_in_words }
@@ -8,6 +11,9 @@ const first_word = "SCAR"
 
 pub var game = Game(built_in_words(), first_word, :brook, new_seed())
 pub var scene = Scene(@game, Stage {}, new_seed())
+
+// Why the player's last step did nothing.
+pub var complaint: Text? = none
 
 pub live letters_in_view =
   @scene.drift.in_view().map(slot => "{Char(@game.larva.stream.letter(slot))}").sorted().join(" ")
@@ -18,4 +24,69 @@ pub fn resize(stage: Stage) { @scene.stage = stage }
 
 pub fn advance(seconds: F64) {
   for slot in @scene.advance(seconds, @game) { @game.restock(slot) }
+}
+
+fn catch_stone(slot: Slot) {
+  letter = @game.larva.stream.letter(slot)
+  if not @game.catch_stone(slot) {
+    return complain("The larva can't hold any more. Let a stone go.")
+  }
+
+  stone = @scene.drift.stones[slot]
+  @scene.masonry.pieces.push(Piece { letter, shape: stone.shape, at: stone.position(@scene.stage) })
+  @scene.drift.send_upstream(slot)
+  @complaint = none
+}
+
+pub fn catch_letter(letter: u8) {
+  match @scene.drift.in_view().first_where(slot => @game.larva.stream.letter(slot) == letter) {
+    some(slot) => catch_stone(slot)
+    none => complain("No {Char(letter)} is in reach. Watch for one upstream.")
+  }
+}
+
+// A touch catches a drifting stone, lets go of a loose one, or trims or restores one of the case's.
+pub fn touch(point: Point) {
+  if @scene.drift.stone_at(point, @scene.stage) is some(slot) { return catch_stone(slot) }
+  index = @scene.masonry.piece_at(point, @scene.stage) else return
+  if index >= @game.word().size {
+    keep_loose(index - @game.word().size)
+  } else {
+    set_trim(if index < @game.shed() { index } else { index + 1 })
+  }
+}
+
+pub fn let_go() { keep_loose(max(0, @game.loose().size - 1)) }
+pub fn trim_more() { set_trim(@game.shed() + 1) }
+pub fn trim_less() { set_trim(@game.trim - 1) }
+
+fn keep_loose(count: Size) {
+  @game.keep_loose(count)
+  release_dropped_stones()
+}
+
+fn release_dropped_stones() {
+  @scene.masonry.release(@game.word().size + @game.loose().size, @scene.masonry.pieces.size)
+  @complaint = none
+}
+
+fn set_trim(trim: Int) {
+  @game.set_trim(trim)
+  @complaint = none
+}
+
+pub fn bind() {
+  :ready(move) = copy @game.draft else return
+  _ = @game.bind()
+  @scene.masonry.shed(move.shed)
+  @scene.drift.scatter()
+  @complaint = none
+}
+
+action complain(text: Text) {
+  restart if running
+
+  @complaint = text
+  await sleep(2s)
+  @complaint = none
 }

@@ -2,6 +2,7 @@
 import browser
 import ../paint/backdrop { paint_backdrop }
 import ../paint/picture { paint_picture }
+import ../scene/point { Point }
 import ../scene/stage { Stage }
 import ./session
 
@@ -45,8 +46,11 @@ fn animate(canvas: HTMLCanvasElement) {
 
 pub view StreamView() {
   <canvas
+    id="stream"
+    tabindex="-1"
     role="img"
     aria-label="The stream carries {session.letters_in_view}"
+    on.pointerdown={if event.button == 0 { session.touch(Point(event.x, event.y)) }}
     on.mount={await animate(element)}
   ></canvas>
 }

@@ -1,0 +1,27 @@
+// Steps that the page tests share. They see only what a player would.
+import test_tabs { BrowserTab, becomes_true, css, open_tab, role }
+
+pub fn start_game() -> BrowserTab {
+  tab = open_tab("/")
+  tab.set_frame_rate(4)
+  tab
+}
+
+pub fn advice_in(tab: BrowserTab) -> Text { tab.texts(css("footer [role=status]")).join("") }
+
+pub fn letters_in(tab: BrowserTab) -> Text {
+  tab.name_of(css("canvas")).trim_prefix("The stream carries ")
+}
+
+// Types each letter once it has drifted into view.
+pub fn catch_letters(tab: BrowserTab, letters: Str) {
+  for letter in letters.chars {
+    expect becomes_true(60s, () => letters_in(tab).contains("{letter}"))
+    tab.press("{letter}".lower_ascii())
+  }
+}
+
+pub fn build(tab: BrowserTab, letters: Str) {
+  catch_letters(tab, letters)
+  tab.press("enter")
+}

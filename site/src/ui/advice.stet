@@ -1,0 +1,34 @@
+// The sentence under the stream, which says where the player stands.
+import ../rules/game { Game }
+import ../rules/joining { Move }
+import ../rules/mineral { weight_of }
+
+pub type Mood = calm | good | bad
+pub data Advice { mood: Mood, text: Text }
+
+pub fn Advice.new(mood: Mood, text: Str) -> Advice { Advice { mood, text } }
+
+pub fn advise(game: Game) -> Advice {
+  spelled = "{game.word()[game.shed()..]}{game.loose()}"
+  length = game.larva.length()
+  match game.draft {
+    :bare => Advice(:calm, "Catch letters to turn {game.word()} into a word of {length} or more.")
+    :ready(move) => advise_binding(game, move)
+    :begun(_, count) =>
+      Advice(:calm, "{spelled}… begins {count.with_noun("word", "words")}. Keep catching.")
+    :too_short(move) => Advice(:bad, "{move.word} is too short. The larva needs {length} letters.")
+    :nonsense => {
+      remedy = if game.trim > 0 { "Let a stone go, or trim less." } else { "Let a stone go." }
+      Advice(:bad, "The larva knows no word that fits {spelled}… {remedy}")
+    }
+  }
+}
+
+fn advise_binding(game: Game, move: Move) -> Advice {
+  weighs = "{move.word} weighs {weight_of(move.word)}"
+  if game.larva.tube.has_been(move.word) {
+    return Advice(:calm, "{weighs}. You've worn it before, so it gives no growth or points.")
+  }
+
+  Advice(:good, "{weighs} and scores {game.points_for(move)}. Bind it, or keep catching.")
+}

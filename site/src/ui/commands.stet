@@ -1,0 +1,45 @@
+// The keyboard.
+import widgets/shortcuts { Command }
+import ./session
+
+pub type Action = bind | let_go | trim | untrim
+
+pub const key_commands: List<Command<Action>> = [
+  Command { id: :bind, label: "Bind the word", keys: "enter" },
+  Command { id: :let_go, label: "Let the last stone go", keys: "backspace" },
+  Command { id: :trim, label: "Trim more of the tail", keys: "right" },
+  Command { id: :untrim, label: "Trim less", keys: "left" },
+]
+
+var listener = shortcuts.Listener()
+
+pub fn press(event: KeyEvent) {
+  if @listener.press(event, key_commands) is some(chosen) {
+    run(chosen)
+  } else if letter_of(event) is some(letter) {
+    event.prevent_default()
+    session.catch_letter(letter)
+
+    // Enter should now bind the word, and not press a button that was reached with Tab.
+    Window.focus("stream")
+  }
+}
+
+pub fn leave_enter_to_button(event: KeyEvent) {
+  if event.key == "Enter" { event.stop_propagation() }
+}
+
+fn letter_of(event: KeyEvent) -> u8? {
+  if event.key.size != 1 or event.ctrl or event.alt or event.meta or event.repeat { return none }
+  letter = event.key.upper_ascii()[0]
+  if letter is 'A'..='Z' { letter } else { none }
+}
+
+fn run(chosen: Action) {
+  match chosen {
+    :bind => session.bind()
+    :let_go => session.let_go()
+    :trim => session.trim_more()
+    :untrim => session.trim_less()
+  }
+}

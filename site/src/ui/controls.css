@@ -1,0 +1,64 @@
+footer {
+  display: grid;
+  gap: 8px;
+  justify-items: center;
+  padding: 0 10px 16px;
+}
+
+/* The height is fixed, so that the canvas isn't resized whenever the advice changes. */
+.guidance {
+  display: grid;
+  gap: 5px;
+  align-content: center;
+  height: 3.9rem;
+  text-align: center;
+}
+
+p { margin: 0; font-size: 1.1rem; line-height: 1.25 }
+.mood-calm { color: #dcebe6 }
+.mood-good { color: #f5d283 }
+.mood-bad { color: #ffa596 }
+
+ul {
+  display: flex;
+  flex-wrap: wrap;
+  gap: 0 1.2em;
+  justify-content: center;
+  margin: 0;
+  padding: 0;
+  list-style: none;
+  color: #93b3b1;
+  font-size: 0.85rem;
+}
+
+li { margin: 0 }
+b { color: #fbf1d8; font: bold 1.2em var(--font-heading); letter-spacing: 0.04em }
+
+.buttons { display: flex; gap: 8px; justify-content: center; width: 100% }
+button { min-height: 44px; padding-inline: 16px; font-size: 0.95rem; touch-action: manipulation }
+button.primary { padding-inline: 34px; font-weight: 700 }
+
+@media (max-width: 620px) {
+  footer { padding-bottom: 10px }
+  .guidance { height: 5rem }
+  p { font-size: 0.95rem }
+  ul { font-size: 0.75rem }
+  .buttons { gap: 5px }
+
+  button, button.primary {
+    flex: 1;
+    flex-direction: column;
+    gap: 2px;
+    height: 54px;
+    padding: 0;
+    font-size: 0.8rem;
+  }
+}
+
+@media (max-height: 480px) {
+  footer { gap: 2px; padding-bottom: 4px }
+  .guidance { height: 2.5rem; gap: 0 }
+  p { font-size: 0.9rem }
+  ul { font-size: 0.7rem }
+  button { min-height: 34px }
+}

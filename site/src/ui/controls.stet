@@ -1,0 +1,59 @@
+// The advice and the buttons below the stream.
+import icons { Icon }
+import ../rules/draft { openings }
+import ../rules/joining { least_kept }
+import ./advice { Advice, advise }
+import ./commands { leave_enter_to_button }
+import ./session
+
+pub view Controls() {
+  live shown = if session.complaint is some(text) {
+    Advice(:bad, text)
+  } else {
+    advise(session.game)
+  }
+
+  <footer>
+    <div class="guidance">
+      <p role="status" class="mood-{@shown.mood.name}">{@shown.text}</p>
+      if session.game.draft == :bare { <Openings/> }
+    </div>
+    <Buttons/>
+  </footer>
+}
+
+view Openings() {
+  <ul aria-label="Endings that begin words">
+    for opening in openings(session.game.larva) {
+      <li><b>"{opening.ending}…"</b>" {opening.word_count.with_noun("word", "words")}"</li>
+    }
+  </ul>
+}
+
+// A click doesn't take the focus, so Enter still binds. On a button that has it, Enter presses
+// that.
+view Buttons() {
+  live game = session.game
+
+  <div
+    class="buttons"
+    on.mousedown={event.prevent_default()}
+    on.keydown={leave_enter_to_button(event)}
+  >
+    <button disabled={@game.trim == 0} on.click={session.trim_less()}>
+      <Icon name={icons.undo_2}/>"Untrim"
+    </button>
+    <button
+      disabled={@game.word().size - @game.shed() <= least_kept}
+      on.click={session.trim_more()}
+    >
+      <Icon name={icons.scissors}/>"Trim"
+    </button>
+    <button disabled={@game.loose().is_empty()} on.click={session.let_go()}>
+      <Icon name={icons.delete}/>"Let go"
+    </button>
+    <button class="primary" disabled={@game.draft is not :ready(_)} on.click={session.bind()}>
+      <Icon name={icons.corner_down_left}/>"Bind"
+    </button>
+  </div>
+}
