@@ -27,3 +27,15 @@ canvas {
   touch-action: manipulation;
   -webkit-tap-highlight-color: transparent;
 }
+
+/* News appears at the water's surface, and never gets in the way of a click on a stone. */
+.toasts {
+  --toasts-inset: clamp(60px, 11dvh, 110px) 0 auto 0;
+  width: max-content;
+  max-width: 94vw;
+  margin-inline: auto;
+}
+
+.toasts, .toast { pointer-events: none }
+.toast { padding: 8px 16px; border: 0; background: #fbf1d8; color: #3d2c18; font-weight: 600 }
+.toast button { display: none }

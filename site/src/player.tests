@@ -1,8 +1,10 @@
 // Steps that the page tests share. They see only what a player would.
 import test_tabs { BrowserTab, becomes_true, css, open_tab, role }
 
+// A small window and few frames make a long game quick to paint.
 pub fn start_game() -> BrowserTab {
   tab = open_tab("/")
+  tab.resize(390, 700)
   tab.set_frame_rate(4)
   tab
 }

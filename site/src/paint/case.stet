@@ -11,8 +11,6 @@ const silk = "rgb(245 255 250 / 0.85)"
 
 pub fn paint_case(pen: Pen, masonry: Masonry, row: Row, game: Game, seconds: F64) {
   placed(pen, row.tail, row.pitch, 0.0, () => {
-    middle = masonry.span / 2.0 + 0.5
-    oval(pen, Point(middle, 0.68), middle + 0.5, 0.17, "rgb(3 18 24 / 0.55)")
     paint_body(pen, masonry.span, seconds)
     paint_head(pen, masonry.span, seconds)
     paint_tube(pen, masonry.tube_length)
@@ -25,6 +23,25 @@ pub fn paint_case(pen: Pen, masonry: Masonry, row: Row, game: Game, seconds: F64
   paint_silk(pen, masonry, row, game)
   paint_pieces(pen, masonry, row, game, seconds)
   if game.shed() > 0 { paint_cut(pen, row.along(F64(game.shed())), row.pitch) }
+}
+
+pub fn paint_shadow(pen: Pen, masonry: Masonry, row: Row) {
+  middle = masonry.span / 2.0 + 0.5
+  placed(pen, row.tail, row.pitch, 0.0, () => {
+    oval(pen, Point(middle, 0.68), middle + 0.5, 0.17, "rgb(3 18 24 / 0.55)")
+  })
+}
+
+// Each anchor is a strand from the tube, wherever `shift` has taken that, to a pebble upstream.
+pub fn paint_anchors(pen: Pen, masonry: Masonry, row: Row, count: Int, shift: Point) {
+  for anchor in 0..count {
+    knot = row.along(masonry.tube_length * (0.1 + 0.3 * F64(anchor))) + Point(0.0, row.pitch * 0.5)
+    pebble = knot + Point(0.8, 0.48) * row.pitch
+    oval(pen, pebble, row.pitch * 0.13, row.pitch * 0.08, "#8aa39a")
+    for spread in [-0.14, 0.0, 0.14] {
+      curve(pen, knot + shift + Point(spread * row.pitch, 0.0), pebble, pebble, 1.0, silk)
+    }
+  }
 }
 
 // A thread runs from the jaws to each stone that's being reeled in.

@@ -1,16 +1,33 @@
 // One frame, from the back to the front.
 import browser
 import ../rules/game { Game }
+import ../scene/point { Point }
 import ../scene/scene { Scene }
-import ./brush { Pen }
-import ./case { paint_case }
+import ./brush { Pen, faded, placed }
+import ./case { paint_anchors, paint_case, paint_shadow }
 import ./stones { paint_stone }
+import ./storm { paint_storm }
 import ./water { paint_water }
 
 pub fn paint_picture(pen: Pen, scene: Scene, game: Game) {
   paint_water(pen, scene.stage, scene.current)
+  paint_storm(pen, scene.stage, scene.current)
   paint_gravel(pen, scene, game)
-  paint_case(pen, scene.masonry, scene.masonry.row(scene.stage), game, scene.current.seconds)
+  paint_moored_case(pen, scene, game)
+}
+
+// A flood lifts the whole case, and rocks it about its middle.
+fn paint_moored_case(pen: Pen, scene: Scene, game: Game) {
+  row = scene.masonry.row(scene.stage)
+  middle = row.along(scene.masonry.span / 2.0)
+  shift = Point(-0.5, -0.8) * (row.pitch * scene.lift())
+  rocking = (scene.current.seconds * 9.0).sin() * 0.07 * scene.lift()
+  faded(pen, 1.0 - scene.lift(), () => paint_shadow(pen, scene.masonry, row))
+  paint_anchors(pen, scene.masonry, row, game.floods.anchors, shift)
+  placed(pen, middle + shift, 1.0, rocking, () => {
+    pen.translate(-middle.x, -middle.y)
+    paint_case(pen, scene.masonry, row, game, scene.current.seconds)
+  })
 }
 
 fn paint_gravel(pen: Pen, scene: Scene, game: Game) {

@@ -1,4 +1,6 @@
 // Everything that moves in the picture but has no say in the rules.
+import math { pi }
+import ../rules/floods { Verdict }
 import ../rules/game { Game }
 import ../rules/stream { Slot }
 import ./current { Current }
@@ -6,7 +8,20 @@ import ./drift { Drift }
 import ./masonry { Masonry }
 import ./stage { Stage }
 
-pub data Scene { stage: Stage, drift: Drift, masonry: Masonry, current: Current = Current {} }
+const flood_seconds = 3.0
+
+// The water starts to rise this many milliseconds before a flood.
+const warning_time = 9000.0
+
+pub data Flood { verdict: Verdict, age: F64 = 0.0 }
+
+pub data Scene {
+  stage: Stage,
+  drift: Drift,
+  masonry: Masonry,
+  current: Current = Current {},
+  flood: Flood? = none,
+}
 
 pub fn Scene.new(game: Game, stage: Stage, seed: Int) -> Scene {
   Scene { stage, drift: Drift(seed), masonry: Masonry(game, stage) }
@@ -14,7 +29,21 @@ pub fn Scene.new(game: Game, stage: Stage, seed: Int) -> Scene {
 
 // Returns the slots whose stones have drifted away.
 pub fn Scene.advance(edit self, seconds: F64, game: Game) -> List<Slot> {
-  @current.advance(seconds, 0.0)
+  if edit @flood is some(flood) { flood.age += seconds }
+  if (@flood?.age else 0.0) >= flood_seconds { @flood = none }
+  @current.advance(seconds, @wanted_surge(game))
   @masonry.advance(seconds, game, @stage)
   @drift.advance(seconds * @current.speed())
+}
+
+fn Scene.wanted_surge(self, game: Game) -> F64 {
+  if @flood is not none { return 1.0 }
+  if game.is_over() or not game.floods.water.is_timed { return 0.0 }
+  0.35 * max(0.0, 1.0 - F64(game.floods.wait) / warning_time)
+}
+
+// How far the flood has lifted the case off the bed, from 0 to 1.
+pub fn Scene.lift(self) -> F64 {
+  flood = @flood else return 0.0
+  (flood.age / flood_seconds * pi).sin() * (if flood.verdict == :torn { 1.0 } else { 0.08 })
 }

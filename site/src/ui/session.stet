@@ -1,13 +1,17 @@
 // The game that's being played and its scene. Each function here keeps the two in step.
+import widgets/toasts
+import ../rules/floods { Verdict }
 import ../rules/game { Game }
 import ../rules/stream { Slot }
 import ../scene/masonry { Piece }
 import ../scene/point { Point }
-import ../scene/scene { Scene }
+import ../scene/scene { Flood, Scene }
 import ../scene/stage { Stage }
 import ../words/english { built_in_words }
 
 const first_word = "SCAR"
+const clock_tick = 250ms
+const news_time = 3500ms
 
 pub var game = Game(built_in_words(), first_word, :brook, new_seed())
 pub var scene = Scene(@game, Stage {}, new_seed())
@@ -77,11 +81,34 @@ fn set_trim(trim: Int) {
 
 pub fn bind() {
   :ready(move) = copy @game.draft else return
-  _ = @game.bind()
+  length = @game.larva.length()
+  verdict = @game.bind()
   @scene.masonry.shed(move.shed)
   @scene.drift.scatter()
   @complaint = none
+  if @game.larva.length() > length {
+    announce("The larva has molted. Its cases now need {@game.larva.length()} letters.")
+  }
+
+  if verdict is some(outcome) { show_flood(outcome) }
 }
+
+task bring_floods {
+  loop {
+    await sleep(clock_tick)
+    if @game.pass_time(clock_tick.ms()) is some(verdict) { show_flood(verdict) }
+  }
+}
+
+fn show_flood(verdict: Verdict) {
+  @scene.flood = Flood { verdict }
+  announce(match verdict {
+    :held => "The case held against the flood."
+    :torn => "Too light! The flood tore an anchor loose."
+  })
+}
+
+fn announce(news: Str) { toasts.show(news, duration: news_time) }
 
 action complain(text: Text) {
   restart if running

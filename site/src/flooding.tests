@@ -1,0 +1,42 @@
+import test_tabs { BrowserTab, css, wait }
+import ./player { advice_in, build, catch_letters, start_game }
+
+with test_tabs
+
+fn gauge(tab: BrowserTab, name: Str) -> Text { tab.texts(css(".{name}")).join("") }
+
+test "the gauges follow the case as it's rebuilt" {
+  tab = start_game()
+  expect gauge(tab, "growth") == "First instar 48 stones to hatching"
+  expect gauge(tab, "flood") == "Flood in 60 s Weighs 5, needs 6"
+  build(tab, "E")
+  expect gauge(tab, "score") == "24 points" and gauge(tab, "flood p") == "Weighs 6, needs 6"
+
+  // RENT weighs 4 and keeps 2.
+  build(tab, "NT")
+  expect gauge(tab, "score") == "32 points"
+  expect gauge(tab, "growth") == "Second instar 45 stones to hatching"
+  expect tab.is_visible("The larva has molted. Its cases now need 4 letters.")
+}
+
+test "a word that the larva has outgrown can't be bound" {
+  tab = start_game()
+  build(tab, "TON")
+  catch_letters(tab, "E")
+  tab.click("Trim")
+  expect tab.is_disabled("Bind") and advice_in(tab).starts_with("ONE… begins 2 words")
+}
+
+test "a heavy case holds, and a light one loses an anchor" {
+  set_time_limit(120s)
+  tab = start_game()
+  build(tab, "E")
+  expect tab.count(css(".too-light")) == 0
+  wait(61s)
+  expect tab.is_visible("The case held against the flood.")
+  expect tab.name_of(css(".anchors")) == "3 anchors" and tab.count(css(".too-light")) == 1
+  wait(60s)
+  expect tab.is_visible("Too light! The flood tore an anchor loose.")
+  expect tab.name_of(css(".anchors")) == "2 anchors" and tab.count(css(".lost")) == 1
+  expect gauge(tab, "flood") == "Flood in 59 s Weighs 6, needs 8"
+}

@@ -1,0 +1,54 @@
+header {
+  position: absolute;
+  inset: 14px 16px auto;
+  display: grid;
+  grid-template-columns: minmax(0, 17rem) auto minmax(0, 17rem);
+  gap: 5px;
+  align-items: start;
+  justify-content: space-between;
+}
+
+.panel {
+  padding: 9px 14px;
+  border-radius: var(--radius);
+  background: rgb(9 30 38 / 0.86);
+  color: #dcebe6;
+  font-variant-numeric: tabular-nums;
+}
+
+section { display: grid; grid-template-columns: 1fr auto; gap: 5px 0; align-items: center }
+h2 { margin: 0; color: #fbf1d8; font-size: 1.05em; white-space: nowrap }
+p { display: flex; grid-column: 1 / -1; gap: 5px; align-items: center; margin: 0; color: var(--fill) }
+
+.growth { --fill: #c6d98f }
+.flood { --fill: #8fe0d0 }
+.flood.too-light { --fill: #ffa596 }
+
+.bar {
+  position: relative;
+  grid-column: 1 / -1;
+  height: 7px;
+  overflow: hidden;
+  border-radius: 4px;
+  background: rgb(255 255 255 / 0.18);
+}
+
+.bar div { height: 100%; background: var(--fill); transition: width 0.25s linear }
+.bar i { position: absolute; inset-block: 0; width: 2px; background: var(--silt) }
+
+.anchors, .anchors span { display: flex; gap: 2px }
+.lost { opacity: 0.22 }
+
+.score { padding-block: 5px; text-align: center }
+.score b { color: #f5d283; font: bold 1.5em var(--font-heading) }
+
+@media (max-width: 620px), (max-height: 480px) {
+  header { inset: 5px 5px auto; font-size: 0.72rem }
+  .panel { padding: 5px 8px }
+  section { gap: 2px 0 }
+}
+
+@media (max-width: 620px) {
+  header { grid-template-columns: minmax(0, 1fr) minmax(0, 1fr) }
+  .score { grid-area: 2 / 1; justify-self: start }
+}
