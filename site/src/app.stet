@@ -1,3 +1,4 @@
+import widgets/dialog
 import widgets/toasts
 import ./ui/commands
 import ./ui/controls { Controls }
@@ -8,6 +9,7 @@ view Page() {
   <main class="dark" on.keydown={commands.press(event)}>
     <div class="scene"><StreamView/><Gauges/></div>
     <Controls/>
+    <dialog.ConfirmDialog/>
     <toasts.ToastList/>
   </main>
 }

@@ -1,5 +1,5 @@
 import test_tabs { css, wait }
-import ./player { advice_in, build, catch_letters, letters_in, start_game }
+import ./player { advice_in, build, catch_letters, follow_hint, letters_in, start_game }
 
 with test_tabs
 
@@ -13,11 +13,11 @@ test "SCAR becomes CARE and then AREA" {
 
   // Enter binds, though Trim was the last thing to be clicked.
   tab.press("enter")
-  expect advice_in(tab) == "Catch letters to turn CARE into a word of 3 or more."
+  expect advice_in(tab) == "Catch stones to turn CARE into a word of 3+ letters."
   catch_letters(tab, "A")
   tab.click("Bind")
   tab.press("enter")
-  expect advice_in(tab) == "Catch letters to turn AREA into a word of 3 or more."
+  expect advice_in(tab) == "Catch stones to turn AREA into a word of 3+ letters."
 }
 
 test "a letter that isn't in the water can't be typed" {
@@ -37,7 +37,7 @@ test "a wrong stone can't be bound, and can be let go" {
   expect tab.is_enabled("Bind")
   tab.click("Let go")
   tab.press("backspace")
-  expect advice_in(tab) == "Catch letters to turn SCAR into a word of 3 or more."
+  expect advice_in(tab) == "Catch stones to turn SCAR into a word of 3+ letters."
 }
 
 test "trimming stops at two letters, and can be taken back" {
@@ -68,4 +68,25 @@ test "the openings count the words that begin with each ending" {
   expect tab.texts(css("footer li"))[2] == "ENA… 10 words"
   catch_letters(tab, "B")
   expect advice_in(tab) == "ENAB… begins 4 words. Keep catching."
+}
+
+test "a dead end is named, and Enter pressed twice doesn't bind it" {
+  tab = start_game()
+  catch_letters(tab, "F")
+  expect advice_in(tab) == "SCARF is a dead end. No words lead from it to hatching."
+  tab.press("enter")
+  countdown = tab.texts(css(".flood h2"))
+  wait(3s)
+  expect tab.is_visible("Bind a dead end?") and tab.texts(css(".flood h2")) == countdown
+  tab.press("enter")
+  expect not tab.is_visible("Bind a dead end?") and tab.is_enabled("Let go")
+}
+
+test "a hint drops wrong stones, spells out a word, and scores nothing" {
+  tab = start_game()
+  catch_letters(tab, "EM")
+  tab.press("?")
+  word = follow_hint(tab)
+  expect advice_in(tab).starts_with("Catch stones to turn {word} into")
+  expect tab.texts(css(".score")) == ["0 points"]
 }

@@ -27,3 +27,15 @@ pub fn build(tab: BrowserTab, letters: Str) {
   catch_letters(tab, letters)
   tab.press("enter")
 }
+
+// Asks for a hint and does as it says. Returns the word that was hinted.
+pub fn follow_hint(tab: BrowserTab) -> Text {
+  tab.click("Hint")
+  hint = advice_in(tab)
+  while advice_in(tab).ends_with(" next.") {
+    catch_letters(tab, advice_in(tab).trim_suffix(" next.").last_bytes(1))
+  }
+
+  tab.click("Bind")
+  hint.trim_prefix("Try ").cut('.').0
+}

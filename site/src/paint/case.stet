@@ -17,7 +17,8 @@ pub fn paint_case(pen: Pen, masonry: Masonry, row: Row, game: Game, seconds: F64
   })
 
   for index in masonry.pieces.size..place_count(game) {
-    paint_empty_place(pen, row.place(index), row.stone_radius())
+    hinted = game.hinted_letters().get(index - masonry.pieces.size)
+    paint_empty_place(pen, row.place(index), row.stone_radius(), hinted)
   }
 
   paint_silk(pen, masonry, row, game)

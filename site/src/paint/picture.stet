@@ -3,7 +3,7 @@ import browser
 import ../rules/game { Game }
 import ../scene/point { Point }
 import ../scene/scene { Scene }
-import ./brush { Pen, faded, placed }
+import ./brush { Pen, faded, oval, placed }
 import ./case { paint_anchors, paint_case, paint_shadow }
 import ./stones { paint_stone }
 import ./storm { paint_storm }
@@ -37,6 +37,14 @@ fn paint_gravel(pen: Pen, scene: Scene, game: Game) {
     // Freshly stirred gravel swells into view.
     size = scene.stage.gravel_radius() * min(1.0, 0.05 + stone.age * 3.5)
     tilt = (stone.age * 0.7 + F64(stone.shape)).sin() * 0.22
-    paint_stone(pen, game.larva.stream.letter(slot), stone.shape, at, size, tilt)
+    letter = game.larva.stream.letter(slot)
+    if game.hinted_letters().get(0) == letter { paint_halo(pen, at, size, scene.current.seconds) }
+    paint_stone(pen, letter, stone.shape, at, size, tilt)
+  }
+}
+
+fn paint_halo(pen: Pen, at: Point, size: F64, seconds: F64) {
+  for reach in [1.25, 1.5 + (seconds * 4.0).sin() * 0.1] {
+    oval(pen, at, size * reach, size * reach, "rgb(255 222 120 / 0.5)")
   }
 }

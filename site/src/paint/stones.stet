@@ -39,13 +39,14 @@ pub fn paint_stone(pen: Pen, letter: u8, shape: Int, at: Point, size: F64, tilt:
   })
 }
 
-pub fn paint_empty_place(pen: Pen, at: Point, size: F64) {
+pub fn paint_empty_place(pen: Pen, at: Point, size: F64, hinted: u8?) {
   placed(pen, at, size * 0.9 / radius, 0.0, () => {
-    oval(pen, Point {}, radius, radius, "rgb(9 40 48 / 0.55)")
+    oval(pen, Point {}, radius, radius, "rgb(9 40 48 / 0.75)")
     pen.set_line_dash([5, 6])
     pen.stroke_style = "#e9f3cf"
     pen.line_width = 1.8
     pen.stroke()
+    if hinted is some(letter) { write_letter(pen, letter, "#ffe9ad") }
   })
 }
 

@@ -43,6 +43,11 @@ pub fn Game.hint(self) -> Move? {
   if @is_hinted { @larva.promise } else { none }
 }
 
+// The letters that the hint still needs. There are none if the loose stones have strayed from it.
+pub fn Game.hinted_letters(self) -> Str {
+  if @is_hinted { @larva.stream.promised.strip_prefix(@loose()) else "" } else { "" }
+}
+
 pub fn Game.ending(self) -> Ending? {
   // Nobody is told that they're stuck while there's a word to build.
   claim if result == :walled_in {

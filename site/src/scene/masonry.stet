@@ -32,7 +32,8 @@ pub data Masonry {
 pub fn place_count(game: Game) -> Int {
   filled = game.word().size + game.loose().size
   if game.is_over() { return filled }
-  max(max(filled, game.word().size + 1), game.shed() + game.larva.length())
+  wanted = max(filled + game.hinted_letters().size, game.word().size + 1)
+  max(wanted, game.shed() + game.larva.length())
 }
 
 pub fn Masonry.new(game: Game, stage: Stage) -> Masonry {

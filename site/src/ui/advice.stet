@@ -9,10 +9,14 @@ pub data Advice { mood: Mood, text: Text }
 pub fn Advice.new(mood: Mood, text: Str) -> Advice { Advice { mood, text } }
 
 pub fn advise(game: Game) -> Advice {
+  if game.hint() is some(move) and not game.hinted_letters().is_empty() {
+    return Advice(:calm, "Try {move.word}. Catch the glowing {game.hinted_letters()[..1]} next.")
+  }
+
   spelled = "{game.word()[game.shed()..]}{game.loose()}"
   length = game.larva.length()
   match game.draft {
-    :bare => Advice(:calm, "Catch letters to turn {game.word()} into a word of {length} or more.")
+    :bare => Advice(:calm, "Catch stones to turn {game.word()} into a word of {length}+ letters.")
     :ready(move) => advise_binding(game, move)
     :begun(_, count) =>
       Advice(:calm, "{spelled}… begins {count.with_noun("word", "words")}. Keep catching.")
@@ -25,9 +29,17 @@ pub fn advise(game: Game) -> Advice {
 }
 
 fn advise_binding(game: Game, move: Move) -> Advice {
+  if game.is_dead_end(move) {
+    return Advice(:bad, "{move.word} is a dead end. No words lead from it to hatching.")
+  }
+
   weighs = "{move.word} weighs {weight_of(move.word)}"
   if game.larva.tube.has_been(move.word) {
     return Advice(:calm, "{weighs}. You've worn it before, so it gives no growth or points.")
+  }
+
+  if game.is_hinted {
+    return Advice(:good, "{weighs}. After a hint, it scores nothing.")
   }
 
   Advice(:good, "{weighs} and scores {game.points_for(move)}. Bind it, or keep catching.")

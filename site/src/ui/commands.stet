@@ -2,13 +2,14 @@
 import widgets/shortcuts { Command }
 import ./session
 
-pub type Action = bind | let_go | trim | untrim
+pub type Action = bind | let_go | trim | untrim | hint
 
 pub const key_commands: List<Command<Action>> = [
   Command { id: :bind, label: "Bind the word", keys: "enter" },
   Command { id: :let_go, label: "Let the last stone go", keys: "backspace" },
   Command { id: :trim, label: "Trim more of the tail", keys: "right" },
   Command { id: :untrim, label: "Trim less", keys: "left" },
+  Command { id: :hint, label: "Show a hint", keys: "?" },
 ]
 
 var listener = shortcuts.Listener()
@@ -41,5 +42,6 @@ fn run(chosen: Action) {
     :let_go => session.let_go()
     :trim => session.trim_more()
     :untrim => session.trim_less()
+    :hint => session.take_hint()
   }
 }

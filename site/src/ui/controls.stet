@@ -52,6 +52,7 @@ view Buttons() {
     <button disabled={@game.loose().is_empty()} on.click={session.let_go()}>
       <Icon name={icons.delete}/>"Let go"
     </button>
+    <button on.click={session.take_hint()}><Icon name={icons.lightbulb}/>"Hint"</button>
     <button class="primary" disabled={@game.draft is not :ready(_)} on.click={session.bind()}>
       <Icon name={icons.corner_down_left}/>"Bind"
     </button>

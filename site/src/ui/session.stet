@@ -1,4 +1,5 @@
 // The game that's being played and its scene. Each function here keeps the two in step.
+import widgets/dialog
 import widgets/toasts
 import ../rules/floods { Verdict }
 import ../rules/game { Game }
@@ -64,6 +65,11 @@ pub fn let_go() { keep_loose(max(0, @game.loose().size - 1)) }
 pub fn trim_more() { set_trim(@game.shed() + 1) }
 pub fn trim_less() { set_trim(@game.trim - 1) }
 
+pub fn take_hint() {
+  @game.take_hint()
+  release_dropped_stones()
+}
+
 fn keep_loose(count: Size) {
   @game.keep_loose(count)
   release_dropped_stones()
@@ -79,11 +85,28 @@ fn set_trim(trim: Int) {
   @complaint = none
 }
 
-pub fn bind() {
+pub action bind() {
+  skip if running
+
   :ready(move) = copy @game.draft else return
+  if @game.is_dead_end(move) {
+    is_sure = await dialog.confirm(
+      "Bind a dead end?",
+      detail: "No words lead from {move.word} to hatching.",
+      accept: "Bind it anyway",
+      decline: "Keep building",
+      is_destructive: true,
+    )
+    if not is_sure { return }
+  }
+
+  cement(move.shed)
+}
+
+fn cement(shed: Int) {
   length = @game.larva.length()
   verdict = @game.bind()
-  @scene.masonry.shed(move.shed)
+  @scene.masonry.shed(shed)
   @scene.drift.scatter()
   @complaint = none
   if @game.larva.length() > length {
@@ -94,6 +117,8 @@ pub fn bind() {
 }
 
 task bring_floods {
+  run while not bind.running
+
   loop {
     await sleep(clock_tick)
     if @game.pass_time(clock_tick.ms()) is some(verdict) { show_flood(verdict) }
