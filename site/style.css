@@ -39,3 +39,8 @@ canvas {
 .toasts, .toast { pointer-events: none }
 .toast { padding: 8px 16px; border: 0; background: #fbf1d8; color: #3d2c18; font-weight: 600 }
 .toast button { display: none }
+
+dialog { background: #0d2a33; color: #dcebe6 }
+dialog:not(.confirm) { width: min(100% - 20px, 620px); max-width: none }
+dialog h2 { color: #fbf1d8; font-size: 1.5rem }
+dialog p b { color: #f5d283 }

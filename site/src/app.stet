@@ -1,14 +1,22 @@
+// The Caddis Case: a word game in which the word is a larva's home.
 import widgets/dialog
 import widgets/toasts
 import ./ui/commands
 import ./ui/controls { Controls }
 import ./ui/gauges { Gauges }
+import ./ui/help { Help }
+import ./ui/session
 import ./ui/stream_view { StreamView }
+import ./ui/title { Title }
 
 view Page() {
   <main class="dark" on.keydown={commands.press(event)}>
-    <div class="scene"><StreamView/><Gauges/></div>
-    <Controls/>
+    <div class="scene">
+      <StreamView/>
+      if session.phase == :title { <Title/> } else { <Gauges/> }
+    </div>
+    if session.phase != :title { <Controls/> }
+    if session.phase == :paused { <Help/> }
     <dialog.ConfirmDialog/>
     <toasts.ToastList/>
   </main>

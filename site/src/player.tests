@@ -2,10 +2,12 @@
 import test_tabs { BrowserTab, becomes_true, css, open_tab, role }
 
 // A small window and few frames make a long game quick to paint.
-pub fn start_game() -> BrowserTab {
+pub fn start_game(water: Str = "Brook") -> BrowserTab {
   tab = open_tab("/")
   tab.resize(390, 700)
   tab.set_frame_rate(4)
+  tab.click(css("label", showing: water))
+  tab.click("Begin")
   tab
 }
 

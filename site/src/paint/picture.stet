@@ -32,10 +32,11 @@ fn paint_moored_case(pen: Pen, scene: Scene, game: Game) {
 
 fn paint_gravel(pen: Pen, scene: Scene, game: Game) {
   for slot, stone in scene.drift.stones {
+    if stone.age == 0.0 { continue }
     at = stone.position(scene.stage)
 
     // Freshly stirred gravel swells into view.
-    size = scene.stage.gravel_radius() * min(1.0, 0.05 + stone.age * 3.5)
+    size = scene.stage.gravel_radius() * min(1.0, stone.age * 3.5)
     tilt = (stone.age * 0.7 + F64(stone.shape)).sin() * 0.22
     letter = game.larva.stream.letter(slot)
     if game.hinted_letters().get(0) == letter { paint_halo(pen, at, size, scene.current.seconds) }

@@ -2,7 +2,6 @@
 import math { pi }
 import ../rules/floods { Verdict }
 import ../rules/game { Game }
-import ../rules/stream { Slot }
 import ./current { Current }
 import ./drift { Drift }
 import ./masonry { Masonry }
@@ -27,13 +26,12 @@ pub fn Scene.new(game: Game, stage: Stage, seed: Int) -> Scene {
   Scene { stage, drift: Drift(seed), masonry: Masonry(game, stage) }
 }
 
-// Returns the slots whose stones have drifted away.
-pub fn Scene.advance(edit self, seconds: F64, game: Game) -> List<Slot> {
+// The gravel is moved separately, since it stands still during a pause and the scenery doesn't.
+pub fn Scene.advance(edit self, seconds: F64, game: Game) {
   if edit @flood is some(flood) { flood.age += seconds }
   if (@flood?.age else 0.0) >= flood_seconds { @flood = none }
   @current.advance(seconds, @wanted_surge(game))
   @masonry.advance(seconds, game, @stage)
-  @drift.advance(seconds * @current.speed())
 }
 
 fn Scene.wanted_surge(self, game: Game) -> F64 {

@@ -2,7 +2,7 @@
 import widgets/shortcuts { Command }
 import ./session
 
-pub type Action = bind | let_go | trim | untrim | hint
+pub type Action = bind | let_go | trim | untrim | hint | pause
 
 pub const key_commands: List<Command<Action>> = [
   Command { id: :bind, label: "Bind the word", keys: "enter" },
@@ -10,11 +10,14 @@ pub const key_commands: List<Command<Action>> = [
   Command { id: :trim, label: "Trim more of the tail", keys: "right" },
   Command { id: :untrim, label: "Trim less", keys: "left" },
   Command { id: :hint, label: "Show a hint", keys: "?" },
+  Command { id: :pause, label: "Pause", keys: "escape" },
 ]
 
 var listener = shortcuts.Listener()
 
 pub fn press(event: KeyEvent) {
+  if session.phase != :playing { return }
+
   if @listener.press(event, key_commands) is some(chosen) {
     run(chosen)
   } else if letter_of(event) is some(letter) {
@@ -43,5 +46,6 @@ fn run(chosen: Action) {
     :trim => session.trim_more()
     :untrim => session.trim_less()
     :hint => session.take_hint()
+    :pause => session.pause()
   }
 }

@@ -39,7 +39,9 @@ p { display: flex; grid-column: 1 / -1; gap: 5px; align-items: center; margin: 0
 .anchors, .anchors span { display: flex; gap: 2px }
 .lost { opacity: 0.22 }
 
-.score { padding-block: 5px; text-align: center }
+.middle { display: flex; gap: 5px }
+.middle button { width: 42px; height: auto; min-height: 36px; padding: 0; border: 0 }
+.score { padding-block: 5px; white-space: nowrap }
 .score b { color: #f5d283; font: bold 1.5em var(--font-heading) }
 
 @media (max-width: 620px), (max-height: 480px) {
@@ -50,5 +52,6 @@ p { display: flex; grid-column: 1 / -1; gap: 5px; align-items: center; margin: 0
 
 @media (max-width: 620px) {
   header { grid-template-columns: minmax(0, 1fr) minmax(0, 1fr) }
-  .score { grid-area: 2 / 1; justify-self: start }
+  .middle { grid-area: 2 / 1 / 3 / 3 }
+  .score { margin-right: auto }
 }

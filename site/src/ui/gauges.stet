@@ -2,12 +2,22 @@
 import icons { Icon }
 import ../rules/floods { Floods, anchor_count }
 import ../rules/growth { Instar, full_growth }
+import ./commands { leave_enter_to_button }
 import ./session
 
 pub view Gauges() {
   <header>
     <GrowthGauge/>
-    <div class="panel score"><b>{session.game.score()}</b>" points"</div>
+    <div
+      class="middle"
+      on.mousedown={event.prevent_default()}
+      on.keydown={leave_enter_to_button(event)}
+    >
+      <div class="panel score"><b>{session.game.score()}</b>" points"</div>
+      <button class="panel" aria-label="Pause and help" on.click={session.pause()}>
+        <Icon name={icons.pause}/>
+      </button>
+    </div>
     <FloodGauge/>
   </header>
 }

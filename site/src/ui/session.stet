@@ -1,7 +1,7 @@
 // The game that's being played and its scene. Each function here keeps the two in step.
 import widgets/dialog
 import widgets/toasts
-import ../rules/floods { Verdict }
+import ../rules/floods { Verdict, Water }
 import ../rules/game { Game }
 import ../rules/stream { Slot }
 import ../scene/masonry { Piece }
@@ -11,14 +11,23 @@ import ../scene/stage { Stage }
 import ../words/english { built_in_words }
 
 const first_word = "SCAR"
+const later_words = ["SCAR", "MIST", "SPIN", "FLOW", "LAKE", "DART", "SHOE", "STEM", "RAIN", "TIDE"]
 const clock_tick = 250ms
 const news_time = 3500ms
 
+pub type Phase = title | playing | paused
+
+pub var phase = Phase.title
 pub var game = Game(built_in_words(), first_word, :brook, new_seed())
 pub var scene = Scene(@game, Stage {}, new_seed())
 
 // Why the player's last step did nothing.
 pub var complaint: Text? = none
+
+var has_played = false
+
+// The stream and the floods also wait while the player is being asked about a dead end.
+live is_running = @phase == :playing and not bind.running
 
 pub live letters_in_view =
   @scene.drift.in_view().map(slot => "{Char(@game.larva.stream.letter(slot))}").sorted().join(" ")
@@ -28,7 +37,43 @@ fn new_seed() -> Int { Random.below(1_000_000_000) }
 pub fn resize(stage: Stage) { @scene.stage = stage }
 
 pub fn advance(seconds: F64) {
-  for slot in @scene.advance(seconds, @game) { @game.restock(slot) }
+  @scene.advance(seconds, @game)
+  if not @is_running { return }
+  for slot in @scene.drift.advance(seconds * @scene.current.speed()) { @game.restock(slot) }
+}
+
+pub fn start(water: Water) {
+  word = if @has_played { later_words[Random.below(later_words.size)] } else { first_word }
+  set_up(word, water)
+  @has_played = true
+  resume()
+}
+
+pub fn show_title() {
+  set_up(first_word, @game.floods.water)
+  @phase = :title
+}
+
+fn set_up(word: Str, water: Water) {
+  @game = Game(@game.larva.vocabulary, word, water, new_seed())
+  @scene = Scene { ..Scene(@game, @scene.stage, new_seed()), current: @scene.current }
+  @complaint = none
+}
+
+pub fn pause() {
+  if @is_running { @phase = :paused }
+}
+
+pub fn resume() {
+  @phase = :playing
+  Window.focus("stream")
+}
+
+task pause_when_away {
+  loop {
+    await Window.wait_for(["blur", "visibilitychange"])
+    pause()
+  }
 }
 
 fn catch_stone(slot: Slot) {
@@ -117,7 +162,7 @@ fn cement(shed: Int) {
 }
 
 task bring_floods {
-  run while not bind.running
+  run while @is_running
 
   loop {
     await sleep(clock_tick)

@@ -1,0 +1,58 @@
+import test_tabs { css, open_tab, wait }
+import ./player { advice_in, build, catch_letters, letters_in, start_game }
+
+with test_tabs
+
+test "nothing happens behind the title" {
+  tab = open_tab("/")
+  tab.set_frame_rate(4)
+  tab.press("e")
+  wait(5s)
+  tab.press("enter")
+  expect tab.is_visible("Flood in 60 s") and tab.is_disabled("Let go")
+}
+
+test "a pause holds the flood, the stream and the loose stones" {
+  set_time_limit(120s)
+  tab = start_game()
+  catch_letters(tab, "E")
+  way = each("key", "button", "other tab")
+  match way {
+    "key" => tab.press("escape")
+    "button" => tab.click("Pause and help")
+    else => {
+      tab.hide()
+      wait(5m)
+      tab.show()
+    }
+  }
+
+  letters = tab.attribute(css("canvas"), "aria-label")
+  tab.press("backspace")
+  wait(5s)
+  tab.click("Resume")
+  expect tab.is_visible("Flood in 60 s") and tab.attribute(css("canvas"), "aria-label") == letters
+  tab.press("enter")
+  wait(2s)
+  expect tab.is_visible("Flood in 58 s") and advice_in(tab).contains("turn SCARE into")
+}
+
+test "giving up leaves nothing behind for the next game" {
+  tab = start_game()
+  build(tab, "E")
+  catch_letters(tab, letters_in(tab)[..1])
+  tab.press("escape")
+  tab.click("Give up")
+  tab.click("Begin")
+  expect tab.texts(css(".score")) == ["0 points"] and tab.is_disabled("Let go")
+}
+
+test "the pool counts cases in place of seconds" {
+  tab = start_game(water: "Pool")
+  wait(3s)
+  expect tab.is_visible("Flood in 2 cases")
+  build(tab, "E")
+  expect tab.is_visible("Flood in 1 case")
+  build(tab, "A")
+  expect tab.is_visible("Too light! The flood tore an anchor loose.")
+}

@@ -1,0 +1,38 @@
+// The pause screen, which has the whole of the rules.
+import widgets/dialog
+import widgets/shortcuts
+import ../rules/floods { anchor_count }
+import ../rules/game { points_per_anchor }
+import ./commands { key_commands }
+import ./session
+
+pub view Help() {
+  <dialog.Dialog aria-label="Paused" on.close={session.resume()}>
+    <h2>"Paused"</h2>
+    <div class="row">
+      <button class="primary" autofocus on.click={session.resume()}>"Resume"</button>
+      <button on.click={session.show_title()}>"Give up"</button>
+    </div>
+    <p>
+      <b>"Building. "</b>
+      "Tap a drifting stone, or type its letter, to add it at the mouth. The tail is trimmed as far "
+      "as it must be. Tap a stone in the case to trim more, or a loose one to let it go."
+    </p>
+    <p>
+      <b>"Growing. "</b>
+      "Each stone that you bind into a new word brings hatching nearer. Each molt calls for a "
+      "longer word."
+    </p>
+    <p>
+      <b>"Floods. "</b>
+      "A stone's dots show its weight, and only bound stones count. A case that's too light loses "
+      "one of its {anchor_count} anchors."
+    </p>
+    <p>
+      <b>"Points. "</b>
+      "A new word scores its weight times the letters that it kept, unless you took a hint. At "
+      "hatching, each anchor adds {points_per_anchor}."
+    </p>
+    <shortcuts.Sheet class="wide-only" commands={key_commands}/>
+  </dialog.Dialog>
+}
