@@ -5,6 +5,7 @@ import ./ui/commands
 import ./ui/controls { Controls }
 import ./ui/gauges { Gauges }
 import ./ui/help { Help }
+import ./ui/results { Results }
 import ./ui/session
 import ./ui/stream_view { StreamView }
 import ./ui/title { Title }
@@ -17,6 +18,9 @@ view Page() {
     </div>
     if session.phase != :title { <Controls/> }
     if session.phase == :paused { <Help/> }
+    if session.phase == :results and session.game.ending() is some(ending) {
+      <Results ending={ending}/>
+    }
     <dialog.ConfirmDialog/>
     <toasts.ToastList/>
   </main>

@@ -11,8 +11,11 @@ const silk = "rgb(245 255 250 / 0.85)"
 
 pub fn paint_case(pen: Pen, masonry: Masonry, row: Row, game: Game, seconds: F64) {
   placed(pen, row.tail, row.pitch, 0.0, () => {
-    paint_body(pen, masonry.span, seconds)
-    paint_head(pen, masonry.span, seconds)
+    if game.ending() != :hatched {
+      paint_body(pen, masonry.span, seconds)
+      paint_head(pen, masonry.span, seconds)
+    }
+
     paint_tube(pen, masonry.tube_length)
   })
 

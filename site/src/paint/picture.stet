@@ -5,6 +5,7 @@ import ../scene/point { Point }
 import ../scene/scene { Scene }
 import ./brush { Pen, faded, oval, placed }
 import ./case { paint_anchors, paint_case, paint_shadow }
+import ./hatching { paint_hatching }
 import ./stones { paint_stone }
 import ./storm { paint_storm }
 import ./water { paint_water }
@@ -12,17 +13,29 @@ import ./water { paint_water }
 pub fn paint_picture(pen: Pen, scene: Scene, game: Game) {
   paint_water(pen, scene.stage, scene.current)
   paint_storm(pen, scene.stage, scene.current)
-  paint_gravel(pen, scene, game)
+  faded(pen, 1.0 - scene.seconds_since_ending * 3.0, () => paint_gravel(pen, scene, game))
   paint_moored_case(pen, scene, game)
+  if game.ending() == :hatched {
+    mouth = scene.masonry.row(scene.stage).along(scene.masonry.span + 0.5)
+    paint_hatching(pen, scene.stage, mouth, scene.seconds_since_ending)
+  }
 }
 
-// A flood lifts the whole case, and rocks it about its middle.
+// A flood lifts the whole case, and rocks it about its middle. With no anchor left, it tumbles
+// away.
 fn paint_moored_case(pen: Pen, scene: Scene, game: Game) {
   row = scene.masonry.row(scene.stage)
   middle = row.along(scene.masonry.span / 2.0)
+  swept = if game.ending() == :swept_away {
+    min(scene.seconds_since_ending / 2.0, 2.0).powi(2)
+  } else {
+    0.0
+  }
+
   shift = Point(-0.5, -0.8) * (row.pitch * scene.lift())
-  rocking = (scene.current.seconds * 9.0).sin() * 0.07 * scene.lift()
-  faded(pen, 1.0 - scene.lift(), () => paint_shadow(pen, scene.masonry, row))
+    - Point(scene.stage.width, scene.stage.depth() / 2.0) * swept
+  rocking = (scene.current.seconds * 9.0).sin() * 0.07 * scene.lift() - swept * 1.5
+  faded(pen, 1.0 - scene.lift() - swept, () => paint_shadow(pen, scene.masonry, row))
   paint_anchors(pen, scene.masonry, row, game.floods.anchors, shift)
   placed(pen, middle + shift, 1.0, rocking, () => {
     pen.translate(-middle.x, -middle.y)

@@ -20,6 +20,7 @@ pub data Scene {
   masonry: Masonry,
   current: Current = Current {},
   flood: Flood? = none,
+  seconds_since_ending: F64 = 0.0,
 }
 
 pub fn Scene.new(game: Game, stage: Stage, seed: Int) -> Scene {
@@ -28,8 +29,9 @@ pub fn Scene.new(game: Game, stage: Stage, seed: Int) -> Scene {
 
 // The gravel is moved separately, since it stands still during a pause and the scenery doesn't.
 pub fn Scene.advance(edit self, seconds: F64, game: Game) {
+  if game.is_over() { @seconds_since_ending += seconds }
   if edit @flood is some(flood) { flood.age += seconds }
-  if (@flood?.age else 0.0) >= flood_seconds { @flood = none }
+  if (@flood?.age else 0.0) >= flood_seconds or game.ending() == :hatched { @flood = none }
   @current.advance(seconds, @wanted_surge(game))
   @masonry.advance(seconds, game, @stage)
 }

@@ -1,5 +1,5 @@
 // The sentence under the stream, which says where the player stands.
-import ../rules/game { Game }
+import ../rules/game { Ending, Game }
 import ../rules/joining { Move }
 import ../rules/mineral { weight_of }
 
@@ -9,6 +9,10 @@ pub data Advice { mood: Mood, text: Text }
 pub fn Advice.new(mood: Mood, text: Str) -> Advice { Advice { mood, text } }
 
 pub fn advise(game: Game) -> Advice {
+  if game.ending() is some(ending) {
+    return Advice(if ending == :hatched { :good } else { :bad }, epitaph(game, ending))
+  }
+
   if game.hint() is some(move) and not game.hinted_letters().is_empty() {
     return Advice(:calm, "Try {move.word}. Catch the glowing {game.hinted_letters()[..1]} next.")
   }
@@ -43,4 +47,13 @@ fn advise_binding(game: Game, move: Move) -> Advice {
   }
 
   Advice(:good, "{weighs} and scores {game.points_for(move)}. Bind it, or keep catching.")
+}
+
+pub fn epitaph(game: Game, ending: Ending) -> Text {
+  match ending {
+    :hatched => "A caddisfly takes wing, and leaves {game.word()} on the stream bed."
+    :swept_away =>
+      "{game.word()} weighed {game.weight()}, and the flood demanded {game.floods.demand - 1}."
+    :walled_in => "No word of {game.larva.length()} or more letters carries on from {game.word()}."
+  }
 }

@@ -16,7 +16,7 @@ pub const key_commands: List<Command<Action>> = [
 var listener = shortcuts.Listener()
 
 pub fn press(event: KeyEvent) {
-  if session.phase != :playing { return }
+  if not session.is_running { return }
 
   if @listener.press(event, key_commands) is some(chosen) {
     run(chosen)

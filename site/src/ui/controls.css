@@ -35,6 +35,7 @@ li { margin: 0 }
 b { color: #fbf1d8; font: bold 1.2em var(--font-heading); letter-spacing: 0.04em }
 
 .buttons { display: flex; gap: 8px; justify-content: center; width: 100% }
+.buttons.finished { visibility: hidden }
 button { min-height: 44px; padding-inline: 16px; font-size: 0.95rem; touch-action: manipulation }
 button.primary { padding-inline: 34px; font-weight: 700 }
 

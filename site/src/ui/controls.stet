@@ -16,7 +16,7 @@ pub view Controls() {
   <footer>
     <div class="guidance">
       <p role="status" class="mood-{@shown.mood.name}">{@shown.text}</p>
-      if session.game.draft == :bare { <Openings/> }
+      if session.game.draft == :bare and not session.game.is_over() { <Openings/> }
     </div>
     <Buttons/>
   </footer>
@@ -37,6 +37,7 @@ view Buttons() {
 
   <div
     class="buttons"
+    class.finished={@game.is_over()}
     on.mousedown={event.prevent_default()}
     on.keydown={leave_enter_to_button(event)}
   >

@@ -15,7 +15,7 @@ const later_words = ["SCAR", "MIST", "SPIN", "FLOW", "LAKE", "DART", "SHOE", "ST
 const clock_tick = 250ms
 const news_time = 3500ms
 
-pub type Phase = title | playing | paused
+pub type Phase = title | playing | paused | results
 
 pub var phase = Phase.title
 pub var game = Game(built_in_words(), first_word, :brook, new_seed())
@@ -27,7 +27,7 @@ pub var complaint: Text? = none
 var has_played = false
 
 // The stream and the floods also wait while the player is being asked about a dead end.
-live is_running = @phase == :playing and not bind.running
+pub live is_running = @phase == :playing and not @game.is_over() and not bind.running
 
 pub live letters_in_view =
   @scene.drift.in_view().map(slot => "{Char(@game.larva.stream.letter(slot))}").sorted().join(" ")
@@ -69,6 +69,14 @@ pub fn resume() {
   Window.focus("stream")
 }
 
+// The results wait until the ending has played out in the stream.
+task show_results {
+  run while @phase == :playing and @game.is_over()
+
+  await sleep(if @game.ending() == :hatched { 5s } else { 2500ms })
+  @phase = :results
+}
+
 task pause_when_away {
   loop {
     await Window.wait_for(["blur", "visibilitychange"])
@@ -97,6 +105,7 @@ pub fn catch_letter(letter: u8) {
 
 // A touch catches a drifting stone, lets go of a loose one, or trims or restores one of the case's.
 pub fn touch(point: Point) {
+  if not @is_running { return }
   if @scene.drift.stone_at(point, @scene.stage) is some(slot) { return catch_stone(slot) }
   index = @scene.masonry.piece_at(point, @scene.stage) else return
   if index >= @game.word().size {

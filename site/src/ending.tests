@@ -1,0 +1,43 @@
+import test_tabs { becomes_true, css, role, wait }
+import ./player { advice_in, build, follow_hint, start_game }
+
+with test_tabs
+
+test "following the hints leads to hatching, and the story has every case" {
+  set_time_limit(300s)
+  tab = start_game(water: "Pool")
+  var words: List<Text> = ["SCAR"]
+  while not tab.is_visible("0 stones to hatching") { words.push(follow_hint(tab)) }
+
+  expect becomes_true(10s, () => tab.is_visible("You hatched!"))
+  expect tab.texts(css(".total")) == ["150 points, with 150 for anchors"]
+  expect tab.texts(css(".lineage li")).map(text => text.replace(" ", "")) == words
+  tab.click("Copy the story")
+  expect tab.copied() == "The Caddis Case (Pool, 150 points): You hatched!\n{words.join(" → ")}"
+}
+
+test "binding a dead end walls the larva in, and the next game starts afresh" {
+  tab = start_game()
+  build(tab, "F")
+  tab.click("Bind it anyway")
+  expect advice_in(tab) == "No word of 3 or more letters carries on from SCARF."
+
+  // Escape doesn't pause a game that's over.
+  tab.press("escape")
+  wait(3s)
+  expect tab.is_visible(role(:heading, "Walled in")) and tab.texts(css(".total")) == ["32 points"]
+  expect tab.texts(css(".kept")) == ["S", "C", "A", "R"]
+  tab.click("Play again")
+  expect tab.texts(css(".score")) == ["0 points"] and tab.is_visible("48 stones to hatching")
+}
+
+test "a larva that never builds is swept away by the third flood" {
+  set_time_limit(120s)
+  tab = start_game(water: "Torrent")
+  tab.set_frame_rate(1)
+  wait(89s)
+  expect tab.name_of(css(".anchors")) == "1 anchor"
+  wait(6s)
+  expect tab.is_visible(role(:heading, "Swept away"))
+  expect tab.has_text(css(".results"), "SCAR weighed 5, and the flood demanded 8.")
+}
