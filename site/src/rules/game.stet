@@ -1,16 +1,19 @@
 // One life, from the first case to its ending. This adds floods, hints and a score to the larva.
 import random { Rng }
 import ../words/vocabulary { Vocabulary }
+import ./dealer { Dealer }
 import ./draft { Draft, read_draft }
 import ./floods { Floods, Verdict, Water }
 import ./growth { full_growth }
 import ./joining { Move, least_kept }
 import ./larva { Larva }
 import ./mineral { weight_of }
-import ./planner { Life, next_letter }
+import ./planner { Life }
 import ./stream { Slot, stone_count }
+import ./tube { Letter }
 
 pub const points_per_anchor = 50
+const rarest_letter: Letter = 'Q'
 
 pub type Ending = hatched | swept_away | walled_in
 
@@ -23,6 +26,7 @@ pub type Game {
   // How many letters the player has asked to shed.
   pub readonly trim: Int = 0,
   case_points: Int = 0,
+  dealer: Dealer,
   rng: Rng,
 }
 
@@ -30,7 +34,7 @@ pub fn Game.new(vocabulary: Vocabulary, word: Str, water: Water, seed: Int) -> G
   var rng = random.new(seed)
   floods = Floods(water)
   proposed = Life([Move { shed: 0, word }]).propose(vocabulary, floods.demand, edit rng)
-  var game = Game { larva: Larva(vocabulary, word, proposed), floods, rng }
+  var game = Game { larva: Larva(vocabulary, word, proposed), floods, dealer: Dealer(seed), rng }
   game.stir()
   game
 }
@@ -114,7 +118,9 @@ pub fn Game.take_hint(edit self) {
 }
 
 pub fn Game.restock(edit self, slot: Slot) {
-  letter = next_letter(@larva, edit @rng)
+  // A letter that was dealt to a promised slot would never be seen, and would miss its turn.
+  if slot < @larva.stream.promised.size { return }
+  letter = @dealer.deal(@larva)
   @larva.restock(slot, letter)
 }
 
@@ -143,6 +149,9 @@ pub fn Game.pass_time(edit self, milliseconds: Int) -> Verdict? {
 
 fn Game.reread(edit self) { @draft = read_draft(@larva, @trim) }
 
+// Deals every stone afresh. The old letters are wiped out first, or the dealer would count on
+// common ones that were about to go, and leave them out.
 fn Game.stir(edit self) {
+  for slot in 0..stone_count { @larva.restock(slot, rarest_letter) }
   for slot in 0..stone_count { @restock(slot) }
 }

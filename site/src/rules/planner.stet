@@ -1,15 +1,10 @@
 // Looks ahead through the vocabulary, to choose what the stream should offer and to foresee dead
-// ends. None of the game's rules depends on this file being right.
+// ends. None of the brief's rules depends on this file being right.
 import random { Rng }
 import ../words/vocabulary { Vocabulary }
 import ./growth { full_growth, instar_at }
 import ./joining { Move, least_kept }
-import ./larva { Larva }
 import ./mineral { weight_of }
-import ./tube { Letter }
-
-// The share of new stones that are chosen because some word needs them.
-const helpful_share = 0.75
 
 // Every legal move from `case` whose added letters begin with `loose`, from the least shed to the
 // most.
@@ -74,24 +69,4 @@ pub fn Life.propose(self, vocabulary: Vocabulary, weight: Int, edit rng: Rng) ->
     )
   )
   moves.first_where(move => @can_hatch_after(move, vocabulary))
-}
-
-// Chooses the letter for a new stone. Most often it's one that the water lacks and that a word
-// needs, so that the player's own idea gets its letters too, and not only the promised word.
-pub fn next_letter(larva: Larva, edit rng: Rng) -> Letter {
-  if rng.chance(helpful_share) and rng.choice(missing_letters(larva)) is some(letter) {
-    return letter
-  }
-
-  word = larva.vocabulary.words[rng.below(larva.vocabulary.words.size)]
-  Letter(word[rng.below(word.size)])
-}
-
-// For each word that could still be finished, the first letter that it would have to wait for.
-fn missing_letters(larva: Larva) -> List<Letter> {
-  (case, loose) = (larva.tube.word(), larva.tube.loose)
-  moves_from(larva.vocabulary, case, loose, larva.length()).filter_map(move => {
-    needed = move.added_to(case).bytes[loose.size..]
-    Letter(try needed.first_where(letter => not larva.stream.has(Letter(letter))))
-  })
 }

@@ -47,8 +47,3 @@ test "the proposal is heavy enough, and leads on" (seed: u8) {
   expect weight_of(move.word) >= 9
   expect not moves_from(all_words, move.word, "", 4).is_empty()
 }
-
-test "the stream favors letters that a word is waiting for" {
-  larva = Larva(Vocabulary(["CARE", "CARP", "CARVE"]), "SCAR", Move { shed: 1, word: "CARE" })
-  expect missing_letters(larva) == ['P', 'V']
-}
