@@ -41,3 +41,18 @@ test "a larva that never builds is swept away by the third flood" {
   expect tab.is_visible(role(:heading, "Swept away"))
   expect tab.has_text(css(".results"), "SCAR weighed 5, and the flood demanded 8.")
 }
+
+test "the best score is kept for its own water, and a lower one doesn't replace it" {
+  tab = start_game()
+  for letters in ["F", "KS"] {
+    // SCARF scores 32, and ARKS scores 12.
+    build(tab, letters)
+    tab.click("Bind it anyway")
+    wait(3s)
+    expect tab.is_visible("Your best in the brook is 32.")
+    tab.reload()
+    expect tab.texts(css(".best")) == ["Best: 32"]
+    expect tab.has_text(css("label", showing: "Brook"), "Best: 32")
+    tab.click("Begin")
+  }
+}

@@ -3,6 +3,7 @@ import widgets/dialog
 import ../rules/game { Ending, Game, points_per_anchor }
 import ./advice { epitaph }
 import ./lineage { Lineage }
+import ./records { best_score }
 import ./session
 
 table headline(ending: Ending) -> Str {
@@ -38,6 +39,7 @@ pub view Results(ending: Ending) {
           ", with {@game.floods.anchors * points_per_anchor} for anchors"
         }
       </p>
+      <p>"Your best in the {@game.floods.water.name} is {best_score(@game.floods.water)}."</p>
       <div class="row">
         <button class="primary" autofocus on.click={session.start(@game.floods.water)}>
           "Play again"

@@ -9,6 +9,7 @@ import ../scene/point { Point }
 import ../scene/scene { Flood, Scene }
 import ../scene/stage { Stage }
 import ../words/english { built_in_words }
+import ./records
 
 const first_word = "SCAR"
 const later_words = ["SCAR", "MIST", "SPIN", "FLOW", "LAKE", "DART", "SHOE", "STEM", "RAIN", "TIDE"]
@@ -73,6 +74,7 @@ pub fn resume() {
 task show_results {
   run while @phase == :playing and @game.is_over()
 
+  records.note_score(@game.floods.water, @game.score())
   await sleep(if @game.ending() == :hatched { 5s } else { 2500ms })
   @phase = :results
 }

@@ -56,6 +56,7 @@ b { color: #f5d283 }
 .waters label:has(:checked) { border-color: #f5d283; background: rgb(245 210 131 / 0.12) }
 .waters label:has(:focus-visible) { outline: 2px solid white; outline-offset: 2px }
 .waters small { max-width: 8.5em; color: #b9d8d2; font-size: 0.8em; line-height: 1.25 }
+.waters small.best { color: #fbf1d8; font-weight: 700 }
 
 button { justify-self: center; min-height: 44px; padding-inline: 56px; font-size: 1.1em; font-weight: 700 }
 

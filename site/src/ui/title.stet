@@ -2,6 +2,7 @@
 import ../rules/floods { Water }
 import ../rules/joining { Move }
 import ./lineage { Lineage }
+import ./records { best_score }
 import ./session
 
 const example: List<Move> = [
@@ -43,6 +44,7 @@ pub view Title() {
             />
             <b>{water.title}</b>
             <small>{describe(water)}</small>
+            if best_score(water) > 0 { <small class="best">"Best: {best_score(water)}"</small> }
           </label>
         }
       </div>
