@@ -1,4 +1,5 @@
 import test_tabs { css, open_tab, wait }
+import ./player { start_game }
 
 with test_tabs
 
@@ -11,4 +12,13 @@ test "the stream fills the window, and is painted again when that's resized" {
     expect water.a == 255 and water.g > water.r + 40
     expect not tab.overflows_horizontally(css("html"))
   }
+}
+
+test "muting lasts through a reload" {
+  tab = start_game()
+  tab.click("Mute")
+  tab.reload()
+  tab.click("Begin")
+  tab.click("Unmute")
+  expect tab.is_visible("Mute")
 }

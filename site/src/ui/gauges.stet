@@ -4,6 +4,7 @@ import ../rules/floods { Floods, anchor_count }
 import ../rules/growth { Instar, full_growth }
 import ./commands { leave_enter_to_button }
 import ./session
+import ./sounds
 
 pub view Gauges() {
   <header>
@@ -14,6 +15,13 @@ pub view Gauges() {
       on.keydown={leave_enter_to_button(event)}
     >
       <div class="panel score"><b>{session.game.score()}</b>" points"</div>
+      <button
+        class="panel"
+        aria-label={if sounds.is_on { "Mute" } else { "Unmute" }}
+        on.click={sounds.toggle()}
+      >
+        <Icon name={if sounds.is_on { icons.volume_2 } else { icons.volume_x }}/>
+      </button>
       <button class="panel" aria-label="Pause and help" on.click={session.pause()}>
         <Icon name={icons.pause}/>
       </button>

@@ -10,6 +10,7 @@ import ../scene/scene { Flood, Scene }
 import ../scene/stage { Stage }
 import ../words/english { built_in_words }
 import ./records
+import ./sounds
 
 const first_word = "SCAR"
 const later_words = ["SCAR", "MIST", "SPIN", "FLOW", "LAKE", "DART", "SHOE", "STEM", "RAIN", "TIDE"]
@@ -75,7 +76,9 @@ task show_results {
   run while @phase == :playing and @game.is_over()
 
   records.note_score(@game.floods.water, @game.score())
-  await sleep(if @game.ending() == :hatched { 5s } else { 2500ms })
+  has_hatched = @game.ending() == :hatched
+  sounds.play(if has_hatched { :hatched } else { :lost })
+  await sleep(if has_hatched { 5s } else { 2500ms })
   @phase = :results
 }
 
@@ -95,6 +98,7 @@ fn catch_stone(slot: Slot) {
   stone = @scene.drift.stones[slot]
   @scene.masonry.pieces.push(Piece { letter, shape: stone.shape, at: stone.position(@scene.stage) })
   @scene.drift.send_upstream(slot)
+  sounds.play(:caught(@game.loose().size))
   @complaint = none
 }
 
@@ -164,6 +168,7 @@ fn cement(shed: Int) {
   verdict = @game.bind()
   @scene.masonry.shed(shed)
   @scene.drift.scatter()
+  sounds.play(:bound)
   @complaint = none
   if @game.larva.length() > length {
     announce("The larva has molted. Its cases now need {@game.larva.length()} letters.")
@@ -183,6 +188,7 @@ task bring_floods {
 
 fn show_flood(verdict: Verdict) {
   @scene.flood = Flood { verdict }
+  sounds.play(:flood)
   announce(match verdict {
     :held => "The case held against the flood."
     :torn => "Too light! The flood tore an anchor loose."
@@ -195,6 +201,7 @@ action complain(text: Text) {
   restart if running
 
   @complaint = text
+  sounds.play(:refused)
   await sleep(2s)
   @complaint = none
 }
