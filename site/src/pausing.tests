@@ -53,6 +53,8 @@ test "the pool counts cases in place of seconds" {
   expect tab.is_visible("Flood in 2 cases")
   build(tab, "E")
   expect tab.is_visible("Flood in 1 case")
-  build(tab, "A")
+  catch_letters(tab, "A")
+  expect advice_in(tab) == "AREA weighs 4. Binding it brings a flood that needs 6."
+  tab.press("enter")
   expect tab.is_visible("Too light! The flood tore an anchor loose.")
 }

@@ -45,6 +45,7 @@ fn paint_moored_case(pen: Pen, scene: Scene, game: Game) {
 
 fn paint_gravel(pen: Pen, scene: Scene, game: Game) {
   for slot, stone in scene.drift.stones {
+    // Gravel that hasn't begun to drift, as behind the title, isn't shown.
     if stone.age == 0.0 { continue }
     at = stone.position(scene.stage)
 

@@ -81,6 +81,12 @@ pub fn Game.is_dead_end(self, move: Move) -> Bool {
   not Life(@larva.tube.cases).can_hatch_after(move, @larva.vocabulary)
 }
 
+// Whether binding this move would itself bring a flood that it's too light for.
+pub fn Game.would_lose_anchor(self, move: Move) -> Bool {
+  brings_flood = not @floods.water.is_timed and @floods.wait == 1
+  brings_flood and weight_of(move.word) < @floods.demand and @larva.growth_after(move) < full_growth
+}
+
 // How many letters would fall off the tail, as the draft stands.
 pub fn Game.shed(self) -> Int {
   match @draft {

@@ -38,6 +38,10 @@ fn advise_binding(game: Game, move: Move) -> Advice {
   }
 
   weighs = "{move.word} weighs {weight_of(move.word)}"
+  if game.would_lose_anchor(move) {
+    return Advice(:bad, "{weighs}. Binding it brings a flood that needs {game.floods.demand}.")
+  }
+
   if game.larva.tube.has_been(move.word) {
     return Advice(:calm, "{weighs}. You've worn it before, so it gives no growth or points.")
   }
