@@ -1,0 +1,84 @@
+// These read the canvas itself, and play by touching it.
+import test_tabs { BrowserTab, css, wait }
+import ./player { advice_in, build, catch_letters, start_game }
+import ./rules/mineral { Mineral }
+
+with test_tabs
+
+// How far down the case lies, in the window that start_game opens.
+const case_level = 480.0
+
+fn mineral_at(tab: BrowserTab, x: F64, y: F64) -> Mineral? {
+  color = tab.color_at(css("canvas"), x, y)
+  if color.r > 200 and color.g > 180 and color.r > color.g { return :quartz }
+  if color.r > 130 and color.g < 100 and color.r > color.g * 2 { return :garnet }
+  if color.r > 60 and color.b > color.g + 30 { :slate } else { none }
+}
+
+// Where the left part of a stone is, clear of its letter, in a row that has `places` in all. On a
+// phone the row fills the width, along with 1.5 places for the head and 0.35 for each margin.
+fn stone_x(index: Int, places: Int) -> F64 {
+  390.0 * (F64(index) + 0.35 + 0.17) / (F64(places) + 2.2)
+}
+
+fn row_of(tab: BrowserTab, places: Int) -> Text {
+  wait(3s)
+  List
+    .filled_by(places, i => "{mineral_at(tab, stone_x(i, places), case_level)?.name else "-"}")
+    .join(" ")
+}
+
+fn touch(tab: BrowserTab, x: F64, y: F64) {
+  tab.finger_down(css("canvas"), x, y)
+  tab.finger_up()
+}
+
+test "the painted case follows the word, as stones are added, trimmed and shed" {
+  tab = start_game()
+  expect row_of(tab, 5) == "quartz slate quartz quartz -"
+  catch_letters(tab, "VE")
+  expect row_of(tab, 6) == "- slate quartz quartz garnet quartz"
+  tab.press("enter")
+  expect row_of(tab, 6) == "slate quartz quartz garnet quartz -"
+}
+
+test "touching the case trims it, restores it, and lets a loose stone go" {
+  tab = start_game()
+  catch_letters(tab, "E")
+  wait(1s)
+  touch(tab, stone_x(0, 5), case_level)
+  expect advice_in(tab).starts_with("CARE weighs")
+  touch(tab, stone_x(0, 5), case_level)
+  expect advice_in(tab).starts_with("SCARE weighs")
+  touch(tab, stone_x(4, 5), case_level)
+  expect tab.is_disabled("Let go")
+}
+
+fn touch_drifting(tab: BrowserTab, mineral: Mineral) {
+  for y in 150..400 by 20 {
+    for x in 40..360 by 20 {
+      if mineral_at(tab, F64(x), F64(y)) == mineral { return touch(tab, F64(x), F64(y)) }
+    }
+  }
+
+  panic("no such stone is in view")
+}
+
+test "the stone that's touched is the one that reaches the mouth" {
+  set_time_limit(120s)
+  tab = start_game()
+  wait(1s)
+  touch(tab, 5.0, 540.0)
+  expect tab.is_disabled("Let go")
+  touch_drifting(tab, :garnet)
+  wait(1s)
+  touch_drifting(tab, :slate)
+  expect row_of(tab, 6).ends_with("garnet slate")
+}
+
+test "random clicks and keys break nothing" {
+  set_time_limit(300s)
+  tab = start_game()
+  build(tab, "E")
+  tab.run_random_steps(60)
+}
