@@ -37,9 +37,7 @@ pub fn first_legal_move(case: Str, larva_length: Int, words: [Text]) -> Move? {
     every move: Move { not move.is_legal(case, larva_length, words) }
   }
 
-  for at, word in words {
-    invariant every move: Move { not move.is_legal(case, larva_length, words[..at]) }
-
+  for word in words {
     for shed in 0..case.size {
       invariant every move: Move {
         if move.word == word and move.shed < shed { not move.is_legal(case, larva_length, words) }

@@ -123,7 +123,6 @@ fn can_build_from_water(take larva: Larva) -> Bool {
   needed = copy larva.stream.promised
   larva.keep_loose(0)
   for slot in 0..needed.size {
-    invariant larva.promise == move and larva.stream.promised == needed
     invariant larva.tube.loose.bytes == needed.bytes[..slot]
 
     if not larva.catch_stone(slot) { return false }
