@@ -13,7 +13,7 @@ import ./records
 import ./sounds
 
 const first_word = "SCAR"
-const later_words = ["SCAR", "MIST", "SPIN", "FLOW", "LAKE", "DART", "WAVE", "STEM", "RAIN", "TIDE"]
+const later_words = ["SCAR", "MIST", "SPIN", "FLOW", "LAKE", "MOTH", "WAVE", "STEM", "RAIN", "TIDE"]
 const clock_tick = 250ms
 const news_time = 3500ms
 
