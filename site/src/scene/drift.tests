@@ -40,3 +40,13 @@ test "catching quickly doesn't push the stream ever further upstream" {
   for turn in 0..200 { drift.send_upstream(turn % 7) }
   expect drift.stones.all(stone => stone.across < 1.4)
 }
+
+test "a stone can be caught only while it's in view" {
+  var drift = Drift(1)
+  drift.send_upstream(0)
+  expect not drift.in_view().has(0)
+  _ = drift.advance(2.0)
+  expect drift.in_view().has(0)
+  drift.stones[0].across = -0.05
+  expect not drift.in_view().has(0)
+}
