@@ -12,6 +12,9 @@ pub table Instar | begins_at: Int | length: Int | title: Str {
 }
 
 pub fn instar_at(growth: Int) -> Instar {
+  // What's legal depends on this. The shortest word starts at 3 letters, and each molt adds one.
+  claim result.length == 3 + [3, 10, 20, 33].count(molt => molt <= growth)
+
   Instar.all.last_where(instar => instar.begins_at <= growth) else :first
 }
 

@@ -27,6 +27,13 @@ pub fn Move.added_to(self, case: Str) -> Str {
 
 // A move is legal if it continues the case, and makes one of `words` that the larva fits in.
 pub fn Move.is_legal(self, case: Str, larva_length: Int, words: [Text]) -> Bool {
+  // The other claims say "legal" by calling this, so here it's spelled out from the brief.
+  claim result
+    == ((any word in words { word == @word })
+      and @word.size >= larva_length
+      and 2 <= case.size - @shed < @word.size
+      and @word.bytes.starts_with(case.bytes[@shed..]))
+
   @continues(case) and @word.size >= larva_length and words.has(@word)
 }
 

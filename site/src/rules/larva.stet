@@ -82,6 +82,10 @@ pub fn Larva.restock(edit self, slot: Slot, letter: Letter) {
 }
 
 pub fn Larva.can_bind(self, move: Move) -> Bool {
+  claim result
+    == (move.is_legal(@tube.word(), @length(), @vocabulary.words)
+      and move.word.bytes == @tube.word().bytes[move.shed..] + @tube.loose.bytes)
+
   move.is_legal(@tube.word(), @length(), @vocabulary.words) and @tube.is_ready_for(move)
 }
 
