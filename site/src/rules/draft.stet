@@ -1,7 +1,8 @@
 // What the case and its loose stones spell so far.
-import ./joining { Move, least_kept }
+import ./joining { Move, is_open, least_kept }
 import ./larva { Larva }
 import ./planner { moves_from }
+import ./tube { Tube }
 
 pub type Draft =
   | bare
@@ -10,17 +11,56 @@ pub type Draft =
   | too_short(Move)
   | nonsense
 
+// The stones are ready exactly when they finish a legal word, and it's the longest such word.
+// Otherwise the player is told to keep catching exactly when they begin one.
+pub spec fn is_true_draft(draft: Draft, tube: Tube, trim: Int, length: Int, words: [Text]) -> Bool {
+  (case, loose) = (tube.word(), tube.loose)
+  is_begun = any move: Move {
+    move.shed >= trim and is_open(move, case, loose, length, words)
+  }
+
+  match draft {
+    :ready(move) => is_finished(move, tube, trim, length, words) and every other: Move {
+      if is_finished(other, tube, trim, length, words) { other.shed >= move.shed }
+    }
+    :bare => loose.is_empty()
+    :begun(_, _) => is_begun
+      and every move: Move { not is_finished(move, tube, trim, length, words) }
+    :too_short(_) | :nonsense => not is_begun
+  }
+}
+
+spec fn is_finished(move: Move, tube: Tube, trim: Int, length: Int, words: [Text]) -> Bool {
+  move.shed >= trim
+    and move.is_legal(tube.word(), length, words)
+    and move.word.bytes == tube.word().bytes[move.shed..] + tube.loose.bytes
+}
+
 // Reads the longest word that's left once at least `trim` letters have been shed. So the tail comes
 // off by itself where it has to, and the player only trims it to choose a shorter word.
-pub fn read_draft(larva: Larva, trim: Int) -> Draft {
-  claim if result is :ready(move) { larva.can_bind(move) }
+pub fn read_draft(larva: Larva, trim: Size) -> Draft {
+  claim is_true_draft(result, larva.tube, trim, larva.length(), larva.vocabulary.words)
+  claim (result == :bare) == larva.tube.loose.is_empty()
 
   (case, loose) = (larva.tube.word(), larva.tube.loose)
   if loose.is_empty() { return :bare }
 
   var spelled = List<Move>()
   for shed in trim..=case.size - least_kept {
+    invariant spelled.size == shed - trim
+    invariant every i, move in spelled {
+      move.shed == trim + i
+        and move.shed <= case.size
+        and move.word.bytes == case.bytes[move.shed..] + loose.bytes
+    }
+
     spelled.push(Move { shed, word: "{case[shed..]}{loose}" })
+  }
+
+  prove every move: Move {
+    if is_finished(move, larva.tube, trim, larva.length(), larva.vocabulary.words) {
+      move.shed - trim < spelled.size and spelled[move.shed - trim] == move
+    }
   }
 
   if spelled.first_where(move => larva.can_bind(move)) is some(move) { return :ready(move) }

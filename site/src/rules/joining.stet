@@ -37,6 +37,12 @@ pub fn Move.is_legal(self, case: Str, larva_length: Int, words: [Text]) -> Bool 
   @continues(case) and @word.size >= larva_length and words.has(@word)
 }
 
+// A legal move is open if the letters that it adds begin with the loose stones.
+pub spec fn is_open(move: Move, case: Str, loose: Str, length: Int, words: [Text]) -> Bool {
+  move.is_legal(case, length, words)
+    and move.word.bytes.starts_with(case.bytes[move.shed..] + loose.bytes)
+}
+
 // Tries every word at every cut, so it's slow but can't overlook anything.
 pub fn first_legal_move(case: Str, larva_length: Int, words: [Text]) -> Move? {
   claim if result is some(move) { move.is_legal(case, larva_length, words) }

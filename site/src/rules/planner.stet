@@ -3,15 +3,34 @@
 import random { Rng }
 import ../words/vocabulary { Vocabulary }
 import ./growth { full_growth, instar_at }
-import ./joining { Move, least_kept }
+import ./joining { Move, is_open, least_kept }
 import ./mineral { weight_of }
 
 // Every legal move from `case` whose added letters begin with `loose`, from the least shed to the
 // most.
 pub fn moves_from(vocabulary: Vocabulary, case: Str, loose: Str, length: Int) -> List<Move> {
+  claim every move in result { is_open(move, case, loose, length, vocabulary.words) }
+  claim every move: Move {
+    if is_open(move, case, loose, length, vocabulary.words) { result.has(move) }
+  }
+
   var moves = List<Move>()
   for shed in 0..=case.size - least_kept {
-    for word in vocabulary.starting_with("{case[shed..]}{loose}") {
+    invariant every move in moves { is_open(move, case, loose, length, vocabulary.words) }
+    invariant every move: Move {
+      if move.shed < shed and is_open(move, case, loose, length, vocabulary.words) {
+        moves.has(move)
+      }
+    }
+
+    found = vocabulary.starting_with("{case[shed..]}{loose}")
+    for at, word in found {
+      invariant every move in moves { is_open(move, case, loose, length, vocabulary.words) }
+      invariant every move: Move {
+        is_tried = move.shed < shed or move.shed == shed and found[..at].has(move.word)
+        if is_tried and is_open(move, case, loose, length, vocabulary.words) { moves.has(move) }
+      }
+
       if word.size >= length and word.size > case.size - shed { moves.push(Move { shed, word }) }
     }
   }
