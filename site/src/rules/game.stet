@@ -2,11 +2,11 @@
 import random { Rng }
 import ../words/vocabulary { Vocabulary }
 import ./dealer { Dealer }
-import ./draft { Draft, read_draft }
+import ./draft { Draft, is_true_draft, read_draft }
 import ./floods { Floods, Verdict, Water }
 import ./growth { full_growth }
 import ./joining { Move, least_kept }
-import ./larva { Larva }
+import ./larva { Larva, most_loose }
 import ./mineral { weight_of }
 import ./planner { Life }
 import ./stream { Slot, stone_count }
@@ -24,13 +24,18 @@ pub type Game {
   pub readonly draft: Draft = :bare,
   pub readonly is_hinted: Bool = false,
   // How many letters the player has asked to shed.
-  pub readonly trim: Int = 0,
+  pub readonly trim: Size = 0,
   case_points: Int = 0,
   dealer: Dealer,
   rng: Rng,
 }
+  // The page offers Bind by the draft, so that must never be out of date.
+  claim is_true_draft(@draft, @larva.tube, @trim, @larva.length(), @larva.vocabulary.words)
 
 pub fn Game.new(vocabulary: Vocabulary, word: Str, water: Water, seed: Int) -> Game {
+  claim result.word() == word and result.loose().is_empty()
+  claim identical(result.larva.vocabulary, vocabulary)
+
   var rng = random.new(seed)
   floods = Floods(water)
   proposed = Life([Move { shed: 0, word }]).propose(vocabulary, floods.demand, edit rng)
@@ -59,6 +64,10 @@ pub fn Game.ending(self) -> Ending? {
       not move.is_legal(@word(), @larva.length(), @larva.vocabulary.words)
     }
   }
+
+  claim (result == :hatched) == (@larva.growth >= 48)
+  claim (result == :swept_away) == (@larva.growth < 48 and @floods.anchors <= 0)
+  claim if result is none { @larva.promise is not none }
 
   if @larva.growth >= full_growth { return :hatched }
   if @floods.anchors <= 0 { return :swept_away }
@@ -97,33 +106,51 @@ pub fn Game.shed(self) -> Int {
 }
 
 pub fn Game.set_trim(edit self, trim: Int) {
+  claim if 0 <= trim <= @word().size - 2 { @trim == trim }
+  claim identical(self, Game { ..old self, trim: @trim, draft: @draft })
+
   @trim = trim.clamp(0, @word().size - least_kept)
-  @reread()
+  @draft = read_draft(@larva, @trim)
 }
 
 // Returns false if the stone can't be taken. Otherwise its slot gets a new stone.
 pub fn Game.catch_stone(edit self, slot: Slot) -> Bool {
+  claim result == (not old @is_over() and (old @loose()).size < most_loose)
+  claim @loose().bytes
+    == (old @loose()).bytes + if result { [old @larva.stream.letter(slot)] } else { [] }
+  claim is_same_life(self, old self)
+
   if @is_over() or not @larva.catch_stone(slot) { return false }
+  @draft = read_draft(@larva, @trim)
   @restock(slot)
-  @reread()
   true
 }
 
 // Lets go of all the loose stones but the first `count`.
 pub fn Game.keep_loose(edit self, count: Size) {
+  claim @loose().bytes == (old @loose()).bytes[..min(count, (old @loose()).size)]
+  claim is_same_life(self, old self)
+
   @larva.keep_loose(count)
-  @reread()
+  @draft = read_draft(@larva, @trim)
 }
 
 // Reveals the promised word, and lets go of any stones that aren't part of it.
 pub fn Game.take_hint(edit self) {
+  claim @loose().bytes.is_prefix_of((old @loose()).bytes) and is_same_life(self, old self)
+
   move = copy @larva.promise else return
   @is_hinted = true
-  @trim = move.shed
+  @set_trim(move.shed)
   @keep_loose(@loose().common_prefix(@larva.stream.promised).size)
 }
 
 pub fn Game.restock(edit self, slot: Slot) {
+  claim @larva.tube == old @larva.tube and is_same_life(self, old self)
+  claim every other: Slot {
+    other == slot or @larva.stream.letter(other) == (old @larva.stream).letter(other)
+  }
+
   // A letter that was dealt to a promised slot would never be seen, and would miss its turn.
   if slot < @larva.stream.promised.size { return }
   letter = @dealer.deal(@larva)
@@ -132,6 +159,13 @@ pub fn Game.restock(edit self, slot: Slot) {
 
 // Binds the draft if it's ready. In untimed water that may bring a flood, whose verdict it returns.
 pub fn Game.bind(edit self) -> Verdict? {
+  // What was offered is bound, and nothing else ever is.
+  claim match old @draft {
+    :ready(move) if not old @is_over() =>
+      @larva.tube.cases == old @larva.tube.cases + [move] and @loose().is_empty()
+    else => identical(self, old self)
+  }
+
   if @is_over() { return none }
   :ready(move) = copy @draft else return none
 
@@ -140,24 +174,36 @@ pub fn Game.bind(edit self) -> Verdict? {
     Life(@larva.tube.cases + [move]).propose(@larva.vocabulary, @floods.demand + 1, edit @rng)
   @case_points += @points_for(move)
 
-  // allow(slow-guard): It's one scan of the vocabulary for each case, and catches a stale draft.
+  // allow(slow-guard): It's only one scan of the vocabulary for each case.
   @larva.bind(move, proposed)
   @is_hinted = false
-  @set_trim(0)
+  @trim = 0
+  @draft = :bare
   @stir()
   if @floods.water.is_timed or @is_over() { none } else { @floods.approach(1, @weight()) }
 }
 
 pub fn Game.pass_time(edit self, milliseconds: Int) -> Verdict? {
+  claim identical(self, Game { ..old self, floods: @floods })
+
   if @is_over() or not @floods.water.is_timed { return none }
   @floods.approach(milliseconds, @weight())
 }
 
-fn Game.reread(edit self) { @draft = read_draft(@larva, @trim) }
+// Whether two games differ at most in their loose stones, trim, hint and unpromised gravel.
+spec fn is_same_life(a: Game, b: Game) -> Bool {
+  a.larva.tube.cases == b.larva.tube.cases
+    and a.larva.growth == b.larva.growth
+    and a.larva.promise == b.larva.promise
+    and identical(a.larva.vocabulary, b.larva.vocabulary)
+    and a.floods == b.floods
+}
 
 // Deals every stone afresh. The old letters are wiped out first, or the dealer would count on
 // common ones that were about to go, and leave them out.
 fn Game.stir(edit self) {
+  claim @larva.tube == old @larva.tube and is_same_life(self, old self)
+
   for slot in 0..stone_count { @larva.restock(slot, rarest_letter) }
   for slot in 0..stone_count { @restock(slot) }
 }

@@ -1,0 +1,42 @@
+// What a player can count on, played out with the same calls that the page makes. These are proved
+// for every game, whatever has happened in it so far, and the page never runs them.
+import ./game { Game }
+import ./joining { Move }
+
+spec fn is_legal_in(game: Game, move: Move) -> Bool {
+  move.is_legal(game.word(), game.larva.length(), game.larva.vocabulary.words)
+}
+
+// Once the letters of any legal word have been caught, trimming to it offers it, and it binds.
+pub fn binds_caught_word(take game: Game, move: Move) -> Bool {
+  proved require not game.is_over() and is_legal_in(game, move)
+  proved require move.word.bytes == game.word().bytes[move.shed..] + game.loose().bytes
+  claim result
+
+  game.set_trim(move.shed)
+  if game.draft != :ready(move) { return false }
+  _ = game.bind()
+  game.word() == move.word
+}
+
+// While there's a legal word, a larva that has neither hatched nor been swept away can drop what it
+// holds, catch stones that are in the stream now, and bind them.
+pub fn builds_from_stream(take game: Game) -> Bool {
+  proved require game.ending() is not some(:hatched | :swept_away)
+  proved require any move: Move { is_legal_in(game, move) }
+  claim result
+
+  move = copy game.larva.promise else return false
+  needed = copy game.larva.stream.promised
+  game.keep_loose(0)
+  for slot in 0..needed.size {
+    invariant game.loose().bytes == needed.bytes[..slot]
+    invariant game.larva.promise == move
+      and game.larva.stream.promised == needed
+      and not game.is_over()
+
+    if not game.catch_stone(slot) { return false }
+  }
+
+  binds_caught_word(game, move)
+}
