@@ -7,7 +7,7 @@ import ./floods { Floods, Verdict, Water }
 import ./growth { full_growth }
 import ./joining { Move, least_kept }
 import ./larva { Larva, most_loose }
-import ./mineral { weight_of }
+import ./mineral { mineral_of, weight_of }
 import ./planner { Life }
 import ./stream { Slot, stone_count }
 import ./tube { Letter }
@@ -166,6 +166,9 @@ pub fn Game.bind(edit self) -> Verdict? {
     else => identical(self, old self)
   }
 
+  // It's the new case that meets the flood.
+  claim is_judged(result, @word(), old @floods, @floods)
+
   if @is_over() { return none }
   :ready(move) = copy @draft else return none
 
@@ -185,9 +188,20 @@ pub fn Game.bind(edit self) -> Verdict? {
 
 pub fn Game.pass_time(edit self, milliseconds: Int) -> Verdict? {
   claim identical(self, Game { ..old self, floods: @floods })
+  claim is_judged(result, @word(), old @floods, @floods)
 
   if @is_over() or not @floods.water.is_timed { return none }
   @floods.approach(milliseconds, @weight())
+}
+
+// An anchor goes only in a flood, and then exactly when the bound stones weigh less than it
+// demands.
+spec fn is_judged(verdict: Verdict?, case: Str, before: Floods, after: Floods) -> Bool {
+  is_torn =
+    verdict is not none and case.bytes.sum(letter => mineral_of(letter).weight) < before.demand
+  (verdict == :torn) == is_torn
+    and after.anchors == before.anchors - (if is_torn { 1 } else { 0 })
+    and after.demand == before.demand + (if verdict is none { 0 } else { 1 })
 }
 
 // Whether two games differ at most in their loose stones, trim, hint and unpromised gravel.

@@ -14,4 +14,7 @@ pub table mineral_of(letter: u8) -> Mineral {
 
 pub fn weight_of(word: Str) -> Int { word.bytes.sum(letter => mineral_of(letter).weight) }
 
+expect "ABCDEFGHIJKLMNOPQRSTUVWXYZ".bytes.map(letter => "{mineral_of(letter).weight}").join("")
+  == "12221322133121123111133333"
+
 expect weight_of("AREA") == 4 and weight_of("SCAR") == 5 and weight_of("HEAVY") == 10
