@@ -1,6 +1,7 @@
 // The Caddis Case: a word game in which the word is a larva's home.
 import widgets/dialog
 import widgets/toasts
+import ./rules/tube { Tube }
 import ./ui/commands
 import ./ui/controls { Controls }
 import ./ui/gauges { Gauges }
@@ -9,6 +10,12 @@ import ./ui/results { Results }
 import ./ui/session
 import ./ui/stream_view { StreamView }
 import ./ui/title { Title }
+
+// A letter reaches the mouth only when a drifting stone is caught, whatever handler is added later.
+claim never uses Tube.hold except [session.catch_stone]
+
+// The case changes only by way of the action that asks about dead ends.
+claim never uses Tube.rebuild except [session.bind]
 
 view Page() {
   <main class="dark" on.keydown={commands.press(event)}>

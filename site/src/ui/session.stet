@@ -28,6 +28,10 @@ pub var complaint: Text? = none
 
 var has_played = false
 
+// The stones that are painted in the case spell the word, and then the loose letters.
+tested claim @scene.masonry.pieces.map(piece => piece.letter)
+  == @game.word().bytes + @game.loose().bytes
+
 // The stream and the floods also wait while the player is being asked about a dead end.
 pub live is_running = @phase == :playing and not @game.is_over() and not bind.running
 
