@@ -1,7 +1,7 @@
 // The proofs say nothing of a call that panics, so these make the same calls with the real words.
 import ../words/english { built_in_words }
 import ./floods { Water }
-import ./stream { stone_count }
+import ./playing { catch_letters }
 
 const all_words = built_in_words()
 
@@ -17,12 +17,6 @@ test "any built-in case can be built on from the stream, unless it's walled in" 
 
 test "each of the words that one stone finishes can be bound" {
   var game = Game(all_words, "SCAR", :brook, 1)
-  for slot in 0..stone_count {
-    if game.loose().is_empty() and game.larva.stream.letter(slot) == 'E' {
-      expect game.catch_stone(slot)
-    }
-  }
-
-  expect game.loose() == "E"
+  catch_letters(edit game, "E")
   for shed, word in ["SCARE", "CARE", "ARE"] { expect binds_caught_word(game, Move { shed, word }) }
 }

@@ -65,13 +65,33 @@ fn Life.moves(self, vocabulary: Vocabulary) -> List<Move> {
 
 // Whether some run of legal moves that begins with this one ends in hatching, floods aside.
 pub fn Life.can_hatch_after(self, move: Move, vocabulary: Vocabulary) -> Bool {
-  stage = @stage_after(move)
-  if stage.growth >= full_growth { return true }
+  @detour_after(move, vocabulary) is not none
+}
 
-  // The larva has gone round in a circle without growing.
-  if @stages.has(stage) { return false }
-  longer = Life { stages: @stages + [stage] }
-  longer.moves(vocabulary).any(next => longer.can_hatch_after(next, vocabulary))
+// The fewest worn words that the larva has to go back through after this move, before it takes a
+// new one that leads on to hatching. It's none if there's no way to hatch.
+fn Life.detour_after(self, move: Move, vocabulary: Vocabulary) -> Int? {
+  stage = @stage_after(move)
+  if stage.growth >= full_growth { return 0 }
+
+  // A worn word doesn't feed the larva, so each is worth reaching only once, by the shortest way.
+  var reached: List<(Text, Int)> = [(stage.word, 0)], done = 0
+  var there = Life { stages: @stages + [stage] }
+  while done < reached.size {
+    (word, detour) = copy reached[done]
+    there.stages.push(Stage { ..stage, word })
+    for next in there.moves(vocabulary) {
+      if not there.has_worn(next.word) {
+        if there.can_hatch_after(next, vocabulary) { return detour }
+      } else if not reached.any(it => it.0 == next.word) {
+        reached.push((next.word, detour + 1))
+      }
+    }
+
+    done += 1
+  }
+
+  none
 }
 
 // Picks a move that leads on to hatching. It prefers a new word, then one that weighs at least
@@ -80,12 +100,12 @@ pub fn Life.propose(self, vocabulary: Vocabulary, weight: Int, edit rng: Rng) ->
   roomy = instar_at(@now().growth).length + 2
   var moves = @moves(vocabulary)
   rng.shuffle(edit moves)
-  moves.sort_by(
-    move => (
-      @has_worn(move.word),
-      max(0, weight - weight_of(move.word)),
-      max(roomy, move.word.size),
-    )
-  )
-  moves.first_where(move => @can_hatch_after(move, vocabulary))
+  moves.sort_by(move => (max(0, weight - weight_of(move.word)), max(roomy, move.word.size)))
+  fresh = moves.first_where(move => not @has_worn(move.word) and @can_hatch_after(move, vocabulary))
+  if fresh is some(move) { return move }
+
+  // Going back by the shortest way keeps the hints from leading round in a circle.
+  worn = moves.filter(move => @has_worn(move.word))
+  detours = worn.filter_map(move => (try @detour_after(move, vocabulary), move))
+  detours.min_by(it => it.0).map(it => it.1)
 }
