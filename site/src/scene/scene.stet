@@ -24,7 +24,12 @@ pub data Scene {
 }
 
 pub fn Scene.new(game: Game, stage: Stage, seed: Int) -> Scene {
-  Scene { stage, drift: Drift(seed), masonry: Masonry(game, stage) }
+  Scene { stage, drift: Drift(seed, stage), masonry: Masonry(game, stage) }
+}
+
+pub fn Scene.resize(edit self, stage: Stage) {
+  @stage = stage
+  @drift.fit(stage)
 }
 
 // The gravel is moved separately, since it stands still during a pause and the scenery doesn't.

@@ -40,7 +40,7 @@ pub live letters_in_view =
 
 fn new_seed() -> Int { Random.below(1_000_000_000) }
 
-pub fn resize(stage: Stage) { @scene.stage = stage }
+pub fn resize(stage: Stage) { @scene.resize(stage) }
 
 pub fn advance(seconds: F64) {
   @scene.advance(seconds, @game)
