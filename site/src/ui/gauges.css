@@ -50,7 +50,7 @@ p { display: flex; grid-column: 1 / -1; gap: 5px; align-items: center; margin: 0
   section { gap: 2px 0 }
 }
 
-@media (max-width: 620px) {
+@media (max-width: 620px) and (min-height: 481px), (max-width: 500px) {
   header { grid-template-columns: minmax(0, 1fr) minmax(0, 1fr) }
   .middle { grid-area: 2 / 1 / 3 / 3 }
   .score { margin-right: auto }
