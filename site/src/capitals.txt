@@ -1,0 +1,96 @@
+................... ................... ................... ................... ...................
+........##+........ ...+#########+..... ......+######++.... ...#########+...... ....###########....
+........###........ .....###...###+.... .....+##+...+##.... ....+###..+###+.... .....+##+....+#....
+.......+###+....... .....###...+###.... ....+##+.....+#.... ....+###....###.... .....+##+....++....
+.......#+###....... .....###...+###.... ....###+......+.... ....+###....###+... .....+##+...+......
+......+#.###+...... .....###..+###..... ....###............ ....+###....+###... .....+##+..+#......
+......#+.+##+...... .....########...... ...+###............ ....+###....+###... .....+#######......
+......#...###...... .....###...###+.... ...+###............ ....+###....+###... .....+##+...#......
+.....+#+++###+..... .....###....###+... ....###............ ....+###....+###... .....+##+...+......
+.....#+++++###..... .....###....###+... ....###+......+.... ....+###....###+... .....+##+..........
+....+#.....###+.... .....###....###+... ....+##+.....##.... ....+###....###.... .....+##+.....#....
+....#+.....+###.... .....###...####.... .....+##+...+#+.... ....+###..+###..... .....+##+....+#....
+...###+...+#####... ...+#########+..... ......+######+..... ...#########+...... ....###########....
+................... ................... ................... ................... ...................
+................... ................... ................... ................... ...................
+................... ................... ................... ................... ...................
+................... ................... ................... ................... ...................
+....+##########.... ......+######++.... ..+#####+.+#####+.. ......+#####+...... ......+######......
+......###.....#.... .....###....+##.... ....###.....###.... ........###........ ........###........
+......###.....#.... ....###......+#.... ....###.....###.... ........###........ ........###........
+......###...+...... ...+###.......+.... ....###.....###.... ........###........ ........###........
+......###...#...... ...###+............ ....###.....###.... ........###........ ........###........
+......#######...... ...###+............ ....###########.... ........###........ ........###........
+......###...#...... ...###+....++++.... ....###.....###.... ........###........ ........###........
+......###...+...... ...###+....+###.... ....###.....###.... ........###........ ........###........
+......###.......... ...+###.....+##.... ....###.....###.... ........###........ ........###........
+......###.......... ....###.....+##.... ....###.....###.... ........###........ ........###........
+......###.......... .....###....###.... ....###.....###.... ........###........ ........###........
+....+######........ ......+######++.... ..+#####+.+#####+.. ......+#####+...... ........###........
+................... ................... ................... ................... ........###........
+................... ................... ................... ................... ....++..###........
+................... ................... ................... ................... ....+#+###+........
+................... ................... ................... ................... ...................
+...######+.+####... ....+#####+........ .#####+.....+#####. ..+####.....####+.. ......#######......
+....+###....##..... ......###.......... ..+####.....####+.. ....####.....+#.... ....+##+...+##+....
+....+###...#+...... ......###.......... ..+####.....####+.. ....####+....+#.... ....###.....###....
+....+###..#+....... ......###.......... ..+#+##+...++###+.. ....#####+...+#.... ...+##+.....###+...
+....+###+#+........ ......###.......... ..+#.###...#.###+.. ....#++###+..+#.... ...###+.....+###...
+....+######........ ......###.......... ..+#.+##+.++.###+.. ....#+.####..+#.... ...###+.....+###...
+....+#######....... ......###.......... ..+#..###.#..###+.. ....#+..####.+#.... ...###+.....+###...
+....+###.####...... ......###.......... ..+#..####+..###+.. ....#+...####+#.... ...###+.....+###...
+....+###..###+..... ......###.......... ..+#..+###...###+.. ....#+...+#####.... ...+##+.....###+...
+....+###...###+.... ......###.....#.... ..+#...###...###+.. ....#+....+####.... ....###.....###....
+....+###...+###+... ......###.....#.... ..+#.........###+.. ....#+.....+###.... ....+##+...+##+....
+...######+..+####.. ....+##########.... .####......+######. ..+####.....+##.... ......+#####+......
+................... ................... ................... ................... ...................
+................... ................... ................... ................... ...................
+................... ................... ................... ................... ...................
+................... ................... ................... ................... ...................
+....#########+..... ......#######...... ...+#########...... ......+######+..... ...+###########+...
+.....+###..###+.... ....+##+...+##+.... .....###..+###..... .....##+....##..... ...++...###...++...
+.....+###..+###.... ....###.....###.... .....###...+##+.... .....##.....+#..... ...++...###...++...
+.....+###...###+... ...+##+.....###+... .....###...+##+.... ....+##+........... ........###........
+.....+###..+###.... ...###+.....+###... .....###...###+.... ....+####++........ ........###........
+.....+###..###+.... ...###+.....+###... .....###++###+..... .....########...... ........###........
+.....+#######+..... ...###+.....+###... .....###+###+...... ......+#######..... ........###........
+.....+###.......... ...###+.....+###... .....###..###+..... .........+####+.... ........###........
+.....+###.......... ...+##+.....###+... .....###..+###..... .....+.....+##+.... ........###........
+.....+###.......... ....###.....###.... .....###...###+.... .....#......##+.... ........###........
+.....+###.......... ....+##+...+##+.... .....###...+###.... .....##....+##..... ........###........
+....######+........ ......+#####+...... ...+#####+..####+.. .....+######+...... ......+#####+......
+................... .........+#+....... ................... ................... ...................
+................... ..........####..... ................... ................... ...................
+................... ...........+##..... ................... ................... ...................
+................... ................... ................... ................... ...................
+...######...####+.. ...#####+...+###... ######...###...#### ...######..####.... ...+#####...###+...
+....+##+.....+#.... ....+##+......#.... .+##+....###....++. ....+###....#+..... .....###.....#.....
+....+##+.....+#.... .....###.....++.... .+###...+###+...#.. .....+###..+#...... .....+###...++.....
+....+##+.....+#.... .....###+....#..... ..###+..#####...#.. ......###++#....... ......###+..#......
+....+##+.....+#.... .....+###...++..... ..+##+..#.###..++.. ......+####+....... ......+###.#+......
+....+##+.....+#.... ......###+..#+..... ..+###.+#.###+.#+.. .......+###........ .......#####.......
+....+##+.....+#.... ......+###.+#...... ...###.++.+###.#... ........###+....... ........###+.......
+....+##+.....+#.... .......###.++...... ...###+#...###++... .......+####+...... ........###........
+....+##+.....++.... .......###+#....... ...+####...####+... ......+#.+###...... ........###........
+....+###.....#+.... .......+###+....... ....###+...+###.... ......#...###+..... ........###........
+.....###+...+#..... ........###........ ....###....+###.... .....#+....###+.... ........###........
+......+######...... ........+##........ ....+##.....##+.... ...+###+..######... ......+######......
+................... ................... ................... ................... ...................
+................... ................... ................... ................... ...................
+................... ................... ................... ................... ...................
+...................
+....+##########....
+....++.....###+....
+....++....####.....
+.........+###......
+........+###+......
+........###+.......
+.......####........
+......+###.........
+......###+.........
+.....####.....#....
+....+###.....+#....
+....###########....
+...................
+...................
+...................

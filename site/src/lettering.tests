@@ -1,0 +1,98 @@
+// The letters on the canvas are all that a player goes by, so these read them back.
+import test_tabs { BrowserTab, css, wait }
+import ./player { advice_in, catch_letters, letters_in, start_game }
+import ./reading { Sighting, read_letter, read_stream, stage_of }
+import ./scene/masonry { Masonry }
+
+with test_tabs
+
+// Long enough for fresh gravel to swell to its size, and short enough that none has left the view.
+const swelling_time = 750ms
+
+// A pause holds the drifting stones where they are, while the picture catches up with the game.
+fn settle(tab: BrowserTab) {
+  tab.press("escape")
+  wait(2s)
+  tab.click("Resume")
+}
+
+// The letters in a row of `places`, from the place `from` on. An empty one reads as "?".
+fn read_case(tab: BrowserTab, places: Int, from: Int = 0, scale: F64 = 1.0) -> Text {
+  settle(tab)
+  row = Masonry { span: F64(places), tube_length: 0.0 }.row(stage_of(tab))
+  List
+    .filled_by(
+      places - from,
+      i => read_letter(tab, row.place(from + i), row.stone_radius() * scale),
+    )
+    .join("")
+}
+
+fn touch(tab: BrowserTab, stone: Sighting) {
+  tab.finger_down(css("canvas"), stone.at.x, stone.at.y)
+  tab.finger_up()
+}
+
+fn spelled(stones: [Sighting]) -> Text { stones.map(stone => stone.letter).sorted().join(" ") }
+
+// The halo is gold, so it has much more red in it than the water does.
+fn is_glowing(tab: BrowserTab, stone: Sighting) -> Bool {
+  reach = stage_of(tab).gravel_radius() * 1.25
+  [-reach, reach].all(
+    offset => tab.color_at(css("canvas"), stone.at.x, stone.at.y + offset).r > 125
+  )
+}
+
+test "the stones show the stream's letters, and a touch catches the letter that it shows" {
+  set_time_limit(180s)
+  (width, height) = each((390, 700), (800, 360))
+  tab = start_game()
+  tab.resize(width, height)
+  wait(swelling_time)
+  stones = read_stream(tab)
+  expect stones.size == 18 and spelled(stones) == letters_in(tab)
+
+  // Whatever the advice is, it spells out the end of SCAR and then the caught letter.
+  for stone in stones {
+    touch(tab, stone)
+    expect advice_in(tab).contains("AR{stone.letter}")
+    tab.click("Let go")
+  }
+}
+
+test "the case shows its word and its loose stones, as they're caught, let go and bound" {
+  set_time_limit(180s)
+  tab = start_game()
+  expect read_case(tab, 5) == "SCAR?"
+  catch_letters(tab, "TE")
+  tab.press("backspace")
+  catch_letters(tab, "ON")
+
+  // The S is about to be shed, and is too faint to read.
+  expect read_case(tab, 7, from: 1) == "CARTON"
+  tab.press("enter")
+  expect read_case(tab, 7) == "CARTON?"
+}
+
+test "a hint shows its letters at the mouth, and just the stones with the next one glow" {
+  set_time_limit(180s)
+  tab = start_game()
+  wait(swelling_time)
+  var stones = read_stream(tab)
+  expect not stones.any(stone => is_glowing(tab, stone))
+  tab.click("Hint")
+  expect advice_in(tab) == "Try CAROL. Catch the glowing O next."
+
+  // An empty place is a little smaller than a stone.
+  expect read_case(tab, 6, from: 4, scale: 0.9) == "OL"
+  for letter in ["O", "L"] {
+    glowing = stones.filter(stone => is_glowing(tab, stone))
+    expect not glowing.is_empty() and glowing == stones.filter(stone => stone.letter == letter)
+    touch(tab, glowing[0])
+    stones.retain(stone => stone != glowing[0])
+    settle(tab)
+  }
+
+  expect advice_in(tab).starts_with("CAROL weighs")
+  expect not stones.any(stone => is_glowing(tab, stone))
+}
