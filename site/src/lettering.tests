@@ -1,6 +1,6 @@
 // The letters on the canvas are all that a player goes by, so these read them back.
-import test_tabs { BrowserTab, css, wait }
-import ./player { advice_in, catch_letters, letters_in, start_game }
+import test_tabs { BrowserTab, becomes_true, css, wait }
+import ./player { advice_in, build, catch_letters, letters_in, start_game }
 import ./reading { Sighting, read_letter, read_stream, stage_of }
 import ./scene/masonry { Masonry }
 
@@ -57,6 +57,35 @@ test "the stones show the stream's letters, and a touch catches the letter that 
     touch(tab, stone)
     expect advice_in(tab).contains("AR{stone.letter}")
     tab.click("Let go")
+  }
+}
+
+// Waits for a new stone with this letter, and reads the end of the stream that it comes in at.
+fn read_arrival(tab: BrowserTab, letter: Str) -> List<Text> {
+  while letters_in(tab).contains(letter) {
+    catch_letters(tab, letter)
+    tab.press("backspace")
+  }
+
+  expect becomes_true(120s, () => letters_in(tab).contains(letter))
+  wait(1750ms)
+  read_stream(tab, left: 335.0).map(stone => stone.letter)
+}
+
+test "the rest of the alphabet is painted as itself too" {
+  set_time_limit(180s)
+  tab = start_game(water: "Pool")
+
+  // Every test starts with this gravel, and the one above reads it.
+  expect letters_in(tab) == "A B C D E F G I K L M O P R S T U Y"
+  build(tab, "E")
+
+  // The stream brings letters that a word is waiting for, such as REJECT, RELAX and REALIZE.
+  (loose, letters) = each(("", "HJNQVW"), ("LA", "X"), ("ALI", "Z"))
+  catch_letters(tab, loose)
+  for letter in letters.chars {
+    seen = read_arrival(tab, "{letter}")
+    expect seen.has("{letter}") and seen.all(it => letters_in(tab).contains(it))
   }
 }
 
