@@ -5,7 +5,7 @@ import ./scene/point { Point }
 import ./scene/stage { Stage }
 
 // A to Z, five to a row, as they look in the middle of a stone whose radius is 15 cells. They were
-// traced from DejaVu Serif, and may need tracing again where the page gets a very different font.
+// traced from DejaVu Serif, and fit only where the page gets that font.
 const capitals: Str = embed "capitals.txt"
 const glyph_width = 19
 const glyph_height = 16
