@@ -47,7 +47,6 @@ pub fn read_draft(larva: Larva, trim: Size) -> Draft {
 
   var spelled = List<Move>()
   for shed in trim..=case.size - least_kept {
-    invariant spelled.size == shed - trim
     invariant every i, move in spelled {
       move.shed == trim + i
         and move.shed <= case.size

@@ -31,9 +31,6 @@ pub fn builds_from_stream(take game: Game) -> Bool {
   game.keep_loose(0)
   for slot in 0..needed.size {
     invariant game.loose().bytes == needed.bytes[..slot]
-    invariant game.larva.promise == move
-      and game.larva.stream.promised == needed
-      and not game.is_over()
 
     if not game.catch_stone(slot) { return false }
   }

@@ -17,15 +17,9 @@ pub fn moves_from(vocabulary: Vocabulary, case: Str, loose: Str, length: Int) ->
   var moves = List<Move>()
   for shed in 0..=case.size - least_kept {
     invariant every move in moves { is_open(move, case, loose, length, vocabulary.words) }
-    invariant every move: Move {
-      if move.shed < shed and is_open(move, case, loose, length, vocabulary.words) {
-        moves.has(move)
-      }
-    }
 
     found = vocabulary.starting_with("{case[shed..]}{loose}")
     for at, word in found {
-      invariant every move in moves { is_open(move, case, loose, length, vocabulary.words) }
       invariant every move: Move {
         is_tried = move.shed < shed or move.shed == shed and found[..at].has(move.word)
         if is_tried and is_open(move, case, loose, length, vocabulary.words) { moves.has(move) }
