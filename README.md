@@ -29,26 +29,35 @@ The browser keeps your best score in each water, and whether you've muted the so
 
 ## The rules that it keeps
 
-These are proved, in site/src/rules:
+A move is *legal* if it keeps an ending of two letters or more, adds at least one, and makes a word of the vocabulary that's long enough for the larva. That's spelled out in a claim of its own (joining.stet), and so are the lengths (growth.stet). The vocabulary is proved to hold just the words of up to ten letters that it's given (words/vocabulary.stet).
 
-1. **Every new case begins with an unchanged ending of the old one, at least two letters long.** It's also a word of the vocabulary, and long enough for the larva. (joining.stet, tube.stet, larva.stet)
-2. **Added letters come only from gravel that was caught.** A catch puts just that stone's letter at the mouth. Binding adds exactly the stones that are there, and uses them up. (larva.stet)
-3. **The stream supplies a legal continuation whenever the vocabulary contains one.** The stream's stones always include all the letters of one such word. Whatever you've caught or wasted, the larva can drop it, catch those stones and bind them. You're never told that you're walled in while there's a legal word. (larva.stet, game.stet)
-4. **A flood takes an anchor exactly when the weight that it's given is below its demand,** and the next flood demands one more. Working out that weight is only tested. (floods.stet)
+These are proved in site/src/rules, up to the `Game` that the page plays through:
 
-The proofs are about calls that don't panic. The rules' code expects words in capitals, and a test checks that of every built-in word.
+1. **Every new case begins with an unchanged ending of the old one, at least two letters long.** It's also a word of the vocabulary, and long enough for the larva. (tube.stet, larva.stet)
+2. **Added letters come only from gravel that was caught.** A catch puts just that stone's letter at the mouth, and trimming, letting go, hints and time add none. Binding adds exactly the stones that are there, and uses them up. (larva.stet, game.stet)
+3. **The stream supplies a legal continuation whenever the vocabulary contains one.** The stream's stones always include all the letters of one such word. Whatever you've caught or wasted, a larva that hasn't hatched or been swept away can drop it, catch those stones and bind them. You're never told that you're walled in while there's a legal word. (larva.stet, game.stet, fairness.stet)
+4. **Any legal word whose letters you've caught is offered once you trim to it, and binds,** unless the game is over. With less trimmed, the longest word that they finish is offered. The game finds that no word fits your stones only if, with that much trimmed, they begin no legal word. The quick search behind this finds every legal word, and no others. (draft.stet, planner.stet, game.stet, fairness.stet)
+5. **A flood takes an anchor exactly when the bound case's stones weigh less than it demands,** and the next flood demands one more. What each letter weighs, and when floods come, are only tested. (floods.stet, game.stet)
+
+The compiler also checks that the page has just one function that catches a stone, and one action that binds (app.stet).
+
+The proofs are about calls that return, so they don't rule out a panic or a search that never ends. The rules' code expects words in capitals, and a test checks that of every built-in word. The proofs stop at `Game`, and say nothing of what the page shows, or which call a key or a touch makes. A binding's legality is also checked at run time, each time.
 
 These are only tested:
 
-- that the stream's stones drift into view, that only one in view can be caught, and that a touch catches the one under it
-- that the page offers Bind for a legal word, and that it paints the right kinds of stone in the case. The letters on the canvas, the scenery and the animations were checked only by eye, and nobody has listened to the sounds.
-- the warning about dead ends, that hints lead to hatching, and that letters also come for words other than the promised one
-- growth, points, the floods' timing, the gauges, pausing and the saved scores
+- **The letters on the canvas.** Tests read them back from its pixels: all 26 on drifting stones, a few cases with their loose stones, and a hint with its glow. A touch catches the letter that's shown. After every event of every page test, the case's stones have to spell the game's word. Stones that are being shed aren't read.
+- **The stones' drift.** They come into view, and only one in view can be caught. They keep apart, in the water and clear of the case, on canvases from 240 by 220 to 3840 by 2160 and through resizing. That takes them as circles, so two pebbles' rough edges may touch. The gauges are checked to be clear of them in four windows.
+- **Dead ends and hints.** On drawn vocabularies, and lives that go back to worn words, the warning agrees with a plain search, and the hints lead to hatching wherever that search can, floods aside. The page asks before binding a dead end.
+- That the Bind button follows the game's offer, the counts of words, and that letters also come for words other than the promised one.
+- The built-in words' endings, growth, points, the gauges, pausing and the saved scores.
+
+The scenery and the animations were checked only by eye, and nobody has listened to the sounds. The tests that read letters need the page's font to come out as DejaVu Serif, as it does on most Linux machines, since site/src/capitals.txt was traced from that.
 
 ## Decisions that the brief left open
 
 - A legal continuation adds at least one letter and fits the larva. Trimming alone doesn't make a new case.
-- A word may be worn again, but gives no growth or points.
+- A word may be worn again, but gives no growth or points. A hint goes back to one only if no new word leads to hatching, and then by the shortest way.
+- The gravel drifts in five lanes, or in as few as two in a short window. A resize that changes their number spreads the same stones out afresh.
 - The vocabulary has about 18,800 words of 3 to 10 letters, mostly in American spelling. They come from lists of stems that were written for this game, with no dictionary to check against, so some real words are missing. To add one, put it in the list in site/src/words that gives it the right endings.
 
 ## The code
