@@ -48,7 +48,8 @@ fn likeness(a: [F64], b: [F64]) -> F64 {
   shared.abs() / max(1e-9, (spread_a * spread_b).sqrt())
 }
 
-// The capital that best fits what's painted there, however the stone is tilted, or "?" if none does.
+// The capital that best fits what's painted there, however the stone is tilted, or "?" if none
+// does.
 pub fn read_letter(tab: BrowserTab, center: Point, radius: F64) -> Text {
   spots = List.filled_by(15 * 13, i => Point(F64(i % 15) - 7.0, F64(i / 15) - 6.5) * 1.25)
   shades = spots.map(spot => {
