@@ -54,6 +54,14 @@ test "touching the case trims it, restores it, and lets a loose stone go" {
   expect tab.is_disabled("Let go")
 }
 
+test "touching a wrong stone lets it go, and keeps the ones that were caught after it" {
+  tab = start_game()
+  catch_letters(tab, "KE")
+  wait(1s)
+  touch(tab, stone_x(4, 6), case_level)
+  expect advice_in(tab).starts_with("SCARE weighs")
+}
+
 fn touch_drifting(tab: BrowserTab, mineral: Mineral) {
   for y in 150..400 by 20 {
     for x in 40..360 by 20 {
