@@ -1,6 +1,7 @@
 // The Caddis Case: a word game in which the word is a larva's home.
 import widgets/dialog
 import widgets/toasts
+import ./rules/game { Game }
 import ./rules/tube { Tube }
 import ./ui/commands
 import ./ui/controls { Controls }
@@ -16,6 +17,9 @@ claim never uses Tube.hold except [session.catch_stone]
 
 // The case changes only by way of the action that asks about dead ends.
 claim never uses Tube.rebuild except [session.bind]
+
+// Only a hint takes several loose stones away at once.
+claim never uses Game.keep_loose except [session.take_hint]
 
 view Page() {
   <main class="dark" on.keydown={commands.press(event)}>

@@ -1,6 +1,6 @@
 // These read the canvas itself, and play by touching it.
 import test_tabs { BrowserTab, css, wait }
-import ./player { advice_in, build, catch_letters, start_game }
+import ./player { advice_in, build, catch_letters, letters_in, start_game }
 import ./rules/mineral { Mineral }
 
 with test_tabs
@@ -60,6 +60,60 @@ test "touching a wrong stone lets it go, and keeps the ones that were caught aft
   wait(1s)
   touch(tab, stone_x(4, 6), case_level)
   expect advice_in(tab).starts_with("SCARE weighs")
+}
+
+test "a touch lets go of just that loose stone, wherever it is in a mouth of any size" {
+  set_time_limit(120s)
+  tab = start_game(water: "Pool")
+  var loose = ""
+  for count in 1..=8 {
+    for index in 0..count {
+      while loose.size < count {
+        letter = copy letters_in(tab).words().list().first_where(it => not loose.contains(it))
+          else panic("the stream has too few letters")
+        catch_letters(tab, letter)
+        loose.add(letter)
+      }
+
+      wait(500ms)
+      touch(tab, stone_x(4 + index, 4 + count), case_level + 16.0)
+
+      // The advice spells out the end of SCAR and then the loose stones.
+      expect not advice_in(tab).contains("AR{loose}")
+      loose = "{loose[..index]}{loose[index + 1..]}"
+      expect advice_in(tab).contains("AR{loose}")
+    }
+  }
+}
+
+// Takes back all the trimming that was asked for, and returns how much there was.
+fn untrim(tab: BrowserTab) -> Int {
+  var count = 0
+  while tab.is_enabled("Untrim") {
+    tab.press("left")
+    count += 1
+  }
+
+  count
+}
+
+test "touching a kept stone trims it, and touching a shed one never trims more" {
+  set_time_limit(120s)
+  tab = start_game(water: "Pool")
+
+  // SCARE needs no trimming, and ARENA sheds two stones by itself.
+  (loose, least_shed) = each(("E", 0), ("ENA", 2))
+  catch_letters(tab, loose)
+  wait(1s)
+  for trim in 0..=2 {
+    for index in 0..4 {
+      for _ in 0..trim { tab.press("right") }
+      asked = if trim > 0 { max(trim, least_shed) } else { 0 }
+      touch(tab, stone_x(index, 4 + loose.size), case_level)
+      is_shed = index < max(asked, least_shed)
+      expect untrim(tab) == if is_shed { min(asked, index) } else { min(index + 1, 2) }
+    }
+  }
 }
 
 fn touch_drifting(tab: BrowserTab, mineral: Mineral) {
