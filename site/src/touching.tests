@@ -1,5 +1,5 @@
 // These read the canvas itself, and play by touching it.
-import test_tabs { BrowserTab, css, wait }
+import test_tabs { BrowserTab, becomes_true, css, wait }
 import ./player { advice_in, build, catch_letters, letters_in, start_game }
 import ./rules/mineral { Mineral }
 
@@ -62,6 +62,10 @@ test "touching a wrong stone lets it go, and keeps the ones that were caught aft
   expect advice_in(tab).starts_with("SCARE weighs")
 }
 
+fn new_letter(tab: BrowserTab, loose: Str) -> Text? {
+  "{try letters_in(tab).words().list().first_where(letter => not loose.contains(letter))}"
+}
+
 test "a touch lets go of just that loose stone, wherever it is in a mouth of any size" {
   set_time_limit(120s)
   tab = start_game(water: "Pool")
@@ -69,8 +73,8 @@ test "a touch lets go of just that loose stone, wherever it is in a mouth of any
   for count in 1..=8 {
     for index in 0..count {
       while loose.size < count {
-        letter = copy letters_in(tab).words().list().first_where(it => not loose.contains(it))
-          else panic("the stream has too few letters")
+        expect becomes_true(60s, () => new_letter(tab, loose) is not none)
+        letter = new_letter(tab, loose) else panic("no time has passed")
         catch_letters(tab, letter)
         loose.add(letter)
       }

@@ -126,6 +126,16 @@ pub fn Game.catch_stone(edit self, slot: Slot) -> Bool {
   true
 }
 
+// Lets go of one loose stone, and the others close up.
+pub fn Game.let_go(edit self, index: Size) {
+  require index < @loose().size
+  claim @loose().bytes == (old @loose()).bytes[..index] + (old @loose()).bytes[index + 1..]
+  claim is_same_life(self, old self)
+
+  @larva.let_go(index)
+  @draft = read_draft(@larva, @trim)
+}
+
 // Lets go of all the loose stones but the first `count`.
 pub fn Game.keep_loose(edit self, count: Size) {
   claim @loose().bytes == (old @loose()).bytes[..min(count, (old @loose()).size)]

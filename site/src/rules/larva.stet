@@ -67,6 +67,12 @@ pub fn Larva.catch_stone(edit self, slot: Slot) -> Bool {
   true
 }
 
+pub fn Larva.let_go(edit self, index: Size) {
+  require index < @tube.loose.size
+
+  @tube.let_go(index)
+}
+
 // Lets go of all the loose stones but the first `count`.
 pub fn Larva.keep_loose(edit self, count: Size) {
   claim @tube.loose.bytes.is_prefix_of((old @tube.loose).bytes) and @tube.cases == old @tube.cases

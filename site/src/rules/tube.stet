@@ -20,6 +20,12 @@ pub fn Tube.has_been(self, word: Str) -> Bool { @cases.any(case => case.word == 
 
 pub fn Tube.hold(edit self, letter: Letter) { @loose.push(letter) }
 
+pub fn Tube.let_go(edit self, index: Size) {
+  require index < @loose.size
+
+  @loose = "{@loose[..index]}{@loose[index + 1..]}"
+}
+
 // Lets go of all the loose stones but the first `count`.
 pub fn Tube.keep_loose(edit self, count: Size) { @loose.truncate(min(count, @loose.size)) }
 

@@ -119,28 +119,29 @@ pub fn touch(point: Point) {
   if @scene.drift.stone_at(point, @scene.stage) is some(slot) { return catch_stone(slot) }
   index = @scene.masonry.piece_at(point, @scene.stage) else return
   if index >= @game.word().size {
-    keep_loose(index - @game.word().size)
+    let_go_of(index - @game.word().size)
   } else {
-    set_trim(if index < @game.shed() { index } else { index + 1 })
+    set_trim(if index < @game.shed() { min(index, @game.trim) } else { index + 1 })
   }
 }
 
-pub fn let_go() { keep_loose(max(0, @game.loose().size - 1)) }
+pub fn let_go() {
+  if not @game.loose().is_empty() { let_go_of(@game.loose().size - 1) }
+}
+
 pub fn trim_more() { set_trim(@game.shed() + 1) }
 pub fn trim_less() { set_trim(@game.trim - 1) }
 
 pub fn take_hint() {
   @game.take_hint()
-  release_dropped_stones()
-}
-
-fn keep_loose(count: Size) {
-  @game.keep_loose(count)
-  release_dropped_stones()
-}
-
-fn release_dropped_stones() {
   @scene.masonry.release(@game.word().size + @game.loose().size, @scene.masonry.pieces.size)
+  @complaint = none
+}
+
+fn let_go_of(index: Size) {
+  @game.let_go(index)
+  place = @game.word().size + index
+  @scene.masonry.release(place, place + 1)
   @complaint = none
 }
 
