@@ -120,6 +120,19 @@ test "touching a kept stone trims it, and touching a shed one never trims more" 
   }
 }
 
+test "a stone can be touched where it's painted while a flood lifts the case" {
+  tab = start_game(water: "Pool")
+  build(tab, "E")
+  build(tab, "NT")
+  wait(1500ms)
+
+  // RENT was too light, and its E is now half a stone downstream and most of one higher.
+  (x, y) = (stone_x(1, 5) - 27.0, case_level - 48.0)
+  expect mineral_at(tab, x, y) == :quartz
+  touch(tab, x, y)
+  expect untrim(tab) == 2 and tab.is_disabled("Let go")
+}
+
 fn touch_drifting(tab: BrowserTab, mineral: Mineral) {
   for y in 150..400 by 20 {
     for x in 40..360 by 20 {
