@@ -2,7 +2,7 @@
 import browser
 import ../rules/game { Game }
 import ../scene/point { Point }
-import ../scene/scene { Scene }
+import ../scene/scene { Pose, Scene }
 import ./brush { Pen, faded, oval, placed }
 import ./case { paint_anchors, paint_case, paint_shadow }
 import ./hatching { paint_hatching }
@@ -21,23 +21,12 @@ pub fn paint_picture(pen: Pen, scene: Scene, game: Game) {
   }
 }
 
-// A flood lifts the whole case, and rocks it about its middle. With no anchor left, it tumbles
-// away.
 fn paint_moored_case(pen: Pen, scene: Scene, game: Game) {
   row = scene.masonry.row(scene.stage)
-  middle = row.along(scene.masonry.span / 2.0)
-  swept = if game.ending() == :swept_away {
-    min(scene.seconds_since_ending / 2.0, 2.0).powi(2)
-  } else {
-    0.0
-  }
-
-  shift = Point(-0.5, -0.8) * (row.pitch * scene.lift())
-    - Point(scene.stage.width, scene.stage.depth() / 2.0) * swept
-  rocking = (scene.current.seconds * 9.0).sin() * 0.07 * scene.lift() - swept * 1.5
-  faded(pen, 1.0 - scene.lift() - swept, () => paint_shadow(pen, scene.masonry, row))
+  Pose { middle, shift, tilt } = scene.pose(game)
+  faded(pen, 1.0 - scene.lift() - scene.swept(game), () => paint_shadow(pen, scene.masonry, row))
   paint_anchors(pen, scene.masonry, row, game.floods.anchors, shift)
-  placed(pen, middle + shift, 1.0, rocking, () => {
+  placed(pen, middle + shift, 1.0, tilt, () => {
     pen.translate(-middle.x, -middle.y)
     paint_case(pen, scene.masonry, row, game, scene.current.seconds)
   })

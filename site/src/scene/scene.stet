@@ -5,6 +5,7 @@ import ../rules/game { Game }
 import ./current { Current }
 import ./drift { Drift }
 import ./masonry { Masonry }
+import ./point { Point }
 import ./stage { Stage }
 
 const flood_seconds = 3.0
@@ -13,6 +14,9 @@ const flood_seconds = 3.0
 const warning_time = 9000.0
 
 pub data Flood { verdict: Verdict, age: F64 = 0.0 }
+
+// How the case has moved from where it lies at rest: it's turned about `middle`, and then shifted.
+pub data Pose { middle: Point, shift: Point, tilt: F64 }
 
 pub data Scene {
   stage: Stage,
@@ -52,3 +56,22 @@ pub fn Scene.lift(self) -> F64 {
   flood = @flood else return 0.0
   (flood.age / flood_seconds * pi).sin() * (if flood.verdict == :torn { 1.0 } else { 0.08 })
 }
+
+// How far a case with no anchors has been carried, in widths of the stage.
+pub fn Scene.swept(self, game: Game) -> F64 {
+  if game.ending() == :swept_away { min(@seconds_since_ending / 2.0, 2.0).powi(2) } else { 0.0 }
+}
+
+// A flood lifts the whole case, and rocks it. With no anchor left, it tumbles away.
+pub fn Scene.pose(self, game: Game) -> Pose {
+  row = @masonry.row(@stage)
+  Pose {
+    middle: row.along(@masonry.span / 2.0),
+    shift: Point(-0.5, -0.8) * (row.pitch * @lift())
+      - Point(@stage.width, @stage.depth() / 2.0) * @swept(game),
+    tilt: (@current.seconds * 9.0).sin() * 0.07 * @lift() - @swept(game) * 1.5,
+  }
+}
+
+// Which of the case's stones, or of the loose ones after them, is painted at this point.
+pub fn Scene.piece_at(self, point: Point, game: Game) -> Int? { @masonry.piece_at(point, @stage) }

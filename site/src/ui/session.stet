@@ -117,7 +117,7 @@ pub fn catch_letter(letter: u8) {
 pub fn touch(point: Point) {
   if not @is_running { return }
   if @scene.drift.stone_at(point, @scene.stage) is some(slot) { return catch_stone(slot) }
-  index = @scene.masonry.piece_at(point, @scene.stage) else return
+  index = @scene.piece_at(point, @game) else return
   if index >= @game.word().size {
     let_go_of(index - @game.word().size)
   } else {
