@@ -13,8 +13,10 @@ import ./water { paint_water }
 pub fn paint_picture(pen: Pen, scene: Scene, game: Game) {
   paint_water(pen, scene.stage, scene.current)
   paint_storm(pen, scene.stage, scene.current)
-  faded(pen, 1.0 - scene.seconds_since_ending * 3.0, () => paint_gravel(pen, scene, game))
   paint_moored_case(pen, scene, game)
+
+  // A flood can lift the case into the lowest lane. A touch goes to the gravel first, so that's on top.
+  faded(pen, 1.0 - scene.seconds_since_ending * 3.0, () => paint_gravel(pen, scene, game))
   if game.ending() == :hatched {
     mouth = scene.masonry.row(scene.stage).along(scene.masonry.span + 0.5)
     paint_hatching(pen, scene.stage, mouth, scene.seconds_since_ending)

@@ -74,4 +74,7 @@ pub fn Scene.pose(self, game: Game) -> Pose {
 }
 
 // Which of the case's stones, or of the loose ones after them, is painted at this point.
-pub fn Scene.piece_at(self, point: Point, game: Game) -> Int? { @masonry.piece_at(point, @stage) }
+pub fn Scene.piece_at(self, point: Point, game: Game) -> Int? {
+  Pose { middle, shift, tilt } = @pose(game)
+  @masonry.piece_at(middle + (point - shift - middle).turned(-tilt), @stage)
+}
