@@ -37,6 +37,20 @@ test "a pause holds the flood, the stream and the loose stones" {
   expect tab.is_visible("Flood in 58 s") and advice_in(tab).contains("turn SCARE into")
 }
 
+test "pausing again and again doesn't hold off the flood" {
+  set_time_limit(120s)
+  tab = start_game()
+  tab.set_frame_rate(10)
+  wait(1500ms)
+  for _ in 0..10 {
+    wait(200ms)
+    tab.press("escape")
+    tab.click("Resume")
+  }
+
+  expect tab.is_visible("Flood in 57 s")
+}
+
 test "giving up leaves nothing behind for the next game" {
   tab = start_game()
   build(tab, "E")
