@@ -21,6 +21,9 @@ claim never uses Tube.rebuild except [session.bind]
 // Only a hint takes several loose stones away at once.
 claim never uses Game.keep_loose except [session.take_hint]
 
+// The floods go by the same clock as the stream, so neither can run while the other stands still.
+claim never uses Game.pass_time except [session.advance]
+
 view Page() {
   <main class="dark" on.keydown={commands.press(event)}>
     <div class="scene">

@@ -1,4 +1,4 @@
-import test_tabs { css, open_tab, wait }
+import test_tabs { BrowserTab, css, open_tab, wait }
 import ./player { advice_in, build, catch_letters, letters_in, start_game }
 
 with test_tabs
@@ -49,6 +49,42 @@ test "pausing again and again doesn't hold off the flood" {
   }
 
   expect tab.is_visible("Flood in 57 s")
+}
+
+type Interruption = pause | other_tab | question
+
+fn interrupt(tab: BrowserTab, way: Interruption) {
+  match way {
+    :pause => tab.press("escape")
+    :other_tab => {
+      tab.hide()
+      wait(1m)
+      tab.show()
+    }
+    :question => tab.press("enter")
+  }
+
+  wait(300ms)
+  tab.click(if way == :question { "Keep building" } else { "Resume" })
+}
+
+test "the flood comes nearer by just the time that's played, however that's broken up" {
+  set_time_limit(120s)
+  way = each(Interruption.pause, :other_tab, :question)
+  tab = start_game()
+  tab.set_frame_rate(10)
+  catch_letters(tab, "F")
+  wait(500ms)
+
+  // After the half second above, each of these adds up to two seconds.
+  for round, spans in [[1, 2, 2, 4, 7, 4], [2, 2, 4, 4, 4, 4]] {
+    for tenths in spans {
+      interrupt(tab, way)
+      wait(100ms * tenths)
+    }
+
+    expect tab.texts(css(".flood h2")) == ["Flood in {58 - 2 * round} s"]
+  }
 }
 
 test "giving up leaves nothing behind for the next game" {
