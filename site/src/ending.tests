@@ -34,7 +34,6 @@ test "binding a dead end walls the larva in, and the next game starts afresh" {
 test "a larva that never builds is swept away by the third flood" {
   set_time_limit(120s)
   tab = start_game(water: "Torrent")
-  tab.set_frame_rate(1)
   wait(89s)
   expect tab.name_of(css(".anchors")) == "1 anchor"
   wait(6s)

@@ -32,7 +32,6 @@ test "a heavy case holds, and a light one loses an anchor" {
   tab = start_game()
   build(tab, "E")
   expect tab.count(css(".too-light")) == 0
-  tab.set_frame_rate(1)
   wait(61s)
   expect tab.is_visible("The case held against the flood.")
   expect tab.name_of(css(".anchors")) == "3 anchors" and tab.count(css(".too-light")) == 1

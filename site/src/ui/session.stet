@@ -27,6 +27,7 @@ pub var scene = Scene(@game, Stage {}, new_seed())
 pub var complaint: Text? = none
 
 var has_played = false
+var seconds_since_tick = 0.0
 
 // The stones that are painted in the case spell the word, and then the loose letters.
 tested claim @scene.masonry.pieces.map(piece => piece.letter)
@@ -46,6 +47,7 @@ pub fn advance(seconds: F64) {
   @scene.advance(seconds, @game)
   if not @is_running { return }
   for slot in @scene.drift.advance(seconds * @scene.current.speed()) { @game.restock(slot) }
+  bring_floods(seconds)
 }
 
 pub fn start(water: Water) {
@@ -63,6 +65,7 @@ pub fn show_title() {
 fn set_up(word: Str, water: Water) {
   @game = Game(@game.larva.vocabulary, word, water, new_seed())
   @scene = Scene { ..Scene(@game, @scene.stage, new_seed()), current: @scene.current }
+  @seconds_since_tick = 0.0
   @complaint = none
 }
 
@@ -182,11 +185,12 @@ fn cement(shed: Int) {
   if verdict is some(outcome) { show_flood(outcome) }
 }
 
-task bring_floods {
-  run while @is_running
-
-  loop {
-    await sleep(clock_tick)
+// The game changes only on a tick, since each change has its advice worked out afresh.
+fn bring_floods(seconds: F64) {
+  tick_seconds = F64(clock_tick.ms()) / 1000.0
+  @seconds_since_tick += seconds
+  while @seconds_since_tick >= tick_seconds {
+    @seconds_since_tick -= tick_seconds
     if @game.pass_time(clock_tick.ms()) is some(verdict) { show_flood(verdict) }
   }
 }
