@@ -1,5 +1,5 @@
 // A key that's held down repeats, and only a few keys should do more for that.
-import test_tabs { BrowserTab }
+import test_tabs { BrowserTab, css, wait }
 import ./player { advice_in, catch_letters, start_game }
 
 with test_tabs
@@ -22,4 +22,55 @@ test "holding Enter on Resume doesn't bind the word" {
   tab.press("escape")
   hold(tab, "enter", 1)
   expect advice_in(tab).starts_with("SCARE weighs")
+}
+
+type Moment = building | on_trim | paused | asked | ending
+
+fn play_to(moment: Moment) -> BrowserTab {
+  tab = start_game(water: "Pool")
+  catch_letters(tab, if moment is :asked | :ending { "F" } else { "E" })
+  match moment {
+    :building => {}
+    :on_trim => tab.focus("Trim")
+    :paused => tab.press("escape")
+    :asked => tab.press("enter")
+    :ending => {
+      tab.press("enter")
+      tab.click("Bind it anyway")
+    }
+  }
+
+  tab
+}
+
+// Presses a key, and returns what shows after each of the next four seconds.
+fn watch(moment: Moment, key: Str, is_held: Bool) -> List<List<Text>> {
+  tab = play_to(moment)
+  if is_held { tab.key_down(key) } else { tab.press(key) }
+  var seen = List<List<Text>>()
+  for _ in 0..4 {
+    wait(1s)
+    if is_held { tab.key_repeat(key) }
+    seen.push(tab.texts(css("h1, dialog h2, .score, footer [role=status]")))
+  }
+
+  tab.close()
+  seen
+}
+
+test "holding Enter, Escape or a letter does what one press does, wherever the player is" {
+  set_time_limit(120s)
+  moment = each(Moment.building, :on_trim, :paused, :asked, :ending)
+  key = each("enter", "escape", "s")
+  expect watch(moment, key, true) == watch(moment, key, false)
+}
+
+test "holding Backspace or an arrow goes on letting go or trimming" {
+  tab = start_game()
+  catch_letters(tab, "EM")
+  hold(tab, "backspace", 1)
+  hold(tab, "right", 1)
+  expect tab.is_disabled("Let go") and tab.is_disabled("Trim")
+  hold(tab, "left", 1)
+  expect tab.is_disabled("Untrim")
 }
