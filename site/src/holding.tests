@@ -46,6 +46,7 @@ fn play_to(moment: Moment) -> BrowserTab {
 // Presses a key, and returns what shows after each of the next four seconds.
 fn watch(moment: Moment, key: Str, is_held: Bool) -> List<List<Text>> {
   tab = play_to(moment)
+  tab.set_frame_rate(1)
   if is_held { tab.key_down(key) } else { tab.press(key) }
   var seen = List<List<Text>>()
   for _ in 0..4 {

@@ -16,7 +16,8 @@ pub const key_commands: List<Command<Action>> = [
 var listener = shortcuts.Listener()
 
 pub fn press(event: KeyEvent) {
-  if not session.is_running { return }
+  ignore_held_key(event)
+  if is_held(event) or not session.is_running { return }
 
   if @listener.press(event, key_commands) is some(chosen) {
     run(chosen)
@@ -29,7 +30,16 @@ pub fn press(event: KeyEvent) {
   }
 }
 
+// One press of Enter or Escape moves on to something else, which its repeats weren't meant for.
+fn is_held(event: KeyEvent) -> Bool { event.repeat and event.key is "Enter" | "Escape" }
+
+// A dialog needs this too, since its keys don't reach the page.
+pub fn ignore_held_key(event: KeyEvent) {
+  if is_held(event) { event.prevent_default() }
+}
+
 pub fn leave_enter_to_button(event: KeyEvent) {
+  ignore_held_key(event)
   if event.key == "Enter" { event.stop_propagation() }
 }
 

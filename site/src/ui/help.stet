@@ -3,11 +3,11 @@ import widgets/dialog
 import widgets/shortcuts
 import ../rules/floods { anchor_count }
 import ../rules/game { points_per_anchor }
-import ./commands { key_commands }
+import ./commands { ignore_held_key, key_commands }
 import ./session
 
 pub view Help() {
-  <dialog.Dialog aria-label="Paused" on.close={session.resume()}>
+  <dialog.Dialog aria-label="Paused" on.close={session.resume()} on.keydown={ignore_held_key(event)}>
     <h2>"Paused"</h2>
     <div class="row">
       <button class="primary" autofocus on.click={session.resume()}>"Resume"</button>

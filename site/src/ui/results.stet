@@ -2,6 +2,7 @@
 import widgets/dialog
 import ../rules/game { Ending, Game, points_per_anchor }
 import ./advice { epitaph }
+import ./commands { ignore_held_key }
 import ./lineage { Lineage }
 import ./records { best_score }
 import ./session
@@ -28,7 +29,7 @@ pub view Results(ending: Ending) {
     @copy_label = if is_copied { "Copied" } else { "Couldn't copy" }
   }
 
-  <dialog.AlertDialog aria-label={headline(ending)} on.close={session.show_title()}>
+  <dialog.AlertDialog aria-label={headline(ending)} on.close={session.show_title()} on.keydown={ignore_held_key(event)}>
     <div class="results">
       <h2>{headline(ending)}</h2>
       <p>{epitaph(@game, ending)}</p>
