@@ -1,5 +1,6 @@
 import test_tabs { css, open_tab, wait }
 import ./player { start_game }
+import ./reading { read_stream }
 import ./scene/stage { Stage }
 
 with test_tabs
@@ -35,4 +36,18 @@ test "the gauges don't cover the highest stones" {
     expect panels.size == 5 and panels.all(panel => panel.y + panel.height <= top)
     expect not tab.overflows_horizontally(css("header"))
   }
+}
+
+test "a stone in the highest lane can be touched on a small phone" {
+  tab = start_game(water: "Pool")
+  tab.resize(375, 500)
+  wait(500ms)
+
+  // The touch fails the test if it lands on anything but the canvas.
+  for stone in read_stream(tab, left: 280.0) {
+    tab.finger_down(css("canvas"), stone.at.x, stone.at.y)
+    tab.finger_up()
+  }
+
+  expect tab.is_enabled("Let go")
 }
