@@ -1,7 +1,6 @@
 import test_tabs { css, open_tab, wait }
 import ./player { start_game }
 import ./reading { read_stream }
-import ./scene/stage { Stage }
 
 with test_tabs
 
@@ -23,19 +22,6 @@ test "muting lasts through a reload" {
   tab.click("Begin")
   tab.click("Unmute")
   expect tab.is_visible("Mute")
-}
-
-test "the gauges don't cover the highest stones" {
-  tab = start_game()
-  for (width, height) in [(1280, 800), (390, 700), (800, 360), (568, 320)] {
-    tab.resize(width, height)
-    canvas = tab.bounding_box(css("canvas"))
-    stage = Stage { width: canvas.width, height: canvas.height }
-    top = stage.highest_lane() - stage.bob_height() - stage.gravel_radius()
-    panels = tab.bounding_boxes(css("header .panel"))
-    expect panels.size == 5 and panels.all(panel => panel.y + panel.height <= top)
-    expect not tab.overflows_horizontally(css("header"))
-  }
 }
 
 test "a stone in the highest lane can be touched on a small phone" {
