@@ -11,12 +11,12 @@
 
 main {
   display: grid;
-  grid-template: minmax(220px, 1fr) auto / minmax(0, 1fr);
+  grid-template: minmax(min-content, 1fr) auto / minmax(0, 1fr);
   height: 100dvh;
   background: var(--silt);
 }
 
-.scene { position: relative }
+.scene { position: relative; min-height: 220px }
 
 canvas {
   position: absolute;

@@ -94,7 +94,9 @@ pub data Sighting { letter: Text, at: Point }
 
 pub fn stage_of(tab: BrowserTab) -> Stage {
   canvas = tab.bounding_box(css("canvas"))
-  Stage { width: canvas.width, height: canvas.height }
+  gauges = tab.bounding_box(css("header"))
+  gauge_depth = (gauges.y + gauges.height - canvas.y).round()
+  Stage { width: canvas.width, height: canvas.height, gauge_depth }
 }
 
 // Finds and reads the drifting stones that are wholly in view, to the right of `left`.

@@ -66,6 +66,20 @@ test "stones keep apart when the window is resized during play" (seed: u8, event
   }
 }
 
+type GaugeDepth = Int where 50 <= it <= 160
+
+// gauges.css keeps at least 160 below the gauges.
+test "stones keep apart below gauges of any depth" (width: Width, depth: GaugeDepth, spare: u8) {
+  height = max(220, depth + 160 + Int(spare))
+  stage = Stage { width: F64(width), height: F64(height), gauge_depth: F64(depth) }
+  expect stage.surface() >= F64(depth)
+  var drift = Drift(1, stage)
+  for _ in 0..10 {
+    expect_apart(drift, stage)
+    _ = drift.advance(2.0)
+  }
+}
+
 test "stones don't keep apart by being too small to read" {
   expect [Stage {}, phone_on_its_side].map(stage => stage.gravel_radius()) == [27.0, 13.5]
   for height in 220..1100 {

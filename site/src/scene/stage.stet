@@ -8,12 +8,13 @@ pub const gap_per_lane = 0.028
 
 pub type LaneCount = Int where 2 <= it <= 5
 
-pub data Stage { width: F64 = 1280.0, height: F64 = 660.0 }
+// `gauge_depth` is how far down from the top the gauges reach. The water begins below them.
+pub data Stage { width: F64 = 1280.0, height: F64 = 660.0, gauge_depth: F64 = 0.0 }
 
 // How large to draw things, which is 1 on a laptop.
 pub fn Stage.zoom(self) -> F64 { min(@height / 660.0, 0.62 + @width / 2400.0).clamp(0.5, 1.5) }
 
-pub fn Stage.surface(self) -> F64 { (@height * 0.2).clamp(60.0, 150.0) }
+pub fn Stage.surface(self) -> F64 { max(@gauge_depth, (@height * 0.2).clamp(60.0, 150.0)) }
 pub fn Stage.bed(self) -> F64 { @height - 74.0 * @zoom() }
 pub fn Stage.depth(self) -> F64 { @bed() - @surface() }
 

@@ -1,6 +1,7 @@
+/* The margin below keeps room on the canvas for two lanes of gravel and the case. */
 header {
-  position: absolute;
-  inset: 14px 16px auto;
+  position: relative;
+  margin: 14px 16px 160px;
   display: grid;
   grid-template-columns: minmax(0, 17rem) auto minmax(0, 17rem);
   gap: 5px;
@@ -45,7 +46,7 @@ p { display: flex; grid-column: 1 / -1; gap: 5px; align-items: center; margin: 0
 .score b { color: #f5d283; font: bold 1.5em var(--font-heading) }
 
 @media (max-width: 620px), (max-height: 480px) {
-  header { inset: 5px 5px auto; font-size: 0.72rem }
+  header { margin: 5px 5px 160px; font-size: 0.72rem }
   .panel { padding: 5px 8px }
   section { gap: 2px 0 }
 }

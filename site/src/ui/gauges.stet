@@ -7,7 +7,7 @@ import ./session
 import ./sounds
 
 pub view Gauges() {
-  <header>
+  <header id="gauges">
     <GrowthGauge/>
     <div
       class="middle"

@@ -12,10 +12,17 @@ const longest_frame = 0.25
 // Beyond this, more pixels cost a phone time and don't look any sharper.
 const highest_pixel_ratio = 2.0
 
+// The gauges' height depends on the window and the size of its type. The title screen has none.
+fn gauge_depth(canvas: HTMLCanvasElement) -> F64 {
+  gauges = document.get_element_by_id("gauges") else return 0.0
+  (gauges.get_bounding_client_rect().bottom - canvas.get_bounding_client_rect().top).round()
+}
+
 fn measure(canvas: HTMLCanvasElement) -> (Stage, F64) {
   stage = Stage {
     width: F64(max(canvas.client_width, 1)),
     height: F64(max(canvas.client_height, 1)),
+    gauge_depth: gauge_depth(canvas),
   }
 
   (stage, min(window.device_pixel_ratio, highest_pixel_ratio))
