@@ -1,6 +1,6 @@
 // Nothing that a player needs may be covered or cut off, whatever the size of the window.
 import test_tabs { BrowserTab, css }
-import ./player { start_game }
+import ./player { build, start_game }
 import ./reading { stage_of }
 
 with test_tabs
@@ -31,4 +31,13 @@ test "the gauges don't cover the highest stones" {
     // Nor do they squeeze the stones until they can't be read.
     expect stage.gravel_radius() >= 8.9
   })
+}
+
+test "the advice about a long case isn't cut off on a small phone" {
+  tab = start_game(water: "Pool")
+  build(tab, "MCHAIR")
+  tab.click("Trim")
+  tab.resize(320, 568)
+  canvas = tab.bounding_box(css("canvas"))
+  expect not tab.bounding_box(css("footer [role=status]")).overlaps(canvas)
 }
