@@ -1,6 +1,6 @@
 // Nothing that a player needs may be covered or cut off, whatever the size of the window.
 import test_tabs { BrowserTab, css }
-import ./player { build, start_game }
+import ./player { advice_in, build, catch_letters, letters_in, start_game }
 import ./reading { stage_of }
 
 with test_tabs
@@ -40,4 +40,31 @@ test "the advice about a long case isn't cut off on a small phone" {
   tab.resize(320, 568)
   canvas = tab.bounding_box(css("canvas"))
   expect not tab.bounding_box(css("footer [role=status]")).overlaps(canvas)
+}
+
+// The advice is wholly between the canvas and the buttons, and so is at least a line of endings.
+fn expect_clear_guidance(tab: BrowserTab) {
+  canvas = tab.bounding_box(css("canvas"))
+  bottom = tab.bounding_box(css(".buttons")).y
+  for box in tab.bounding_boxes(css(".guidance > *")) {
+    expect canvas.y + canvas.height <= box.y + 0.01 and box.y + box.height <= bottom
+    expect box.height >= 15.0
+  }
+
+  expect not tab.overflows_horizontally(css("footer"))
+}
+
+test "the longest advice and lists of endings are clear of the canvas and the buttons" {
+  set_time_limit(180s)
+  tab = start_game(water: "Pool")
+
+  // Five of ARMCHAIR's endings begin words. Only one case has more.
+  build(tab, "MCHAIR")
+  tab.click("Trim")
+  if each(false, true) {
+    for _ in 0..8 { catch_letters(tab, letters_in(tab).last_bytes(1)) }
+    expect advice_in(tab).ends_with("Let a stone go, or trim less.")
+  }
+
+  in_each_window(tab, (_, _) => expect_clear_guidance(tab))
 }
