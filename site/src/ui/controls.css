@@ -5,11 +5,13 @@ footer {
   padding: 0 10px 16px;
 }
 
-/* The height is fixed, so that the canvas isn't resized whenever the advice changes. */
+/* The height is fixed, so that the canvas isn't resized whenever the advice changes.
+   The advice always fits, and the list of endings scrolls if it needs more than what's left. */
 .guidance {
-  display: grid;
+  display: flex;
+  flex-direction: column;
   gap: 5px;
-  align-content: center;
+  justify-content: center;
   height: 3.9rem;
   text-align: center;
 }
@@ -26,6 +28,7 @@ ul {
   justify-content: center;
   margin: 0;
   padding: 0;
+  overflow-y: auto;
   list-style: none;
   color: #93b3b1;
   font-size: 0.85rem;
@@ -41,7 +44,7 @@ button.primary { padding-inline: 34px; font-weight: 700 }
 
 @media (max-width: 620px) {
   footer { padding-bottom: 10px }
-  .guidance { height: 5rem }
+  .guidance { height: 5rem; gap: 3px }
   p { font-size: 0.95rem }
   ul { font-size: 0.75rem }
   .buttons { gap: 5px }
@@ -56,7 +59,7 @@ button.primary { padding-inline: 34px; font-weight: 700 }
   }
 }
 
-@media (max-height: 480px) {
+@media (max-height: 480px) and (min-width: 440px) {
   footer { gap: 2px; padding-bottom: 4px }
   .guidance { height: 2.5rem; gap: 0 }
   p { font-size: 0.9rem }
