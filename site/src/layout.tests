@@ -68,3 +68,13 @@ test "the longest advice and lists of endings are clear of the canvas and the bu
 
   in_each_window(tab, (_, _) => expect_clear_guidance(tab))
 }
+
+test "news of a molt doesn't hide the gravel on a phone that's on its side" {
+  tab = start_game()
+  build(tab, "E")
+  build(tab, "NT")
+  tab.resize(568, 320)
+  news = tab.bounding_boxes(css("p, .toast", showing: "The larva has molted."))
+  lane = stage_of(tab).highest_lane()
+  expect not news.any(box => box.y < lane < box.y + box.height)
+}
