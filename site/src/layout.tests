@@ -1,5 +1,5 @@
 // Nothing that a player needs may be covered or cut off, whatever the size of the window.
-import test_tabs { BrowserTab, css }
+import test_tabs { BoundingBox, BrowserTab, css }
 import ./player { advice_in, build, catch_letters, letters_in, start_game }
 import ./reading { stage_of }
 
@@ -18,9 +18,11 @@ fn in_each_window(tab: BrowserTab, check: fn(Int, Int)) {
   }
 }
 
-test "the gauges don't cover the highest stones" {
-  set_time_limit(120s)
+test "nothing lies over the gravel or the case, even with news of a molt and a flood at once" {
+  set_time_limit(180s)
   tab = start_game(water: "Pool")
+  build(tab, "E")
+  build(tab, "NT")
   in_each_window(tab, (_, _) => {
     stage = stage_of(tab)
     top = stage.highest_lane() - stage.bob_height() - stage.gravel_radius()
@@ -28,7 +30,13 @@ test "the gauges don't cover the highest stones" {
     expect panels.size == 5 and panels.all(panel => panel.y + panel.height <= top)
     expect not tab.overflows_horizontally(css("header"))
 
-    // Nor do they squeeze the stones until they can't be read.
+    expect tab.has_text(css("main"), "molted") and tab.has_text(css("main"), "tore an anchor")
+    canvas = tab.bounding_box(css("canvas"))
+    water = BoundingBox { ..canvas, y: top, height: stage.bed() - top }
+    shown = tab.bounding_boxes(css("header, footer, p, ul, button, .toast"))
+    expect not shown.any(box => box.overlaps(water))
+
+    // The gauges don't squeeze the stones until they can't be read.
     expect stage.gravel_radius() >= 8.9
   })
 }
