@@ -1,6 +1,5 @@
 // The Caddis Case: a word game in which the word is a larva's home.
 import widgets/dialog
-import widgets/toasts
 import ./rules/game { Game }
 import ./rules/tube { Tube }
 import ./ui/commands
@@ -36,6 +35,5 @@ view Page() {
       <Results ending={ending}/>
     }
     <dialog.ConfirmDialog/>
-    <toasts.ToastList/>
   </main>
 }

@@ -40,3 +40,13 @@ test "a heavy case holds, and a light one loses an anchor" {
   expect tab.name_of(css(".anchors")) == "2 anchors" and tab.count(css(".lost")) == 1
   expect gauge(tab, "flood") == "Flood in 59 s Weighs 6, needs 8"
 }
+
+test "news gives way to the advice at the player's next step, or after a few seconds" {
+  tab = start_game(water: "Pool")
+  build(tab, "E")
+  build(tab, "NT")
+  expect advice_in(tab)
+    == "Too light! The flood tore an anchor loose. The larva has molted. Its cases now need 4 letters."
+  if each(true, false) { tab.click("Trim") } else { wait(4s) }
+  expect advice_in(tab) == "Catch stones to turn RENT into a word of 4+ letters."
+}

@@ -36,6 +36,8 @@ test "nothing lies over the gravel or the case, even with news of a molt and a f
     shown = tab.bounding_boxes(css("header, footer, p, ul, button, .toast"))
     expect not shown.any(box => box.overlaps(water))
 
+    expect tab.bounding_box(css("footer [role=status]")).y + 0.01 >= canvas.y + canvas.height
+
     // The gauges don't squeeze the stones until they can't be read.
     expect stage.gravel_radius() >= 8.9
   })

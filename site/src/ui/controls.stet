@@ -2,13 +2,13 @@
 import icons { Icon }
 import ../rules/draft { openings }
 import ../rules/joining { least_kept }
-import ./advice { Advice, advise }
+import ./advice { advise }
 import ./commands { leave_enter_to_button }
 import ./session
 
 pub view Controls() {
-  live shown = if session.complaint is some(text) {
-    Advice(:bad, text)
+  live shown = if session.notice is some(notice) and not session.game.is_over() {
+    notice
   } else {
     advise(session.game)
   }

@@ -1,6 +1,5 @@
 // The game that's being played and its scene. Each function here keeps the two in step.
 import widgets/dialog
-import widgets/toasts
 import ../rules/floods { Verdict, Water }
 import ../rules/game { Game }
 import ../rules/stream { Slot }
@@ -9,6 +8,7 @@ import ../scene/point { Point }
 import ../scene/scene { Flood, Scene }
 import ../scene/stage { Stage }
 import ../words/english { built_in_words }
+import ./advice { Advice }
 import ./records
 import ./sounds
 
@@ -23,8 +23,9 @@ pub var phase = Phase.title
 pub var game = Game(built_in_words(), first_word, :brook, new_seed())
 pub var scene = Scene(@game, Stage {}, new_seed())
 
-// Why the player's last step did nothing.
-pub var complaint: Text? = none
+// News, or why the player's last step did nothing. It takes the advice's place for a few seconds, or
+// until their next step.
+pub var notice: Advice? = none
 
 var has_played = false
 var seconds_since_tick = 0.0
@@ -66,7 +67,7 @@ fn set_up(word: Str, water: Water) {
   @game = Game(@game.larva.vocabulary, word, water, new_seed())
   @scene = Scene { ..Scene(@game, @scene.stage, new_seed()), current: @scene.current }
   @seconds_since_tick = 0.0
-  @complaint = none
+  @notice = none
 }
 
 pub fn pause() {
@@ -106,7 +107,7 @@ fn catch_stone(slot: Slot) {
   @scene.masonry.pieces.push(Piece { letter, shape: stone.shape, at: stone.position(@scene.stage) })
   @scene.drift.send_upstream(slot)
   sounds.play(:caught(@game.loose().size))
-  @complaint = none
+  @notice = none
 }
 
 pub fn catch_letter(letter: u8) {
@@ -138,19 +139,19 @@ pub fn trim_less() { set_trim(@game.trim - 1) }
 pub fn take_hint() {
   @game.take_hint()
   @scene.masonry.release(@game.word().size + @game.loose().size, @scene.masonry.pieces.size)
-  @complaint = none
+  @notice = none
 }
 
 fn let_go_of(index: Size) {
   @game.let_go(index)
   place = @game.word().size + index
   @scene.masonry.release(place, place + 1)
-  @complaint = none
+  @notice = none
 }
 
 fn set_trim(trim: Int) {
   @game.set_trim(trim)
-  @complaint = none
+  @notice = none
 }
 
 pub action bind() {
@@ -177,12 +178,8 @@ fn cement(shed: Int) {
   @scene.masonry.shed(shed)
   @scene.drift.scatter()
   sounds.play(:bound)
-  @complaint = none
-  if @game.larva.length() > length {
-    announce("The larva has molted. Its cases now need {@game.larva.length()} letters.")
-  }
-
-  if verdict is some(outcome) { show_flood(outcome) }
+  @notice = none
+  announce(verdict, has_molted: @game.larva.length() > length)
 }
 
 // The game changes only on a tick, since each change has its advice worked out afresh.
@@ -191,26 +188,40 @@ fn bring_floods(seconds: F64) {
   @seconds_since_tick += seconds
   while @seconds_since_tick >= tick_seconds {
     @seconds_since_tick -= tick_seconds
-    if @game.pass_time(clock_tick.ms()) is some(verdict) { show_flood(verdict) }
+    announce(@game.pass_time(clock_tick.ms()))
   }
 }
 
-fn show_flood(verdict: Verdict) {
-  @scene.flood = Flood { verdict }
-  sounds.play(:flood)
-  announce(match verdict {
-    :held => "The case held against the flood."
-    :torn => "Too light! The flood tore an anchor loose."
-  })
+// In the pool, one binding can bring both a flood and a molt.
+fn announce(flood: Verdict?, has_molted: Bool = false) {
+  var news = List<Text>()
+  if flood is some(verdict) {
+    @scene.flood = Flood { verdict }
+    sounds.play(:flood)
+    news.push(match verdict {
+      :held => "The case held against the flood."
+      :torn => "Too light! The flood tore an anchor loose."
+    })
+  }
+
+  if has_molted {
+    news.push("The larva has molted. Its cases now need {@game.larva.length()} letters.")
+  }
+
+  if not news.is_empty() {
+    show_notice(Advice(if flood == :torn { :bad } else { :good }, news.join(" ")), news_time)
+  }
 }
 
-fn announce(news: Str) { toasts.show(news, duration: news_time) }
+fn complain(text: Str) {
+  sounds.play(:refused)
+  show_notice(Advice(:bad, text), 2s)
+}
 
-action complain(text: Text) {
+action show_notice(advice: Advice, time: Duration) {
   restart if running
 
-  @complaint = text
-  sounds.play(:refused)
-  await sleep(2s)
-  @complaint = none
+  @notice = advice
+  await sleep(time)
+  @notice = none
 }
