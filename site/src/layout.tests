@@ -1,5 +1,5 @@
 // Nothing that a player needs may be covered or cut off, whatever the size of the window.
-import test_tabs { BoundingBox, BrowserTab, css }
+import test_tabs { BoundingBox, BrowserTab, css, open_tab }
 import ./player { advice_in, build, catch_letters, letters_in, start_game }
 import ./reading { stage_of }
 
@@ -87,4 +87,11 @@ test "news of a molt doesn't hide the gravel on a phone that's on its side" {
   news = tab.bounding_boxes(css("p, .toast", showing: "The larva has molted."))
   lane = stage_of(tab).highest_lane()
   expect not news.any(box => box.y < lane < box.y + box.height)
+}
+
+test "Begin shows on a phone that's turned on its side" {
+  tab = open_tab("/")
+  tab.resize(568, 320)
+  begin = tab.bounding_box("Begin")
+  expect begin.y + begin.height <= 320.0
 }
