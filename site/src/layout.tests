@@ -1,5 +1,5 @@
 // Nothing that a player needs may be covered or cut off, whatever the size of the window.
-import test_tabs { BoundingBox, BrowserTab, css, open_tab }
+import test_tabs { BoundingBox, BrowserTab, css, open_tab, wait }
 import ./player { advice_in, build, catch_letters, letters_in, start_game }
 import ./reading { stage_of }
 
@@ -94,4 +94,20 @@ test "Begin shows on a phone that's turned on its side" {
   tab.resize(568, 320)
   begin = tab.bounding_box("Begin")
   expect begin.y + begin.height <= 320.0
+}
+
+test "Begin shows in every window, and leaves the waters clear on a phone" {
+  set_time_limit(120s)
+  tab = start_game()
+
+  // A best score makes the title taller.
+  build(tab, "F")
+  tab.click("Bind it anyway")
+  wait(3s)
+  tab.click("Change water")
+  in_each_window(tab, (width, height) => {
+    begin = tab.bounding_box("Begin")
+    expect 0.0 <= begin.y and begin.y + begin.height <= F64(height)
+    if width >= 568 or height >= 568 { expect not begin.overlaps(tab.bounding_box(css(".waters"))) }
+  })
 }
