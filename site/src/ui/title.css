@@ -58,8 +58,26 @@ b { color: #f5d283 }
 .waters small { max-width: 8.5em; color: #b9d8d2; font-size: 0.8em; line-height: 1.25 }
 .waters small.best { color: #fbf1d8; font-weight: 700 }
 
-button { justify-self: center; min-height: 44px; padding-inline: 56px; font-size: 1.1em; font-weight: 700 }
+/* Begin stays in sight where the screen has to scroll. */
+button {
+  position: sticky;
+  bottom: 0;
+  justify-self: center;
+  min-height: 44px;
+  padding-inline: 56px;
+  font-size: 1.1em;
+  font-weight: 700;
+}
 
 @media (max-width: 620px), (max-height: 740px) {
   form { gap: 10px; margin-top: 0; padding: 14px; font-size: 0.88rem }
+}
+
+@media (max-height: 480px) {
+  .title { grid-template-rows: 12dvh auto; padding-bottom: 4px }
+  h1 { margin: 0 }
+  form { gap: 5px; padding: 6px 14px }
+  ul { gap: 0 }
+  .waters label { padding: 3px }
+  .waters small { max-width: none }
 }
