@@ -15,7 +15,8 @@ pub fn paint_picture(pen: Pen, scene: Scene, game: Game) {
   paint_storm(pen, scene.stage, scene.current)
   paint_moored_case(pen, scene, game)
 
-  // A flood can lift the case into the lowest lane. A touch goes to the gravel first, so that's on top.
+  // A flood can lift the case into the lowest lane. A touch goes to the gravel first, so that's on
+  // top.
   faded(pen, 1.0 - scene.seconds_since_ending * 3.0, () => paint_gravel(pen, scene, game))
   if game.ending() == :hatched {
     mouth = scene.masonry.row(scene.stage).along(scene.masonry.span + 0.5)

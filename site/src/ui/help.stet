@@ -7,7 +7,11 @@ import ./commands { ignore_held_key, key_commands }
 import ./session
 
 pub view Help() {
-  <dialog.Dialog aria-label="Paused" on.close={session.resume()} on.keydown={ignore_held_key(event)}>
+  <dialog.Dialog
+    aria-label="Paused"
+    on.close={session.resume()}
+    on.keydown={ignore_held_key(event)}
+  >
     <h2>"Paused"</h2>
     <div class="row">
       <button class="primary" autofocus on.click={session.resume()}>"Resume"</button>

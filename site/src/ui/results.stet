@@ -29,7 +29,11 @@ pub view Results(ending: Ending) {
     @copy_label = if is_copied { "Copied" } else { "Couldn't copy" }
   }
 
-  <dialog.AlertDialog aria-label={headline(ending)} on.close={session.show_title()} on.keydown={ignore_held_key(event)}>
+  <dialog.AlertDialog
+    aria-label={headline(ending)}
+    on.close={session.show_title()}
+    on.keydown={ignore_held_key(event)}
+  >
     <div class="results">
       <h2>{headline(ending)}</h2>
       <p>{epitaph(@game, ending)}</p>

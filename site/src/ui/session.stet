@@ -23,8 +23,8 @@ pub var phase = Phase.title
 pub var game = Game(built_in_words(), first_word, :brook, new_seed())
 pub var scene = Scene(@game, Stage {}, new_seed())
 
-// News, or why the player's last step did nothing. It takes the advice's place for a few seconds, or
-// until their next step.
+// News, or why the player's last step did nothing. It takes the advice's place for a few seconds,
+// or until their next step.
 pub var notice: Advice? = none
 
 var has_played = false
