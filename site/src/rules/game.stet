@@ -148,6 +148,12 @@ pub fn Game.keep_loose(edit self, count: Size) {
 // Reveals the promised word, and lets go of any stones that aren't part of it.
 pub fn Game.take_hint(edit self) {
   claim @loose().bytes.is_prefix_of((old @loose()).bytes) and is_same_life(self, old self)
+  claim @hint() == @larva.promise
+
+  // Catching the letters that glow finishes the hinted word.
+  claim if @hint() is some(move) {
+    move.word.bytes == @word().bytes[@trim..] + @loose().bytes + @hinted_letters().bytes
+  }
 
   move = copy @larva.promise else return
   @is_hinted = true
@@ -174,6 +180,13 @@ pub fn Game.bind(edit self) -> Verdict? {
     :ready(move) if not old @is_over() =>
       @larva.tube.cases == old @larva.tube.cases + [move] and @loose().is_empty()
     else => identical(self, old self)
+  }
+
+  // The other claims go by the game's own vocabulary and growth, so these mustn't slip either.
+  claim identical(@larva.vocabulary, old @larva.vocabulary)
+  claim if old @draft is :ready(move) and not old @is_over() {
+    is_worn = any case in old @larva.tube.cases { case.word == move.word }
+    @larva.growth == old @larva.growth + (if is_worn { 0 } else { (old @loose()).size })
   }
 
   // It's the new case that meets the flood.
