@@ -11,7 +11,7 @@ import ./ui/session
 import ./ui/stream_view { StreamView }
 import ./ui/title { Title }
 
-// A letter reaches the mouth only when a drifting stone is caught, whatever handler is added later.
+// A letter reaches the mouth only by way of the function that checks that its stone is in view.
 claim never uses Tube.hold except [session.catch_stone]
 
 // The case changes only by way of the action that asks about dead ends.

@@ -98,12 +98,14 @@ task pause_when_away {
 }
 
 fn catch_stone(slot: Slot) {
+  stone = @scene.drift.stones[slot]
+  if not stone.is_in_view() { panic("only a stone that's in view can be caught") }
+
   letter = @game.larva.stream.letter(slot)
   if not @game.catch_stone(slot) {
     return complain("The larva can't hold any more. Let a stone go.")
   }
 
-  stone = @scene.drift.stones[slot]
   @scene.masonry.pieces.push(Piece { letter, shape: stone.shape, at: stone.position(@scene.stage) })
   @scene.drift.send_upstream(slot)
   sounds.play(:caught(@game.loose().size))
