@@ -17,6 +17,11 @@ claim never uses Tube.hold except [session.catch_stone]
 // The case changes only by way of the action that asks about dead ends.
 claim never uses Tube.rebuild except [session.bind]
 
+// Nothing is bound unless the search has found that it's no dead end, or the player has said yes.
+claim before Game.bind() {
+  Game.is_dead_end returned false or dialog.confirm returned true
+}
+
 // Only a hint takes several loose stones away at once.
 claim never uses Game.keep_loose except [session.take_hint]
 

@@ -4,7 +4,9 @@ import ./session
 
 pub type Action = bind | let_go | trim | untrim | hint | pause
 
-pub const key_commands: List<Command<Action>> = [
+// This never changes. As a const, it stops the proof of app.stet's claim about dead ends, since the
+// prover then has to show that each string is a valid shortcut.
+pub live key_commands: List<Command<Action>> = [
   Command { id: :bind, label: "Bind the word", keys: "enter" },
   Command { id: :let_go, label: "Let the last stone go", keys: "backspace" },
   Command { id: :trim, label: "Trim more of the tail", keys: "right" },
@@ -19,7 +21,7 @@ pub fn press(event: KeyEvent) {
   ignore_held_key(event)
   if is_held(event) or not session.is_running { return }
 
-  if @listener.press(event, key_commands) is some(chosen) {
+  if @listener.press(event, @key_commands) is some(chosen) {
     run(chosen)
   } else if letter_of(event) is some(letter) {
     event.prevent_default()

@@ -3,7 +3,7 @@ import widgets/dialog
 import widgets/shortcuts
 import ../rules/floods { anchor_count }
 import ../rules/game { points_per_anchor }
-import ./commands { ignore_held_key, key_commands }
+import ./commands { ignore_held_key }
 import ./session
 
 pub view Help() {
@@ -37,6 +37,6 @@ pub view Help() {
       "A new word scores its weight times the letters that it kept, unless you took a hint. At "
       "hatching, each anchor adds {points_per_anchor}."
     </p>
-    <shortcuts.Sheet class="wide-only" commands={key_commands}/>
+    <shortcuts.Sheet class="wide-only" commands={commands.key_commands}/>
   </dialog.Dialog>
 }
