@@ -9,15 +9,24 @@ It's written in Stet, and draws on a 2D canvas. Stet's pages are experimental, a
     stet prove
     stet release        # writes the site to site/dist
 
+## Questions for the owner
+
+The brief doesn't settle these.
+
+- **Should a hint be heavy enough for the next flood?** It's chosen when a case is built, so after a flood or two it can be too light, and it doesn't say so. That's about two in five hints for a first case once one flood has passed. Choosing again after each flood would mend that, but would change letters that are already in the water.
+- **Should the page ask before a game is lost?** Give up and a reload end it at once, and its score doesn't count toward the best. In the pool, a word that would lose the last anchor gets a line of warning, which a hint can take the place of, and no question.
+- **Can the game have a real word list?** It lacks everyday words such as MEET, CONTENTS and PARAGRAPH. It refuses them, and may call a case a dead end though English would continue it.
+- **Should the page bring its own font?** It uses the device's, so the tests that read letters pass only where that comes out as DejaVu Serif, as on most Linux machines. site/src/capitals.txt was traced from that.
+
 ## How to play
 
 | To | Pointer | Key |
 |-|-|-|
 | Catch a stone | Tap it | Its letter |
-| Let a loose stone go | Tap it, or Let go | Backspace |
+| Let a loose stone go | Tap it, or Let go for the last | Backspace, for the last |
 | Trim more or less of the tail | Tap the case, or Trim and Untrim | → and ← |
 | Bind the new word | Bind | Enter |
-| See a word that would work | Hint | ? |
+| See a legal word, and drop the stones that don't begin it | Hint | ? |
 | Pause, and read the rules | The pause button | Escape |
 
 - **Building.** The game reads the longest word that your stones finish, and trims the tail to suit. SCAR and an E make SCARE, and you trim once more for CARE. It warns you if no words lead from yours to hatching, and asks before binding it. A case that nothing continues ends the game.
@@ -34,30 +43,37 @@ A move is *legal* if it keeps an ending of two letters or more, adds at least on
 These are proved in site/src/rules, up to the `Game` that the page plays through:
 
 1. **Every new case begins with an unchanged ending of the old one, at least two letters long.** It's also a word of the vocabulary, and long enough for the larva. (tube.stet, larva.stet)
-2. **Added letters come only from gravel that was caught.** A catch puts just that stone's letter at the mouth, and trimming, letting go, hints and time add none. Binding adds exactly the stones that are there, and uses them up. (larva.stet, game.stet)
+2. **Added letters come only from gravel that was caught.** A catch puts just that stone's letter at the mouth, and trimming, letting go, hints and time add none. Letting one stone go leaves the others in order. Binding adds exactly the stones that are there, and uses them up. (larva.stet, game.stet)
 3. **The stream supplies a legal continuation whenever the vocabulary contains one.** The stream's stones always include all the letters of one such word. Whatever you've caught or wasted, a larva that hasn't hatched or been swept away can drop it, catch those stones and bind them. You're never told that you're walled in while there's a legal word. (larva.stet, game.stet, fairness.stet)
 4. **Any legal word whose letters you've caught is offered once you trim to it, and binds,** unless the game is over. With less trimmed, the longest word that they finish is offered. The game finds that no word fits your stones only if, with that much trimmed, they begin no legal word. The quick search behind this finds every legal word, and no others. (draft.stet, planner.stet, game.stet, fairness.stet)
 5. **A flood takes an anchor exactly when the bound case's stones weigh less than it demands,** and the next flood demands one more. What each letter weighs, and when floods come, are only tested. (floods.stet, game.stet)
+6. **Binding grows the larva by just the stones that it adds to a word that it hasn't worn,** and never changes the vocabulary. (game.stet)
+7. **A hint names the promised word,** and leaves the trim and the loose stones so that the letters that it asks for finish that. (game.stet)
 
-The compiler also checks that the page has just one function that catches a stone, and one action that binds (app.stet).
+These cover the whole page (app.stet). It's proved that nothing is bound unless the search has found no dead end or the player has said yes. That they're asked about the right word is only tested. The compiler checks that one function catches a stone, one action binds, only a hint drops several stones at once, and only the function that moves the stream passes time for the floods.
 
-The proofs are about calls that return, so they don't rule out a panic or a search that never ends. The rules' code expects words in capitals, and a test checks that of every built-in word. The proofs stop at `Game`, and say nothing of what the page shows, or which call a key or a touch makes. A binding's legality is also checked at run time, each time.
+The proofs are about calls that return, so they don't rule out a panic or a search that never ends. The rules' code expects words in capitals, and a test checks that of every built-in word. They say nothing of what the page shows, or which call a key or a touch makes. That a binding is legal, and that a caught stone is in view, are checked at run time, each time.
 
 These are only tested:
 
 - **The letters on the canvas.** Tests read them back from its pixels: all 26 on drifting stones, a few cases with their loose stones, and a hint with its glow. A touch catches the letter that's shown. After every event of every page test, the case's stones have to spell the game's word. Stones that are being shed aren't read.
-- **The stones' drift.** They come into view, and only one in view can be caught. They keep apart, in the water and clear of the case, on canvases from 240 by 220 to 3840 by 2160 and through resizing. That takes them as circles, so two pebbles' rough edges may touch. The gauges are checked to be clear of them in four windows.
-- **Dead ends and hints.** On drawn vocabularies, and lives that go back to worn words, the warning agrees with a plain search, and the hints lead to hatching wherever that search can, floods aside. The page asks before binding a dead end.
+- **The stones' drift.** They come into view. They keep apart, in the water and clear of the resting case, on canvases from 240 by 220 to 3840 by 2160 and through resizing. That takes them as circles, so two pebbles' rough edges may touch.
+- **The layout,** in 132 windows from 320 by 320 to 1280 by 800. No gauge, text or button lies over the gravel or the case, the advice isn't cut off, and Begin is in sight.
+- **Touches and keys.** A touch picks the stone of the case that's painted there, even in a flood. Holding Enter, Escape or a letter does what one press does.
+- **The floods' clock** counts just the time that's played, however often that's interrupted.
+- **Dead ends and hints.** On drawn vocabularies, and lives that go back to worn words, the warning agrees with a plain search, and the hints lead to hatching wherever that search can, floods aside.
 - That the Bind button follows the game's offer, the counts of words, and that letters also come for words other than the promised one.
-- The built-in words' endings, growth, points, the gauges, pausing and the saved scores.
+- The built-in words' endings, points, the gauges, pausing and the saved scores.
 
-The scenery and the animations were checked only by eye, and nobody has listened to the sounds. The tests that read letters need the page's font to come out as DejaVu Serif, as it does on most Linux machines, since site/src/capitals.txt was traced from that.
+The scenery and the animations were checked only by eye, and nobody has listened to the sounds.
 
 ## Decisions that the brief left open
 
 - A legal continuation adds at least one letter and fits the larva. Trimming alone doesn't make a new case.
 - A word may be worn again, but gives no growth or points. A hint goes back to one only if no new word leads to hatching, and then by the shortest way.
-- The gravel drifts in five lanes, or in as few as two in a short window. A resize that changes their number spreads the same stones out afresh.
+- The gravel drifts in five lanes, or in as few as two in a short window. A resize that changes their number spreads the same stones out afresh. A window that's both narrow and short, such as 480 by 320, has to be scrolled to reach the buttons.
+- The floods go by the stream's clock, so both slow down on a device that paints under four frames a second.
+- News of a molt or a flood takes the advice's place for a few seconds, or until your next step.
 - The vocabulary has about 18,800 words of 3 to 10 letters, mostly in American spelling. They come from lists of stems that were written for this game, with no dictionary to check against, so some real words are missing. To add one, put it in the list in site/src/words that gives it the right endings.
 
 ## The code
@@ -71,4 +87,4 @@ The scenery and the animations were checked only by eye, and nobody has listened
 | ui/ | The page's state, input, views and sounds |
 | *.tests | Page tests, which play the game in a browser |
 
-The page uses Stet's look, icons, dialog, toasts and shortcuts. It leaves out tooltips, since the play buttons carry their own labels and a finger can't hover.
+The page uses Stet's look, icons, dialog and shortcuts. It leaves out toasts, since a phone has no room for one that wouldn't cover the gravel or a control. It also leaves out tooltips, since the play buttons carry their own labels and a finger can't hover.

@@ -84,7 +84,7 @@ test "news of a molt doesn't hide the gravel on a phone that's on its side" {
   build(tab, "E")
   build(tab, "NT")
   tab.resize(568, 320)
-  news = tab.bounding_boxes(css("p, .toast", showing: "The larva has molted."))
+  news = tab.bounding_boxes(css("p", showing: "The larva has molted."))
   lane = stage_of(tab).highest_lane()
   expect not news.any(box => box.y < lane < box.y + box.height)
 }
