@@ -20,6 +20,12 @@ test "SCAR becomes CARE and then AREA" {
   expect advice_in(tab) == "Catch stones to turn AREA into a word of 3+ letters."
 }
 
+test "CARTEL is offered" {
+  tab = start_game()
+  catch_letters(tab, "TEL")
+  expect advice_in(tab) == "CARTEL weighs 7 and scores 21. Bind it, or keep catching."
+}
+
 test "a letter that isn't in the water can't be typed" {
   tab = start_game()
   absent = "ZQXJKWVY".char_list().first_where(letter => not letters_in(tab).contains("{letter}"))

@@ -14,3 +14,26 @@ test "each list is read, with its endings" {
     expect words.has(word)
   }
 }
+
+fn unknown_among(list: Str) -> List<Text> {
+  known = built_in_words()
+  list.words().list().map(word => word.upper_ascii()).filter(word => not known.has(word))
+}
+
+const once_refused = """
+  algorithm atmosphere authority carnage cartel collection commercial conference consumer contents
+  cultural defendant definition deliberate department depression developer difference discussion
+  employment enterprise enthusiasm everything executive experience financial generation government
+  individual instrument investment invitation lecturer management meet meets newsletter paragraph
+  particular political population production reasonable regulation repaint reputation restaurant
+  retirement revolution settlement successful timeline treatment understood
+  """
+
+const their_other_forms = """
+  algorithms cartels consumers culturally defendants developers executives lecturers meeting met
+  paragraphs reasonably repaints repainted repainting timelines treatments
+  """
+
+expect unknown_among(once_refused) == []
+expect unknown_among(their_other_forms) == []
+expect unknown_among("meeted carnages") == ["MEETED", "CARNAGES"]
