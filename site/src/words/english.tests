@@ -37,3 +37,27 @@ const their_other_forms = """
 expect unknown_among(once_refused) == []
 expect unknown_among(their_other_forms) == []
 expect unknown_among("meeted carnages") == ["MEETED", "CARNAGES"]
+
+// There's no dictionary to compare with. These were gathered by subject, and the lists by the
+// alphabet, so a kind of word that the lists pass over shows up here.
+table Subject | words: Str {
+  work        | "accountant colleague consultant interview occupation profession promotion workplace"
+  money       | "bankruptcy borrower economist expensive mortgage pensioner purchases wholesale"
+  school      | "arithmetic assignment classroom curriculum dictionary graduation principals university"
+  health      | "antibiotic diagnosis infections medication nutrition physician pregnancy transplant"
+  home        | "bathroom dishwasher fireplace furnished household microwave toothbrush wallpaper"
+  food        | "artichokes blueberry casserole grapefruit hamburger peppermint pineapple watermelon"
+  travel      | "automobile helicopter motorcycle navigation pedestrian timetable traveler windshield"
+  law         | "allegation conviction courtroom criminal parliament politician punishment referendum"
+  arts        | "background biography conductor exhibition literature photograph saxophone sculpture"
+  sport       | "basketball competitor goalkeeper gymnastics spectator tournament volleyball wrestler"
+  science     | "bacterium calculator chromosome experiment hypothesis laboratory microscope radiation"
+  nature      | "blackbird earthquake greenhouse hemisphere rainforest rhinoceros wilderness woodpecker"
+  people      | "boyfriend foreigner friendship girlfriend grandchild inhabitant millennium youngster"
+  feelings    | "admiration compassion confidence confusion curiosity excitement frustrated loneliness"
+  talk        | "altogether basically conclusion expression frequency importance regardless suggestion"
+}
+
+test "the long words of everyday subjects are known" {
+  expect Subject.all.flat_map(subject => unknown_among(subject.words)) == []
+}
