@@ -69,9 +69,10 @@ test "the openings count the words that begin with each ending" {
   tab = start_game()
   build(tab, "ENA")
 
-  // There is ARENAS. RENAME, ENABLE and ENACT have four forms each, and ENAMEL has two.
+  // There is ARENAS. RENAME, ENABLE, ENACT, ENAMEL and ENAMOR have four forms each, and
+  // ENACTMENT has two.
   expect tab.texts(css("footer li"))[..2] == ["ARENA… 1 word", "RENA… 4 words"]
-  expect tab.texts(css("footer li"))[2] == "ENA… 10 words"
+  expect tab.texts(css("footer li"))[2] == "ENA… 18 words"
   catch_letters(tab, "B")
   expect advice_in(tab) == "ENAB… begins 4 words. Keep catching."
 }

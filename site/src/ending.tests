@@ -10,10 +10,13 @@ test "following the hints leads to hatching, and the story has every case" {
   while not tab.is_visible("0 stones to hatching") { words.push(follow_hint(tab)) }
 
   expect becomes_true(10s, () => tab.is_visible("You hatched!"))
-  expect tab.texts(css(".total")) == ["150 points, with 150 for anchors"]
+
+  // Only RYE follows SCARY, and it's too light for the first flood.
+  expect words[..3] == ["SCAR", "SCARY", "RYE"]
+  expect tab.texts(css(".total")) == ["100 points, with 100 for anchors"]
   expect tab.texts(css(".lineage li")).map(text => text.replace(" ", "")) == words
   tab.click("Copy the story")
-  expect tab.copied() == "The Caddis Case (Pool, 150 points): You hatched!\n{words.join(" → ")}"
+  expect tab.copied() == "The Caddis Case (Pool, 100 points): You hatched!\n{words.join(" → ")}"
 }
 
 test "binding a dead end walls the larva in, and the next game starts afresh" {

@@ -24,7 +24,9 @@ test "a word that the larva has outgrown can't be bound" {
   build(tab, "TON")
   catch_letters(tab, "E")
   tab.click("Trim")
-  expect tab.is_disabled("Bind") and advice_in(tab).starts_with("ONE… begins 2 words")
+
+  // They're ONENESS, ONEROUS, ONES and ONESELF.
+  expect tab.is_disabled("Bind") and advice_in(tab).starts_with("ONE… begins 4 words")
 }
 
 test "a heavy case holds, and a light one loses an anchor" {

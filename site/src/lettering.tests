@@ -77,11 +77,11 @@ test "the rest of the alphabet is painted as itself too" {
   tab = start_game(water: "Pool")
 
   // Every test starts with this gravel, and the one above reads it.
-  expect letters_in(tab) == "A B C D E F G I K L M O P R S T U Y"
+  expect letters_in(tab) == "A B C D E F G I K L M N O P R S T Y"
   build(tab, "E")
 
   // The stream brings letters that a word is waiting for, such as REJECT, RELAX and REALIZE.
-  (loose, letters) = each(("", "HJNQVW"), ("LA", "X"), ("ALI", "Z"))
+  (loose, letters) = each(("", "HJQUVW"), ("LA", "X"), ("ALI", "Z"))
   catch_letters(tab, loose)
   for letter in letters.chars {
     seen = read_arrival(tab, "{letter}")
@@ -106,15 +106,17 @@ test "the case shows its word and its loose stones, as they're caught, let go an
 test "a hint shows its letters at the mouth, and just the stones with the next one glow" {
   set_time_limit(180s)
   tab = start_game()
+  tab.click("Trim")
+  build(tab, "E")
   wait(swelling_time)
   var stones = read_stream(tab)
   expect not stones.any(stone => is_glowing(tab, stone))
   tab.click("Hint")
-  expect advice_in(tab) == "Try CAROL. Catch the glowing O next."
+  expect advice_in(tab) == "Try RENEW. Catch the glowing N next."
 
   // An empty place is a little smaller than a stone.
-  expect read_case(tab, 6, from: 4, scale: 0.9) == "OL"
-  for letter in ["O", "L"] {
+  expect read_case(tab, 7, from: 4, scale: 0.9) == "NEW"
+  for letter in ["N", "E", "W"] {
     glowing = stones.filter(stone => is_glowing(tab, stone))
     expect not glowing.is_empty() and glowing == stones.filter(stone => stone.letter == letter)
     touch(tab, glowing[0])
@@ -122,6 +124,6 @@ test "a hint shows its letters at the mouth, and just the stones with the next o
     settle(tab)
   }
 
-  expect advice_in(tab).starts_with("CAROL weighs")
+  expect advice_in(tab).starts_with("RENEW weighs")
   expect not stones.any(stone => is_glowing(tab, stone))
 }

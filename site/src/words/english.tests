@@ -1,6 +1,6 @@
-test "there are over 15,000 built-in words, each of three to ten capitals" {
+test "there are over 30,000 built-in words, each of three to ten capitals" {
   words = built_in_words().words
-  expect words.size > 15_000
+  expect words.size > 30_000
   for word in words {
     expect 3 <= word.size <= 10 and word.bytes.all(letter => letter is 'A'..='Z')
   }
