@@ -1,11 +1,13 @@
 // Compares the warning about dead ends, and the hints, with a plain search. That's written from
-// README.md, and calls none of the game's code.
+// README.md, and calls none of the planner's code.
 import random { Rng }
 import ../words/english { built_in_words }
 import ../words/vocabulary { Vocabulary }
 import ./game { Game }
 import ./joining { Move }
+import ./mineral { weight_of }
 import ./playing { build }
+import ./stream { Slot, stone_count }
 
 // All that decides a larva's future. The worn words are sorted.
 data Position { word: Text, growth: Int, worn: List<Text> }
@@ -108,6 +110,47 @@ test "the hints lead to hatching wherever a plain search can get there" (seed: u
   wander(seed, (game, position, words) => {
     if can_hatch(position, words) { expect hatches_by_hints(game) }
   })
+}
+
+// The new words that lead on to hatching.
+fn good_moves(from: Position, words: [Text]) -> List<Move> {
+  plain_moves(from, words)
+    .filter(move => not from.worn.has(move.word) and can_hatch(after(from, move), words))
+}
+
+fn letters_in(game: Game) -> List<u8> {
+  List.filled_by(stone_count, slot => game.larva.stream.letter(Slot(slot)))
+}
+
+// Lets floods pass until the larva is swept away, and asks for a hint after about half of them.
+fn check_hints(take game: Game, good: [Move], edit rng: Rng) {
+  while not game.is_over() {
+    if rng.below(2) == 0 { check_hint(edit game, good) }
+    (hint, letters) = (copy game.hint(), letters_in(game))
+    expect game.pass_time(60_000) is not none
+    expect game.hint() == hint and letters_in(game) == letters
+  }
+}
+
+fn check_hint(edit game: Game, good: [Move]) {
+  before = copy game.larva.promise else panic("the game isn't over")
+  game.take_hint()
+  hint = copy game.hint() else panic("the game isn't over")
+  if good.map(move => weight_of(move.word)).max() is some(heaviest) {
+    enough = min(game.floods.demand, heaviest)
+    expect good.has(hint) and weight_of(hint.word) >= enough
+    expect (hint == before) == (weight_of(before.word) >= enough)
+  } else {
+    expect hint == before
+  }
+
+  expect letters_in(game).starts_with(hint.word.bytes[game.word().size - hint.shed..])
+}
+
+test "a hint is as heavy as the flood needs, or else the heaviest that leads on" (seed: u32) {
+  set_time_limit(120s)
+  var rng = random.new(seed)
+  wander(seed, (game, position, words) => check_hints(game, good_moves(position, words), edit rng))
 }
 
 test "going back and forth between two words doesn't make them dead ends" {

@@ -1,7 +1,14 @@
 // Steps that the tests of a Game share.
-import ./floods { Verdict }
+import random { Rng }
+import ../words/english { built_in_words }
+import ./floods { Verdict, Water }
 import ./game { Game }
-import ./stream { stone_count }
+import ./joining { Move }
+import ./mineral { weight_of }
+import ./planner { moves_from }
+import ./stream { Slot, stone_count }
+
+const all_words = built_in_words()
 
 // Lets stones drift by until the letter turns up, as a player would, and catches it.
 fn wait_for(edit game: Game, letter: u8) {
@@ -26,4 +33,37 @@ pub fn build(edit game: Game, trim: Int, letters: Str) -> Verdict? {
   game.set_trim(trim)
   catch_letters(edit game, letters)
   game.bind()
+}
+
+fn light_move(game: Game, edit rng: Rng) -> Move {
+  moves = moves_from(all_words, game.word(), "", game.larva.length())
+  List.filled_by(20, _ => moves[rng.below(moves.size)]).sorted_by(move => weight_of(move.word))[0]
+}
+
+// Plays carelessly, and calls `check` after each step. It takes hints and strays from them, lets
+// floods pass, and favors light words, so it's often in danger.
+pub fn roam(water: Water, seed: Int, check: fn(Game)) {
+  var rng = random.new(seed), game = Game(all_words, "SCAR", water, seed)
+  for _ in 0..40 {
+    if game.is_over() { return }
+    if rng.below(2) == 0 { game.take_hint() }
+    while (game.floods.anchors > 1 or game.weight() >= game.floods.demand) and rng.below(3) > 0 {
+      _ = game.pass_time(water.gap)
+    }
+
+    check(game)
+    expect game.catch_stone(Slot(rng.below(stone_count)))
+    check(game)
+    game.let_go(0)
+
+    own = light_move(game, edit rng)
+    move = if rng.below(2) == 0 { own } else { copy game.hint() else own }
+    game.set_trim(move.shed)
+    for letter in move.word.bytes[game.word().size - move.shed..] {
+      wait_for(edit game, letter)
+      check(game)
+    }
+
+    _ = game.bind()
+  }
 }

@@ -1,0 +1,20 @@
+import ../rules/floods { Water }
+import ../rules/playing { roam }
+
+test "the advice says that the hint is too light just when it is, unless it hatches the larva" {
+  set_time_limit(120s)
+  roam(each(Water.pool, :torrent), each(0..30), game => {
+    text = advise(game).text
+    (weight, demand) = (weight_of(game.hint()?.word else ""), game.floods.demand)
+    if game.hint() is some(hint) and weight < demand and game.larva.growth_after(hint) < 48 {
+      expect text.contains(hint.word)
+      expect text.contains("too light: it weighs {weight}, and {demand} is needed.")
+    } else {
+      expect not text.contains("too light")
+    }
+
+    if not game.hinted_letters().is_empty() {
+      expect text.ends_with("Catch the glowing {game.hinted_letters()[..1]} next.")
+    }
+  })
+}
