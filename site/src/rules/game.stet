@@ -90,10 +90,14 @@ pub fn Game.is_dead_end(self, move: Move) -> Bool {
   not Life(@larva.tube.cases).can_hatch_after(move, @larva.vocabulary)
 }
 
+// Whether the next flood would tear this word loose. One that hatches the larva meets no flood.
+pub fn Game.is_too_light(self, move: Move) -> Bool {
+  weight_of(move.word) < @floods.demand and @larva.growth_after(move) < full_growth
+}
+
 // Whether binding this move would itself bring a flood that it's too light for.
 pub fn Game.would_lose_anchor(self, move: Move) -> Bool {
-  brings_flood = not @floods.water.is_timed and @floods.wait == 1
-  brings_flood and weight_of(move.word) < @floods.demand and @larva.growth_after(move) < full_growth
+  not @floods.water.is_timed and @floods.wait == 1 and @is_too_light(move)
 }
 
 // How many letters would fall off the tail, as the draft stands.
@@ -145,20 +149,39 @@ pub fn Game.keep_loose(edit self, count: Size) {
   @draft = read_draft(@larva, @trim)
 }
 
-// Reveals the promised word, and lets go of any stones that aren't part of it.
+// Reveals the promised word, or a heavier one if the next flood calls for that, and lets go of any
+// stones that aren't part of it.
 pub fn Game.take_hint(edit self) {
-  claim @loose().bytes.is_prefix_of((old @loose()).bytes) and is_same_life(self, old self)
+  claim @loose().bytes.is_prefix_of((old @loose()).bytes) and is_same_progress(self, old self)
   claim @hint() == @larva.promise
+  claim is_kept_or_bettered(old @larva.promise, @larva.promise, @floods.demand)
 
   // Catching the letters that glow finishes the hinted word.
   claim if @hint() is some(move) {
     move.word.bytes == @word().bytes[@trim..] + @loose().bytes + @hinted_letters().bytes
   }
 
+  @weigh_promise()
   move = copy @larva.promise else return
   @is_hinted = true
   @set_trim(move.shed)
   @keep_loose(@loose().common_prefix(@larva.stream.promised).size)
+}
+
+// The promise was made when the case was built, and floods may have passed since then.
+fn Game.weigh_promise(edit self) {
+  claim @larva.tube == old @larva.tube and is_same_progress(self, old self)
+  claim is_kept_or_bettered(old @larva.promise, @larva.promise, @floods.demand)
+
+  weight = weight_of((@larva.promise else return).word)
+  if weight >= @floods.demand { return }
+  move = Life(@larva.tube.cases).propose(@larva.vocabulary, @floods.demand, edit @rng) else return
+  if @larva.tube.has_been(move.word) or weight_of(move.word) <= weight { return }
+
+  // If the new word adds fewer letters, the slots that it frees need some of their own.
+  slots = @larva.stream.promised.size
+  @larva.promise_instead(move)
+  for slot in 0..slots { @restock(slot) }
 }
 
 pub fn Game.restock(edit self, slot: Slot) {
@@ -227,11 +250,23 @@ spec fn is_judged(verdict: Verdict?, case: Str, before: Floods, after: Floods) -
     and after.demand == before.demand + (if verdict is none { 0 } else { 1 })
 }
 
+// A promise gives way only if it's too light, and then only to a heavier one.
+spec fn is_kept_or_bettered(before: Move?, after: Move?, demand: Int) -> Bool {
+  after == before
+    or before is some(light)
+      and after is some(heavy)
+      and weight_of(light.word) < min(demand, weight_of(heavy.word))
+}
+
 // Whether two games differ at most in their loose stones, trim, hint and unpromised gravel.
 spec fn is_same_life(a: Game, b: Game) -> Bool {
+  is_same_progress(a, b) and a.larva.promise == b.larva.promise
+}
+
+// The same, but the promise may differ too.
+spec fn is_same_progress(a: Game, b: Game) -> Bool {
   a.larva.tube.cases == b.larva.tube.cases
     and a.larva.growth == b.larva.growth
-    and a.larva.promise == b.larva.promise
     and identical(a.larva.vocabulary, b.larva.vocabulary)
     and a.floods == b.floods
 }

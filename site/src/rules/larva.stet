@@ -87,6 +87,14 @@ pub fn Larva.restock(edit self, slot: Slot, letter: Letter) {
   @stream.others[slot] = letter
 }
 
+// Has the stream keep another move's letters in the water.
+pub fn Larva.promise_instead(edit self, move: Move) {
+  require move.is_legal(@tube.word(), @length(), @vocabulary.words)
+
+  @stream.promised = move.added_to(@tube.word())
+  @promise = move
+}
+
 pub fn Larva.can_bind(self, move: Move) -> Bool {
   claim result
     == (move.is_legal(@tube.word(), @length(), @vocabulary.words)

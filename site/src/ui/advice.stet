@@ -13,10 +13,29 @@ pub fn advise(game: Game) -> Advice {
     return Advice(if ending == :hatched { :good } else { :bad }, epitaph(game, ending))
   }
 
-  if game.hint() is some(move) and not game.hinted_letters().is_empty() {
-    return Advice(:calm, "Try {move.word}. Catch the glowing {game.hinted_letters()[..1]} next.")
+  hint = game.hint() else return advise_draft(game)
+  if not game.hinted_letters().is_empty() { return advise_hint(game, hint) }
+
+  // The hint stands, and so does its warning, while the stones stray from it.
+  advice = advise_draft(game)
+  if game.draft == :ready(hint) or not game.is_too_light(hint) { return advice }
+  Advice(advice.mood, "{advice.text} The hint, {hint.word}, is {too_light(game, hint)}")
+}
+
+fn too_light(game: Game, hint: Move) -> Text {
+  "too light: it weighs {weight_of(hint.word)}, and {game.floods.demand} is needed."
+}
+
+fn advise_hint(game: Game, hint: Move) -> Advice {
+  next = "Catch the glowing {game.hinted_letters()[..1]} next."
+  if game.is_too_light(hint) {
+    return Advice(:bad, "Try {hint.word}. It's {too_light(game, hint)} {next}")
   }
 
+  Advice(:calm, "Try {hint.word}. {next}")
+}
+
+fn advise_draft(game: Game) -> Advice {
   spelled = "{game.word()[game.shed()..]}{game.loose()}"
   length = game.larva.length()
   match game.draft {
@@ -33,8 +52,20 @@ pub fn advise(game: Game) -> Advice {
 }
 
 fn advise_binding(game: Game, move: Move) -> Advice {
+  is_light_hint = game.hint() == move and game.is_too_light(move)
   if game.is_dead_end(move) {
-    return Advice(:bad, "{move.word} is a dead end. No words lead from it to hatching.")
+    also = if is_light_hint { " It's also {too_light(game, move)}" } else { "" }
+    return Advice(:bad, "{move.word} is a dead end. No words lead from it to hatching.{also}")
+  }
+
+  if is_light_hint {
+    outlook = if game.would_lose_anchor(move) {
+      "Binding it brings the flood."
+    } else {
+      "After a hint, it scores nothing."
+    }
+
+    return Advice(:bad, "{move.word} is {too_light(game, move)} {outlook}")
   }
 
   weighs = "{move.word} weighs {weight_of(move.word)}"
