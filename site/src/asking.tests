@@ -1,0 +1,68 @@
+// Neither Bind nor Give up loses a game without asking first.
+import test_tabs { BrowserTab, css, role, wait }
+import ./player { advice_in, build, catch_letters, start_game }
+
+with test_tabs
+
+fn standing(tab: BrowserTab) -> Text {
+  "{tab.texts(css(".score")).join("")}, {tab.name_of(css(".anchors"))}"
+}
+
+// Leaves the larva in AREA with one anchor, and the next case brings a flood that needs 8.
+fn play_to_last_anchor() -> BrowserTab {
+  tab = start_game(water: "Pool")
+  for letters in ["E", "NT", "S", "AR", "EA"] {
+    build(tab, letters)
+    expect tab.count(css("dialog")) == 0
+  }
+
+  expect standing(tab) == "68 points, 1 anchor"
+  expect tab.texts(css(".flood")) == ["Flood in 1 case Weighs 4, needs 8"]
+  tab
+}
+
+test "Bind asks before it brings the flood that takes the last anchor" {
+  set_time_limit(120s)
+  tab = play_to_last_anchor()
+  tab.click("Trim")
+  catch_letters(tab, "L")
+  warning =
+    "REAL weighs 4. Binding it brings a flood that needs 8, and the larva will be swept away."
+  tab.press("enter")
+  expect tab.is_visible("Bind and be swept away?")
+  tab.press("enter")
+  expect tab.count(css("dialog")) == 0 and standing(tab) == "68 points, 1 anchor"
+  expect advice_in(tab) == warning and tab.is_enabled("Let go")
+
+  tab.click("Bind")
+  tab.click("Bind it anyway")
+  wait(3s)
+  expect tab.is_visible(role(:heading, "Swept away")) and tab.texts(css(".total")) == ["80 points"]
+}
+
+test "Give up asks, and then counts the points so far toward that water's best" {
+  tab = start_game()
+  build(tab, "E")
+  wait(1500ms)
+  tab.press("escape")
+  tab.click("Give up")
+  expect tab.is_visible("Give up this game?")
+  wait(3s)
+  match each("enter", "escape", "click") {
+    "click" => tab.click("Keep this game")
+    key => tab.press(key)
+  }
+
+  wait(3s)
+  expect tab.texts(css("dialog h2")) == ["Paused"] and standing(tab) == "24 points, 3 anchors"
+  expect advice_in(tab).contains("turn SCARE into") and tab.is_visible("Flood in 59 s")
+  expect tab.stored_keys(:local) == []
+
+  tab.click("Give up")
+  tab.click("End the game")
+  for _ in 0..2 {
+    expect tab.texts(css(".best")) == ["Best: 24"]
+    expect tab.has_text(css("label", showing: "Brook"), "Best: 24")
+    tab.reload()
+  }
+}
