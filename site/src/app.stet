@@ -22,6 +22,15 @@ claim before Game.bind() {
   Game.is_dead_end returned false or dialog.confirm returned true
 }
 
+// The same goes for a word that would have the larva swept away.
+claim before Game.bind() {
+  Game.would_be_swept_away returned false or dialog.confirm returned true
+}
+
+// A game is thrown away only from the title, from its results, or once the player has said yes.
+claim never uses session.set_up except [Title, Results, session.give_up]
+claim before session.give_up() { dialog.confirm returned true }
+
 // Only a hint takes several loose stones away at once.
 claim never uses Game.keep_loose except [session.take_hint]
 

@@ -4,11 +4,11 @@ import ../words/vocabulary { Vocabulary }
 import ./dealer { Dealer }
 import ./draft { Draft, is_true_draft, read_draft }
 import ./floods { Floods, Verdict, Water }
-import ./growth { full_growth }
+import ./growth { full_growth, instar_at }
 import ./joining { Move, least_kept }
 import ./larva { Larva, most_loose }
 import ./mineral { mineral_of, weight_of }
-import ./planner { Life }
+import ./planner { Life, is_continued }
 import ./stream { Slot, stone_count }
 import ./tube { Letter }
 
@@ -97,7 +97,16 @@ pub fn Game.is_too_light(self, move: Move) -> Bool {
 
 // Whether binding this move would itself bring a flood that it's too light for.
 pub fn Game.would_lose_anchor(self, move: Move) -> Bool {
-  not @floods.water.is_timed and @floods.wait == 1 and @is_too_light(move)
+  not @floods.water.is_timed and @floods.wait <= 1 and @is_too_light(move)
+}
+
+// Whether binding the draft would itself bring the flood that takes the last anchor.
+pub fn Game.would_be_swept_away(self) -> Bool {
+  :ready(move) = @draft else return false
+  if @floods.anchors != 1 or not @would_lose_anchor(move) { return false }
+
+  // A word that nothing continues walls the larva in before the flood can come.
+  is_continued(@larva.vocabulary, move.word, instar_at(@larva.growth_after(move)).length)
 }
 
 // How many letters would fall off the tail, as the draft stands.
@@ -214,6 +223,11 @@ pub fn Game.bind(edit self) -> Verdict? {
 
   // It's the new case that meets the flood.
   claim is_judged(result, @word(), old @floods, @floods)
+
+  // Being swept away never comes as a surprise, and the warning is never a false alarm.
+  claim if (old self).would_be_swept_away() returns is_foreseen {
+    old @is_over() or (@ending() == :swept_away) == is_foreseen
+  }
 
   if @is_over() { return none }
   :ready(move) = copy @draft else return none

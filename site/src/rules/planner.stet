@@ -32,6 +32,12 @@ pub fn moves_from(vocabulary: Vocabulary, case: Str, loose: Str, length: Int) ->
   moves
 }
 
+pub fn is_continued(vocabulary: Vocabulary, case: Str, length: Int) -> Bool {
+  claim result == any move: Move { move.is_legal(case, length, vocabulary.words) }
+
+  not moves_from(vocabulary, case, "", length).is_empty()
+}
+
 // A case, and how far the larva had grown once it had built it.
 data Stage { word: Text, growth: Int }
 

@@ -18,3 +18,17 @@ test "the advice says that the hint is too light just when it is, unless it hatc
     }
   })
 }
+
+test "the advice says that the larva will be swept away just when binding would do that" {
+  set_time_limit(120s)
+  roam(each(Water.pool, :torrent), each(0..30), game => {
+    var bound = copy game
+    _ = bound.bind()
+    text = advise(game).text
+    if bound.ending() == :swept_away {
+      expect text.contains(bound.word()) and text.contains("the larva will be swept away")
+    } else {
+      expect not text.contains("swept away")
+    }
+  })
+}

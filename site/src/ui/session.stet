@@ -63,6 +63,8 @@ pub fn show_title() {
   @phase = :title
 }
 
+pub fn give_up() { show_title() }
+
 fn set_up(word: Str, water: Water) {
   @game = Game(@game.larva.vocabulary, word, water, new_seed())
   @scene = Scene { ..Scene(@game, @scene.stage, new_seed()), current: @scene.current }
