@@ -14,7 +14,7 @@ import ./ui/title { Title }
 // A letter reaches the mouth only by way of the function that checks that its stone is in view.
 claim never uses Tube.hold except [session.catch_stone]
 
-// The case changes only by way of the action that asks about dead ends.
+// The case changes only by way of the action that asks before a game is lost.
 claim never uses Tube.rebuild except [session.bind]
 
 // Nothing is bound unless the search has found that it's no dead end, or the player has said yes.

@@ -8,26 +8,27 @@ fn standing(tab: BrowserTab) -> Text {
   "{tab.texts(css(".score")).join("")}, {tab.name_of(css(".anchors"))}"
 }
 
-// Leaves the larva in AREA with one anchor, and the next case brings a flood that needs 8.
-fn play_to_last_anchor() -> BrowserTab {
+// Builds SCARE, RENT, RENTS and TSAR, which leave one anchor, and then one word more.
+fn play_to_last_anchor(last: Str) -> BrowserTab {
   tab = start_game(water: "Pool")
-  for letters in ["E", "NT", "S", "AR", "EA"] {
+  for letters in ["E", "NT", "S", "AR", last] {
     build(tab, letters)
     expect tab.count(css("dialog")) == 0
   }
 
-  expect standing(tab) == "68 points, 1 anchor"
-  expect tab.texts(css(".flood")) == ["Flood in 1 case Weighs 4, needs 8"]
+  expect tab.name_of(css(".anchors")) == "1 anchor" and tab.is_visible("Flood in 1 case")
   tab
 }
 
 test "Bind asks before it brings the flood that takes the last anchor" {
   set_time_limit(120s)
-  tab = play_to_last_anchor()
+  tab = play_to_last_anchor("EA")
+  expect standing(tab) == "68 points, 1 anchor" and tab.is_visible("Weighs 4, needs 8")
   tab.click("Trim")
   catch_letters(tab, "L")
   warning =
     "REAL weighs 4. Binding it brings a flood that needs 8, and the larva will be swept away."
+  expect advice_in(tab) == warning
   tab.press("enter")
   expect tab.is_visible("Bind and be swept away?")
   tab.press("enter")
@@ -38,6 +39,31 @@ test "Bind asks before it brings the flood that takes the last anchor" {
   tab.click("Bind it anyway")
   wait(3s)
   expect tab.is_visible(role(:heading, "Swept away")) and tab.texts(css(".total")) == ["80 points"]
+}
+
+test "a dead end that's also too light asks once, and names the ending that it brings" {
+  set_time_limit(120s)
+
+  // STORK, after ARREST, leads on for a little. Nothing follows REALMS, so no flood comes.
+  (last, letters, question, ending) = each(
+    ("REST", "ORK", "Bind and be swept away?", "Swept away"),
+    ("EA", "LMS", "Bind a dead end?", "Walled in"),
+  )
+  tab = play_to_last_anchor(last)
+  build(tab, letters)
+  expect tab.is_visible(question)
+  tab.click("Bind it anyway")
+  wait(3s)
+  expect tab.texts(css("dialog h2")) == [ending]
+}
+
+test "a double click on Give up doesn't answer its question" {
+  (width, height) = each((320, 568), (390, 700), (568, 320), (1280, 800))
+  tab = start_game()
+  tab.resize(width, height)
+  tab.press("escape")
+  tab.double_click("Give up")
+  expect tab.is_visible("Resume")
 }
 
 test "Give up asks, and then counts the points so far toward that water's best" {

@@ -24,15 +24,23 @@ test "holding Enter on Resume doesn't bind the word" {
   expect advice_in(tab).starts_with("SCARE weighs")
 }
 
-type Moment = building | on_trim | paused | asked | ending
+type Moment = building | on_trim | paused | on_give_up | giving_up | dead_end | asked | ending
 
 fn play_to(moment: Moment) -> BrowserTab {
   tab = start_game(water: "Pool")
-  catch_letters(tab, if moment is :asked | :ending { "F" } else { "E" })
+  catch_letters(tab, if moment is :dead_end | :asked | :ending { "F" } else { "E" })
   match moment {
-    :building => {}
+    :building | :dead_end => {}
     :on_trim => tab.focus("Trim")
     :paused => tab.press("escape")
+    :on_give_up => {
+      tab.press("escape")
+      tab.focus("Give up")
+    }
+    :giving_up => {
+      tab.press("escape")
+      tab.click("Give up")
+    }
     :asked => tab.press("enter")
     :ending => {
       tab.press("enter")
@@ -61,7 +69,7 @@ fn watch(moment: Moment, key: Str, is_held: Bool) -> List<List<Text>> {
 
 test "holding Enter, Escape or a letter does what one press does, wherever the player is" {
   set_time_limit(120s)
-  moment = each(Moment.building, :on_trim, :paused, :asked, :ending)
+  moment = Moment.all[each(0..Moment.all.size)]
   key = each("enter", "escape", "s")
   expect watch(moment, key, true) == watch(moment, key, false)
 }

@@ -93,6 +93,7 @@ test "giving up leaves nothing behind for the next game" {
   catch_letters(tab, letters_in(tab)[..1])
   tab.press("escape")
   tab.click("Give up")
+  tab.click("End the game")
   tab.click("Begin")
   expect tab.texts(css(".score")) == ["0 points"] and tab.is_disabled("Let go")
 }

@@ -3,6 +3,8 @@ import ../rules/game { Ending, Game }
 import ../rules/joining { Move }
 import ../rules/mineral { weight_of }
 
+const swept_away = "the larva will be swept away."
+
 pub type Mood = calm | good | bad
 pub data Advice { mood: Mood, text: Text }
 
@@ -15,10 +17,11 @@ pub fn advise(game: Game) -> Advice {
 
   hint = game.hint() else return advise_draft(game)
   if not game.hinted_letters().is_empty() { return advise_hint(game, hint) }
+  advice = advise_draft(game)
+  if not game.is_too_light(hint) { return advice }
+  if game.draft == :ready(hint) { return Advice(:bad, advice.text) }
 
   // The hint stands, and so does its warning, while the stones stray from it.
-  advice = advise_draft(game)
-  if game.draft == :ready(hint) or not game.is_too_light(hint) { return advice }
   Advice(advice.mood, "{advice.text} The hint, {hint.word}, is {too_light(game, hint)}")
 }
 
@@ -27,12 +30,17 @@ fn too_light(game: Game, hint: Move) -> Text {
 }
 
 fn advise_hint(game: Game, hint: Move) -> Advice {
-  next = "Catch the glowing {game.hinted_letters()[..1]} next."
+  var advice = Advice(:calm, "Try {hint.word}.")
   if game.is_too_light(hint) {
-    return Advice(:bad, "Try {hint.word}. It's {too_light(game, hint)} {next}")
+    advice = Advice(:bad, "{advice.text} It's {too_light(game, hint)}")
   }
 
-  Advice(:calm, "Try {hint.word}. {next}")
+  // The stones may finish a shorter word on the way to the hinted one.
+  if game.draft is :ready(move) and game.would_be_swept_away() {
+    advice = Advice(:bad, "If you bind {move.word}, {swept_away} {advice.text}")
+  }
+
+  Advice(advice.mood, "{advice.text} Catch the glowing {game.hinted_letters()[..1]} next.")
 }
 
 fn advise_draft(game: Game) -> Advice {
@@ -53,32 +61,24 @@ fn advise_draft(game: Game) -> Advice {
 
 fn advise_binding(game: Game, move: Move) -> Advice {
   is_light_hint = game.hint() == move and game.is_too_light(move)
+  weighs = "{move.word} weighs {weight_of(move.word)}"
+  opening = if is_light_hint { "{move.word} is {too_light(game, move)}" } else { "{weighs}." }
+  flood = "Binding it brings a flood that needs {game.floods.demand}"
+  if game.would_be_swept_away() { return Advice(:bad, "{opening} {flood}, and {swept_away}") }
+
   if game.is_dead_end(move) {
     also = if is_light_hint { " It's also {too_light(game, move)}" } else { "" }
     return Advice(:bad, "{move.word} is a dead end. No words lead from it to hatching.{also}")
   }
 
-  if is_light_hint {
-    outlook = if game.would_lose_anchor(move) {
-      "Binding it brings the flood."
-    } else {
-      "After a hint, it scores nothing."
-    }
-
-    return Advice(:bad, "{move.word} is {too_light(game, move)} {outlook}")
-  }
-
-  weighs = "{move.word} weighs {weight_of(move.word)}"
-  if game.would_lose_anchor(move) {
-    return Advice(:bad, "{weighs}. Binding it brings a flood that needs {game.floods.demand}.")
-  }
+  if game.would_lose_anchor(move) { return Advice(:bad, "{opening} {flood}.") }
 
   if game.larva.tube.has_been(move.word) {
-    return Advice(:calm, "{weighs}. You've worn it before, so it gives no growth or points.")
+    return Advice(:calm, "{opening} You've worn it before, so it gives no growth or points.")
   }
 
   if game.is_hinted {
-    return Advice(:good, "{weighs}. After a hint, it scores nothing.")
+    return Advice(:good, "{opening} After a hint, it scores nothing.")
   }
 
   Advice(:good, "{weighs} and scores {game.points_for(move)}. Bind it, or keep catching.")

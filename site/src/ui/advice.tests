@@ -27,6 +27,7 @@ test "the advice says that the larva will be swept away just when binding would 
     text = advise(game).text
     if bound.ending() == :swept_away {
       expect text.contains(bound.word()) and text.contains("the larva will be swept away")
+      if not game.hinted_letters().is_empty() { expect text.starts_with("If you bind") }
     } else {
       expect not text.contains("swept away")
     }

@@ -15,7 +15,7 @@ pub view Help() {
     <h2>"Paused"</h2>
     <div class="row">
       <button class="primary" autofocus on.click={session.resume()}>"Resume"</button>
-      <button on.click={session.give_up()}>"Give up"</button>
+      <button on.click={session.ask_to_give_up()}>"Give up"</button>
     </div>
     <p>
       <b>"Building. "</b>

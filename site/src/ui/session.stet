@@ -34,7 +34,7 @@ var seconds_since_tick = 0.0
 tested claim @scene.masonry.pieces.map(piece => piece.letter)
   == @game.word().bytes + @game.loose().bytes
 
-// The stream and the floods also wait while the player is being asked about a dead end.
+// The stream and the floods also wait while the player is being asked whether to bind.
 pub live is_running = @phase == :playing and not @game.is_over() and not bind.running
 
 pub live letters_in_view =
@@ -63,7 +63,23 @@ pub fn show_title() {
   @phase = :title
 }
 
-pub fn give_up() { show_title() }
+pub action ask_to_give_up() {
+  skip if running
+
+  is_sure = await dialog.confirm(
+    "Give up this game?",
+    detail: "Your {@game.score()} points will count toward your best in the {@game.floods.water.name}.",
+    accept: "End the game",
+    decline: "Keep this game",
+    is_destructive: true,
+  )
+  if is_sure { give_up() }
+}
+
+fn give_up() {
+  records.note_score(@game.floods.water, @game.score())
+  show_title()
+}
 
 fn set_up(word: Str, water: Water) {
   @game = Game(@game.larva.vocabulary, word, water, new_seed())
@@ -162,10 +178,15 @@ pub action bind() {
   skip if running
 
   :ready(move) = copy @game.draft else return
-  if @game.is_dead_end(move) {
+  is_fatal = @game.would_be_swept_away()
+  if is_fatal or @game.is_dead_end(move) {
     is_sure = await dialog.confirm(
-      "Bind a dead end?",
-      detail: "No words lead from {move.word} to hatching.",
+      if is_fatal { "Bind and be swept away?" } else { "Bind a dead end?" },
+      detail: if is_fatal {
+        "{move.word} is too light for the flood that it brings, and this is your last anchor."
+      } else {
+        "No words lead from {move.word} to hatching."
+      },
       accept: "Bind it anyway",
       decline: "Keep building",
       is_destructive: true,
