@@ -46,6 +46,18 @@ test "a wrong stone can't be bound, and can be let go" {
   expect advice_in(tab) == "Catch stones to turn SCAR into a word of 3+ letters."
 }
 
+test "on the way to a word that's too long, the advice names the stones and gives the limit" {
+  set_time_limit(120s)
+  tab = start_game(water: "Pool")
+  catch_letters(tab, "RANGEM")
+  expect advice_in(tab)
+    == "No known word fits SCAR + RANGEM. Words have ten letters at most. Let a stone go."
+  tab.click("Let go")
+  expect advice_in(tab).starts_with("ARRANGE weighs 8 and scores 16.")
+  tab.press("escape")
+  expect tab.has_text(css("dialog"), "Words have ten letters at most.")
+}
+
 test "trimming stops at two letters, and can be taken back" {
   tab = start_game()
   for _ in 0..5 { tab.press("right") }
