@@ -33,3 +33,18 @@ test "the advice says that the larva will be swept away just when binding would 
     }
   })
 }
+
+test "the advice runs the case and its stones together only as a word, or the start of one" {
+  set_time_limit(120s)
+  roam(:pool, each(0..30), game => {
+    if game.loose().is_empty() { return }
+    (kept, text) = (game.word()[game.shed()..], advise(game).text)
+    spelled = "{kept}{game.loose()}"
+    if game.draft == :nonsense {
+      expect text.contains(" {kept} + {game.loose()}. Words have ten letters at most.")
+      expect not text.contains(spelled)
+    } else {
+      expect not game.larva.vocabulary.starting_with(spelled).is_empty()
+    }
+  })
+}
