@@ -38,7 +38,8 @@ test "a letter that isn't in the water can't be typed" {
 test "a wrong stone can't be bound, and can be let go" {
   tab = start_game()
   build(tab, "EM")
-  expect advice_in(tab) == "The larva knows no word that fits SCAREM… Let a stone go."
+  expect advice_in(tab)
+    == "No known word fits SCAR + EM. Words have ten letters at most. Let a stone go."
   tab.press("backspace")
   expect tab.is_enabled("Bind")
   tab.click("Let go")

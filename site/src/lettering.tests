@@ -1,6 +1,6 @@
 // The letters on the canvas are all that a player goes by, so these read them back.
 import test_tabs { BrowserTab, becomes_true, css, wait }
-import ./player { advice_in, build, catch_letters, letters_in, start_game }
+import ./player { advice_in, build, catch_letters, letters_in, spelling_in, start_game }
 import ./reading { Sighting, read_letter, read_stream, stage_of }
 import ./scene/masonry { Masonry }
 
@@ -52,10 +52,9 @@ test "the stones show the stream's letters, and a touch catches the letter that 
   stones = read_stream(tab)
   expect stones.size == 18 and spelled(stones) == letters_in(tab)
 
-  // Whatever the advice is, it spells out the end of SCAR and then the caught letter.
   for stone in stones {
     touch(tab, stone)
-    expect advice_in(tab).contains("AR{stone.letter}")
+    expect spelling_in(tab).contains("AR{stone.letter}")
     tab.click("Let go")
   }
 }

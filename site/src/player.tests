@@ -13,6 +13,9 @@ pub fn start_game(water: Str = "Brook") -> BrowserTab {
 
 pub fn advice_in(tab: BrowserTab) -> Text { tab.texts(css("footer [role=status]")).join("") }
 
+// Whatever the advice is, it spells out the end of the case and then the loose stones.
+pub fn spelling_in(tab: BrowserTab) -> Text { advice_in(tab).replace(" + ", "") }
+
 pub fn letters_in(tab: BrowserTab) -> Text {
   tab.name_of(css("canvas")).trim_prefix("The stream carries ")
 }

@@ -1,6 +1,6 @@
 // These read the canvas itself, and play by touching it.
 import test_tabs { BrowserTab, becomes_true, css, wait }
-import ./player { advice_in, build, catch_letters, letters_in, start_game }
+import ./player { advice_in, build, catch_letters, letters_in, spelling_in, start_game }
 import ./rules/mineral { Mineral }
 
 with test_tabs
@@ -81,11 +81,9 @@ test "a touch lets go of just that loose stone, wherever it is in a mouth of any
 
       wait(500ms)
       touch(tab, stone_x(4 + index, 4 + count), case_level + 16.0)
-
-      // The advice spells out the end of SCAR and then the loose stones.
-      expect not advice_in(tab).contains("AR{loose}")
+      expect not spelling_in(tab).contains("AR{loose}")
       loose = "{loose[..index]}{loose[index + 1..]}"
-      expect advice_in(tab).contains("AR{loose}")
+      expect spelling_in(tab).contains("AR{loose}")
     }
   }
 }

@@ -2,6 +2,10 @@
 import ../rules/game { Ending, Game }
 import ../rules/joining { Move }
 import ../rules/mineral { weight_of }
+import ../words/vocabulary { longest_word }
+
+pub const length_limit = "Words have ten letters at most."
+expect longest_word == 10
 
 const swept_away = "the larva will be swept away."
 
@@ -44,17 +48,17 @@ fn advise_hint(game: Game, hint: Move) -> Advice {
 }
 
 fn advise_draft(game: Game) -> Advice {
-  spelled = "{game.word()[game.shed()..]}{game.loose()}"
+  (kept, loose) = (game.word()[game.shed()..], game.loose())
   length = game.larva.length()
   match game.draft {
     :bare => Advice(:calm, "Catch stones to turn {game.word()} into a word of {length}+ letters.")
     :ready(move) => advise_binding(game, move)
     :begun(_, count) =>
-      Advice(:calm, "{spelled}… begins {count.with_noun("word", "words")}. Keep catching.")
+      Advice(:calm, "{kept}{loose}… begins {count.with_noun("word", "words")}. Keep catching.")
     :too_short(move) => Advice(:bad, "{move.word} is too short. The larva needs {length} letters.")
     :nonsense => {
       remedy = if game.trim > 0 { "Let a stone go, or trim less." } else { "Let a stone go." }
-      Advice(:bad, "The larva knows no word that fits {spelled}… {remedy}")
+      Advice(:bad, "No known word fits {kept} + {loose}. {length_limit} {remedy}")
     }
   }
 }

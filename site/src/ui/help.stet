@@ -3,6 +3,7 @@ import widgets/dialog
 import widgets/shortcuts
 import ../rules/floods { anchor_count }
 import ../rules/game { points_per_anchor }
+import ./advice { length_limit }
 import ./commands { ignore_held_key }
 import ./session
 
@@ -25,7 +26,7 @@ pub view Help() {
     <p>
       <b>"Growing. "</b>
       "Each stone that you bind into a new word brings hatching nearer. Each molt calls for a "
-      "longer word."
+      "longer word. {length_limit}"
     </p>
     <p>
       <b>"Floods. "</b>
