@@ -79,6 +79,28 @@ test "the longest advice and lists of endings are clear of the canvas and the bu
   in_each_window(tab, (_, _) => expect_clear_guidance(tab))
 }
 
+test "the advice about a word that's too long isn't cut off" {
+  set_time_limit(180s)
+  tab = start_game(water: "Pool")
+  catch_letters(tab, "RANGEM")
+  expect advice_in(tab).contains("ten letters at most")
+  in_each_window(tab, (_, _) => expect_clear_guidance(tab))
+}
+
+test "the warning about a light hint fits, with the endings or with other advice" {
+  set_time_limit(180s)
+  tab = start_game(water: "Pool")
+  build(tab, "Y")
+  tab.click("Hint")
+  if each(false, true) {
+    for _ in 0..8 { catch_letters(tab, letters_in(tab).last_bytes(1)) }
+    expect advice_in(tab).contains("Let a stone go, or trim less.")
+  }
+
+  expect advice_in(tab).contains("too light")
+  in_each_window(tab, (_, _) => expect_clear_guidance(tab))
+}
+
 test "news of a molt doesn't hide the gravel on a phone that's on its side" {
   tab = start_game()
   build(tab, "E")

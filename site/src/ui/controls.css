@@ -17,6 +17,7 @@ footer {
 }
 
 p { margin: 0; font-size: 1.1rem; line-height: 1.25 }
+p.long { font-size: clamp(0.9rem, 1.8vw, 1.1rem) }
 .mood-calm { color: #dcebe6 }
 .mood-good { color: #f5d283 }
 .mood-bad { color: #ffa596 }
@@ -46,6 +47,7 @@ button.primary { padding-inline: 34px; font-weight: 700 }
   footer { padding-bottom: 10px }
   .guidance { height: 5rem; gap: 3px }
   p { font-size: 0.95rem }
+  p.long { font-size: clamp(0.8rem, 3.4vw, 0.95rem) }
   ul { font-size: 0.75rem }
   .buttons { gap: 5px }
 
@@ -63,6 +65,11 @@ button.primary { padding-inline: 34px; font-weight: 700 }
   footer { gap: 2px; padding-bottom: 4px }
   .guidance { height: 2.5rem; gap: 0 }
   p { font-size: 0.9rem }
+
+  /* There's room for just two lines, so long advice takes the endings' place, or else shrinks. */
+  p.long { font-size: 0.9rem }
+  p.long + ul { display: none }
+  p.long:only-child { font-size: clamp(0.7rem, 1.8vw, 0.9rem); line-height: 1.1 }
   ul { font-size: 0.7rem }
   button { min-height: 34px }
 }

@@ -6,6 +6,10 @@ import ./advice { advise }
 import ./commands { leave_enter_to_button }
 import ./session
 
+// How many characters of advice fit in any window. Longer advice has a style of its own.
+const room = 102
+const room_above_openings = 75
+
 pub view Controls() {
   live shown = if session.notice is some(notice) and not session.game.is_over() {
     notice
@@ -13,10 +17,13 @@ pub view Controls() {
     advise(session.game)
   }
 
+  live has_openings = session.game.draft == :bare and not session.game.is_over()
+  live is_long = @shown.text.size > (if @has_openings { room_above_openings } else { room })
+
   <footer>
     <div class="guidance">
-      <p role="status" class="mood-{@shown.mood.name}">{@shown.text}</p>
-      if session.game.draft == :bare and not session.game.is_over() { <Openings/> }
+      <p role="status" class="mood-{@shown.mood.name}" class.long={@is_long}>{@shown.text}</p>
+      if @has_openings { <Openings/> }
     </div>
     <Buttons/>
   </footer>
