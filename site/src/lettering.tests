@@ -16,14 +16,26 @@ fn settle(tab: BrowserTab) {
   tab.click("Resume")
 }
 
-// The letters in a row of `places`, from the place `from` on. An empty one reads as "?".
-fn read_case(tab: BrowserTab, places: Int, from: Int = 0, scale: F64 = 1.0) -> Text {
+// The letters in a row of `places`, from the place `from` on. An empty one reads as "?". The first
+// `faded` of them are about to be shed.
+fn read_case(
+  tab: BrowserTab,
+  places: Int,
+  from: Int = 0,
+  faded: Int = 0,
+  scale: F64 = 1.0,
+) -> Text {
   settle(tab)
   row = Masonry { span: F64(places), tube_length: 0.0 }.row(stage_of(tab))
   List
     .filled_by(
       places - from,
-      i => read_letter(tab, row.place(from + i), row.stone_radius() * scale),
+      i => read_letter(
+        tab,
+        row.place(from + i),
+        row.stone_radius() * scale,
+        is_faded: from + i < faded,
+      ),
     )
     .join("")
 }
@@ -95,11 +107,24 @@ test "the case shows its word and its loose stones, as they're caught, let go an
   catch_letters(tab, "TE")
   tab.press("backspace")
   catch_letters(tab, "ON")
-
-  // The S is about to be shed, and is too faint to read.
-  expect read_case(tab, 7, from: 1) == "CARTON"
+  expect read_case(tab, 7, faded: 1) == "SCARTON"
   tab.press("enter")
   expect read_case(tab, 7) == "CARTON?"
+}
+
+test "the faded stones that are about to be shed show their own letters, whatever they weigh" {
+  set_time_limit(180s)
+  tab = start_game(water: "Pool")
+  catch_letters(tab, "M")
+  expect advice_in(tab).starts_with("ARM weighs")
+  expect read_case(tab, 5, faded: 2) == "SCARM"
+
+  // On a phone, a row this long has too few pixels to tell a faded I from an L.
+  tab.resize(900, 700)
+  tab.press("backspace")
+  build(tab, "CHIVED")
+  for _ in 0..6 { tab.press("right") }
+  expect read_case(tab, 10, faded: 6) == "ARCHIVED??"
 }
 
 test "a hint shows its letters at the mouth, and just the stones with the next one glow" {

@@ -49,12 +49,13 @@ fn likeness(a: [F64], b: [F64]) -> F64 {
 }
 
 // The capital that best fits what's painted there, however the stone is tilted, or "?" if none
-// does.
-pub fn read_letter(tab: BrowserTab, center: Point, radius: F64) -> Text {
+// does. The tube's brown grit shows through a faded stone, so that's read in blue, and fits less well.
+pub fn read_letter(tab: BrowserTab, center: Point, radius: F64, is_faded: Bool = false) -> Text {
   spots = List.filled_by(15 * 13, i => Point(F64(i % 15) - 7.0, F64(i / 15) - 6.5) * 1.25)
   shades = spots.map(spot => {
     at = center + spot * (radius / cells_in_radius)
-    F64(tab.color_at(css("canvas"), at.x, at.y).g)
+    color = tab.color_at(css("canvas"), at.x, at.y)
+    F64(if is_faded { color.b } else { color.g })
   })
 
   var fits = List.filled(26, 0.0)
@@ -68,7 +69,7 @@ pub fn read_letter(tab: BrowserTab, center: Point, radius: F64) -> Text {
     }
   }
 
-  var letter = "?", best = 0.7
+  var letter = "?", best = if is_faded { 0.5 } else { 0.7 }
   for index, fit in fits {
     if fit > best { (letter, best) = ("{Char(u8(Int('A') + index))}", fit) }
   }
