@@ -145,6 +145,9 @@ fn check_hint(edit game: Game, good: [Move]) {
   }
 
   expect letters_in(game).starts_with(hint.word.bytes[game.word().size - hint.shed..])
+
+  // The stones that the old hint has freed get letters of the vocabulary too.
+  expect letters_in(game).all(letter => letter is 'A'..='F' | 'X'..='Z')
 }
 
 test "a hint is as heavy as the flood needs, or else the heaviest that leads on" (seed: u32) {

@@ -103,3 +103,13 @@ test "no run of steps breaks the brief's rules" (seed: u8, steps: List<Step>) {
     caught = game.loose()
   }
 }
+
+test "after a flood or two, a hint for SCAR is heavy enough in every game" (seed: u16) {
+  set_time_limit(120s)
+  var game = Game(all_words, "SCAR", :torrent, seed)
+  for needed in [7, 8] {
+    expect game.pass_time(30_000) == :torn
+    game.take_hint()
+    expect game.hint() is some(move) and weight_of(move.word) >= needed
+  }
+}

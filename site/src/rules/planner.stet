@@ -97,10 +97,35 @@ fn Life.detour_after(self, move: Move, vocabulary: Vocabulary) -> Int? {
 // Picks a move that leads on to hatching. It prefers a new word, then one that weighs at least
 // `weight`, and then one that's not much longer than it has to be.
 pub fn Life.propose(self, vocabulary: Vocabulary, weight: Int, edit rng: Rng) -> Move? {
+  // No new word that leads on to hatching comes nearer to `weight`.
+  claim every other: Move {
+    if other.is_legal(@now().word, instar_at(@now().growth).length, vocabulary.words)
+        and not @has_worn(other.word) {
+      if @can_hatch_after(other, vocabulary) returns leads_on {
+        not leads_on
+          or result is some(move)
+            and not @has_worn(move.word)
+            and weight_of(move.word) >= min(weight, weight_of(other.word))
+      }
+    }
+  }
+
   roomy = instar_at(@now().growth).length + 2
   var moves = @moves(vocabulary)
   rng.shuffle(edit moves)
   moves.sort_by(move => (max(0, weight - weight_of(move.word)), max(roomy, move.word.size)))
+  prove every later in 0..moves.size {
+    every earlier in 0..=later {
+      weight_of(moves[earlier].word) >= min(weight, weight_of(moves[later].word))
+    }
+  }
+
+  prove every other: Move {
+    if other.is_legal(@now().word, instar_at(@now().growth).length, vocabulary.words) {
+      moves.has(other)
+    }
+  }
+
   fresh = moves.first_where(move => not @has_worn(move.word) and @can_hatch_after(move, vocabulary))
   if fresh is some(move) { return move }
 
