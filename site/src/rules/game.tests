@@ -113,3 +113,19 @@ test "after a flood or two, a hint for SCAR is heavy enough in every game" (seed
     expect game.hint() is some(move) and weight_of(move.word) >= needed
   }
 }
+
+test "when a hint changes to one that adds fewer letters, the freed stones are dealt afresh" {
+  var shortened = 0
+  for seed in 0..100 {
+    var game = Game(all_words, "SCAR", :torrent, seed)
+    before = game.larva.stream.promised.size
+    _ = game.pass_time(30_000)
+    game.take_hint()
+    for slot in game.larva.stream.promised.size..before {
+      expect game.larva.stream.letter(slot) != rarest_letter
+      shortened += 1
+    }
+  }
+
+  expect shortened > 0
+}
