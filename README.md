@@ -9,15 +9,6 @@ It's written in Stet, and draws on a 2D canvas. Stet's pages are experimental, a
     stet prove
     stet release        # writes the site to site/dist
 
-## Questions for the owner
-
-The brief doesn't settle these.
-
-- **Should a hint be heavy enough for the next flood?** It's chosen when a case is built, so after a flood or two it can be too light, and it doesn't say so. That's about two in five hints for a first case once one flood has passed. Choosing again after each flood would mend that, but would change letters that are already in the water.
-- **Should the page ask before a game is lost?** Give up and a reload end it at once, and its score doesn't count toward the best. In the pool, a word that would lose the last anchor gets a line of warning, which a hint can take the place of, and no question.
-- **Can the game have a real word list?** It lacks everyday words such as MEET, CONTENTS and PARAGRAPH. It refuses them, and may call a case a dead end though English would continue it.
-- **Should the page bring its own font?** It uses the device's, so the tests that read letters pass only where that comes out as DejaVu Serif, as on most Linux machines. site/src/capitals.txt was traced from that.
-
 ## How to play
 
 | To | Pointer | Key |
@@ -29,12 +20,14 @@ The brief doesn't settle these.
 | See a legal word, and drop the stones that don't begin it | Hint | ? |
 | Pause, and read the rules | The pause button | Escape |
 
-- **Building.** The game reads the longest word that your stones finish, and trims the tail to suit. SCAR and an E make SCARE, and you trim once more for CARE. It warns you if no words lead from yours to hatching, and asks before binding it. A case that nothing continues ends the game.
+- **Building.** The game reads the longest word that your stones finish, and trims the tail to suit. SCAR and an E make SCARE, and you trim once more for CARE. Words have ten letters at most, and when none fits, the advice names the case and the loose stones apart. It warns you if no words lead from yours to hatching, and asks before binding it. A case that nothing continues ends the game.
 - **Growing.** The larva hatches once 48 stones have been bound into words that it hadn't worn before. Its four molts raise the shortest word from 3 letters to 7.
-- **Floods.** A stone weighs 1, 2 or 3, as its dots show. The first flood demands a case that weighs 6, and each later one demands one more. A lighter case loses one of its three anchors, and is swept away with the last. Floods come every 60 seconds in the brook and every 30 in the torrent. The pool has no clock, and floods after every second case.
+- **Floods.** A stone weighs 1, 2 or 3, as its dots show. The first flood demands a case that weighs 6, and each later one demands one more. A lighter case loses one of its three anchors, and is swept away with the last. Floods come every 60 seconds in the brook and every 30 in the torrent. The pool has no clock, and floods after every second case. There, if binding a word would bring the flood that takes your last anchor, the advice says so, and Bind asks first.
+- **Hints.** A hint is a new word that leads on to hatching, and weighs what the flood gauge needs when you ask. If none weighs that much, it's the heaviest of them. Asking may change letters in the water, but a flood changes neither those nor the hint. Asking again gives the same word, unless that's now too light and there's a heavier one. While the hinted word is too light, the advice says so, unless it hatches the larva.
 - **Points.** A new word scores its weight times the letters that it kept, or nothing after a hint. So adding letters grows the larva, and keeping them scores. Each anchor adds 50 at hatching.
+- **Giving up** asks first. Your points so far then count toward that water's best, with nothing for anchors.
 
-The browser keeps your best score in each water, and whether you've muted the sound. It doesn't keep a game in progress.
+The browser keeps your best score in each water, and whether you've muted the sound. It doesn't keep a game in progress, so a reload ends one without asking.
 
 ## The rules that it keeps
 
@@ -48,20 +41,23 @@ These are proved in site/src/rules, up to the `Game` that the page plays through
 4. **Any legal word whose letters you've caught is offered once you trim to it, and binds,** unless the game is over. With less trimmed, the longest word that they finish is offered. The game finds that no word fits your stones only if, with that much trimmed, they begin no legal word. The quick search behind this finds every legal word, and no others. (draft.stet, planner.stet, game.stet, fairness.stet)
 5. **A flood takes an anchor exactly when the bound case's stones weigh less than it demands,** and the next flood demands one more. What each letter weighs, and when floods come, are only tested. (floods.stet, game.stet)
 6. **Binding grows the larva by just the stones that it adds to a word that it hasn't worn,** and never changes the vocabulary. (game.stet)
-7. **A hint names the promised word,** and leaves the trim and the loose stones so that the letters that it asks for finish that. (game.stet)
+7. **A hint names the promised word,** and leaves the trim and the loose stones so that the letters that it asks for finish that. Asking changes the promise only if it's too light for the next flood, and only to a heavier word, whose letters the stream then carries. A flood changes neither. (game.stet, larva.stet)
+8. **The planner passes over no word that's nearer the weight that it's asked for,** among the new ones that its search finds to lead on. That a hint asks it for the right weight, and takes its answer, is only tested. (planner.stet)
+9. **The game foresees exactly the bindings that would have the larva swept away.** (game.stet)
 
-These cover the whole page (app.stet). It's proved that nothing is bound unless the search has found no dead end or the player has said yes. That they're asked about the right word is only tested. The compiler checks that one function catches a stone, one action binds, only a hint drops several stones at once, and only the function that moves the stream passes time for the floods.
+These cover the whole page (app.stet). It's proved that nothing is bound without a yes from the player, unless the game has found that it's no dead end and wouldn't have the larva swept away. It's also proved that no game is given up without a yes. That they're asked the right question, about the right word, is only tested. The compiler checks that only giving up, the title and the results set up another game, that one function catches a stone, one action binds, only a hint drops several stones at once, and only the function that moves the stream passes time for the floods.
 
 The proofs are about calls that return, so they don't rule out a panic or a search that never ends. The rules' code expects words in capitals, and a test checks that of every built-in word. They say nothing of what the page shows, or which call a key or a touch makes. That a binding is legal, and that a caught stone is in view, are checked at run time, each time.
 
 These are only tested:
 
-- **The letters on the canvas.** Tests read them back from its pixels: all 26 on drifting stones, a few cases with their loose stones, and a hint with its glow. A touch catches the letter that's shown. After every event of every page test, the case's stones have to spell the game's word. Stones that are being shed aren't read.
+- **The letters on the canvas.** Tests read them back from its pixels: all 26 on drifting stones, a few cases with their loose stones and the faded ones that are about to be shed, and a hint with its glow. A touch catches the letter that's shown. After every event of every page test, the case's stones have to spell the game's word. Stones that have left the case, and are tumbling away, aren't read.
 - **The stones' drift.** They come into view. They keep apart, in the water and clear of the resting case, on canvases from 240 by 220 to 3840 by 2160 and through resizing. That takes them as circles, so two pebbles' rough edges may touch.
 - **The layout,** in 132 windows from 320 by 320 to 1280 by 800. No gauge, text or button lies over the gravel or the case, the advice isn't cut off, and Begin is in sight.
 - **Touches and keys.** A touch picks the stone of the case that's painted there, even in a flood. Holding Enter, Escape or a letter does what one press does.
 - **The floods' clock** counts just the time that's played, however often that's interrupted.
-- **Dead ends and hints.** On drawn vocabularies, and lives that go back to worn words, the warning agrees with a plain search, and the hints lead to hatching wherever that search can, floods aside.
+- **Dead ends and hints.** On drawn vocabularies, and lives that go back to worn words, the warning agrees with a plain search, and the hints lead to hatching wherever that search can, floods aside. Between floods, each hint is as heavy as that search says it should be.
+- **The advice,** at each step of some careless games. It warns of a light hint, and of being swept away, just when it should.
 - That the Bind button follows the game's offer, the counts of words, and that letters also come for words other than the promised one.
 - The built-in words' endings, points, the gauges, pausing and the saved scores.
 
@@ -71,10 +67,13 @@ The scenery and the animations were checked only by eye, and nobody has listened
 
 - A legal continuation adds at least one letter and fits the larva. Trimming alone doesn't make a new case.
 - A word may be worn again, but gives no growth or points. A hint goes back to one only if no new word leads to hatching, and then by the shortest way.
+- A word that nothing continues walls the larva in at once, and so brings no flood. Bind asks about it as a dead end, even on the last anchor. Any other dead end that would take that anchor gets just the question about being swept away.
+- The warning about a light hint stays while your stones stray from the hint. Long advice is set smaller in a small window, and in a short one it takes the place of the list of endings.
+- The page uses the device's font. So the tests that read letters pass only where that comes out as DejaVu Serif, as on most Linux machines. site/src/capitals.txt was traced from that.
 - The gravel drifts in five lanes, or in as few as two in a short window. A resize that changes their number spreads the same stones out afresh. A window that's both narrow and short, such as 480 by 320, has to be scrolled to reach the buttons.
 - The floods go by the stream's clock, so both slow down on a device that paints under four frames a second.
 - News of a molt or a flood takes the advice's place for a few seconds, or until your next step.
-- The vocabulary has about 18,800 words of 3 to 10 letters, mostly in American spelling. They come from lists of stems that were written for this game, with no dictionary to check against, so some real words are missing. To add one, put it in the list in site/src/words that gives it the right endings.
+- The vocabulary has about 31,300 words of 3 to 10 letters, mostly in American spelling. They come from lists of stems that were written for this game, with no dictionary to check against, so some real words are missing. The game refuses those, and may call a case a dead end though English would continue it. To add one, put it in the list in site/src/words that gives it the right endings.
 
 ## The code
 
