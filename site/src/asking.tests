@@ -86,6 +86,7 @@ test "Give up asks, and then counts the points so far toward that water's best" 
 
   tab.click("Give up")
   tab.click("End the game")
+  expect tab.is_focused("Begin")
   for _ in 0..2 {
     expect tab.texts(css(".best")) == ["Best: 24"]
     expect tab.has_text(css("label", showing: "Brook"), "Best: 24")

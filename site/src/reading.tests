@@ -49,7 +49,8 @@ fn likeness(a: [F64], b: [F64]) -> F64 {
 }
 
 // The capital that best fits what's painted there, however the stone is tilted, or "?" if none
-// does. The tube's brown grit shows through a faded stone, so that's read in blue, and fits less well.
+// does. The tube's brown grit shows through a faded stone, so that's read in blue, and fits less
+// well.
 pub fn read_letter(tab: BrowserTab, center: Point, radius: F64, is_faded: Bool = false) -> Text {
   spots = List.filled_by(15 * 13, i => Point(F64(i % 15) - 7.0, F64(i / 15) - 6.5) * 1.25)
   shades = spots.map(spot => {

@@ -114,6 +114,8 @@ pub fn Life.propose(self, vocabulary: Vocabulary, weight: Int, edit rng: Rng) ->
   var moves = @moves(vocabulary)
   rng.shuffle(edit moves)
   moves.sort_by(move => (max(0, weight - weight_of(move.word)), max(roomy, move.word.size)))
+
+  // Every legal move is here, and none comes after one that falls further short.
   prove every later in 0..moves.size {
     every earlier in 0..=later {
       weight_of(moves[earlier].word) >= min(weight, weight_of(moves[later].word))
