@@ -26,8 +26,27 @@ It's written in Stet, and draws on a 2D canvas. Stet's pages are experimental, a
 - **Hints.** A hint is a new word that leads on to hatching, and weighs what the flood gauge needs when you ask. If none weighs that much, it's the heaviest of them. Asking may change letters in the water, but a flood changes neither those nor the hint. Asking again gives the same word, unless that's now too light and there's a heavier one. While the hinted word is too light, the advice says so, unless it hatches the larva.
 - **Points.** A new word scores its weight times the letters that it kept, or nothing after a hint. So adding letters grows the larva, and keeping them scores. Each anchor adds 50 at hatching.
 - **Giving up** asks first. Your points so far then count toward that water's best, with nothing for anchors.
+- **Top words.** At any case, the top word is the new word that leads on to hatching and scores most, hints aside. One whose binding would cost an anchor ranks below all that wouldn't, and ties go to the first in the alphabet. There may be none. The results show each word that you bound beside the top word that you could have bound, and nothing shows one before then.
 
-The browser keeps your best score in each water, and whether you've muted the sound. It doesn't keep a game in progress, so a reload ends one without asking.
+The browser keeps your best score in each water, and whether you've muted the sound. It doesn't keep a game in the three waters, so a reload ends one without asking.
+
+## The daily
+
+The daily plays by the pool's rules, but never changes the pool's best.
+
+- **The day.** The device's local date alone decides the first word and the gem, which is a letter. The word has four or five letters and 20 continuations or more, and none comes twice in 365 days. The gem is never J, Q, X, Z or yesterday's.
+- **The gem.** A word scores double if any stone that it adds is the gem. Gems weigh as usual, and hinted and worn words still score nothing.
+- **Par** is the score for binding the top word every time, which hatches the larva with three anchors. The results show its words.
+- **One try.** Each date keeps its own game, which is saved at every binding and hint. Leave for now, or a reload, drops only the loose stones and the trim. Giving up ends the day with the points so far. Tabs share the game, and one that's behind catches up before it can bind or hint.
+- **Midnight.** A game that's on screen can be finished, and counts for its own date. The title always offers today's.
+- **The streak** is the days in a row on which the daily hatched, up to today, or up to yesterday while today's isn't over.
+- **The story** gives away no words. It has a mark for each binding: ⬜ if it scored nothing, 🟩 if it matched or beat the top word, and otherwise 🟨.
+- **Saving.** A saved game that's unreadable or breaks the rules is dropped, and that date starts afresh. If the browser won't save, the daily still plays, and says so.
+
+It has these limits:
+
+- Clearing the browser's storage gives another try, and ends the streak. So does another browser or device.
+- Adding words to the vocabulary may change par and the top words, even for a day that's been played.
 
 ## The rules that it keeps
 
