@@ -1,13 +1,15 @@
-// Compares the warning about dead ends, and the hints, with a plain search. That's written from
-// README.md, and calls none of the planner's code.
+// Compares the warning about dead ends, the hints and the top words with a plain search. That's
+// written from README.md, and calls none of the planner's code.
 import random { Rng }
 import ../words/english { built_in_words }
 import ../words/vocabulary { Vocabulary }
+import ./course { Course }
 import ./game { Game }
 import ./joining { Move }
 import ./mineral { weight_of }
 import ./playing { build }
 import ./stream { Slot, stone_count }
+import ./top_words { top_word }
 
 // All that decides a larva's future. The worn words are sorted.
 data Position { word: Text, growth: Int, worn: List<Text> }
@@ -154,6 +156,35 @@ test "a hint is as heavy as the flood needs, or else the heaviest that leads on"
   set_time_limit(120s)
   var rng = random.new(seed)
   wander(seed, (game, position, words) => check_hints(game, good_moves(position, words), edit rng))
+}
+
+// `needed` is what a word has to weigh to keep the anchors, which is 0 if it brings no flood.
+fn plain_top_word(from: Position, words: [Text], gem: u8, needed: Int) -> (Text, Int)? {
+  good = good_moves(from, words)
+  safe = good.filter(move => weight_of(move.word) >= needed or after(from, move).growth >= 48)
+  scored = (if safe.is_empty() { good } else { safe }).map(move => {
+    kept = from.word.size - move.shed
+    plain = weight_of(move.word) * kept
+    (move.word, if move.word.bytes[kept..].has(gem) { plain + plain } else { plain })
+  })
+
+  most = try scored.map(it => it.1).max()
+  scored.filter(it => it.1 == most).min()
+}
+
+test "the top word is the one that a plain search finds" (seed: u32, is_pool: Bool) {
+  set_time_limit(120s)
+  wander(seed, (game, position, words) => {
+    var course =
+      Course(game.larva.vocabulary, words[0], if is_pool { :pool } else { :brook }, gem: 'B')
+    for binding in game.course.bindings { course.follow(binding) }
+    if course.floods.anchors == 0 { return }
+
+    bound = course.bindings.size
+    needed = if is_pool and bound % 2 == 1 { 6 + bound / 2 } else { 0 }
+    expect top_word(course).map(top => (top.move.word, top.points))
+      == plain_top_word(position, words, 'B', needed)
+  })
 }
 
 test "going back and forth between two words doesn't make them dead ends" {

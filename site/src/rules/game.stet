@@ -1,6 +1,7 @@
 // One life, from the first case to its ending. This adds floods, hints and a score to the larva.
 import random { Rng }
 import ../words/vocabulary { Vocabulary }
+import ./course { Binding, Course }
 import ./dealer { Dealer }
 import ./draft { Draft, is_true_draft, read_draft }
 import ./floods { Floods, Verdict, Water }
@@ -12,7 +13,6 @@ import ./planner { Life, is_continued }
 import ./stream { Slot, stone_count }
 import ./tube { Letter }
 
-pub const points_per_anchor = 50
 const rarest_letter: Letter = 'Q'
 
 pub type Ending = hatched | swept_away | walled_in
@@ -20,12 +20,12 @@ pub type Ending = hatched | swept_away | walled_in
 pub type Game {
   pub readonly larva: Larva,
   pub readonly floods: Floods,
+  pub readonly course: Course,
   // Reading the draft searches the vocabulary, so it's done once for each change.
   pub readonly draft: Draft = :bare,
   pub readonly is_hinted: Bool = false,
   // How many letters the player has asked to shed.
   pub readonly trim: Size = 0,
-  case_points: Int = 0,
   dealer: Dealer,
   rng: Rng,
 }
@@ -37,9 +37,10 @@ pub fn Game.new(vocabulary: Vocabulary, word: Str, water: Water, seed: Int) -> G
   claim identical(result.larva.vocabulary, vocabulary)
 
   var rng = random.new(seed)
-  floods = Floods(water)
-  proposed = Life([Move { shed: 0, word }]).propose(vocabulary, floods.demand, edit rng)
-  var game = Game { larva: Larva(vocabulary, word, proposed), floods, dealer: Dealer(seed), rng }
+  course = Course(vocabulary, word, water)
+  proposed = Life(course.cases).propose(vocabulary, course.floods.demand, edit rng)
+  larva = Larva(vocabulary, word, proposed)
+  var game = Game { larva, floods: course.floods, course, dealer: Dealer(seed), rng }
   game.stir()
   game
 }
@@ -76,34 +77,19 @@ pub fn Game.ending(self) -> Ending? {
 
 pub fn Game.is_over(self) -> Bool { @ending() is not none }
 
-pub fn Game.score(self) -> Int {
-  @case_points + (if @ending() == :hatched { @floods.anchors * points_per_anchor } else { 0 })
-}
-
-// Adding letters makes the larva grow, but keeping them is what scores.
-pub fn Game.points_for(self, move: Move) -> Int {
-  if @is_hinted or @larva.tube.has_been(move.word) { return 0 }
-  weight_of(move.word) * (@word().size - move.shed)
-}
-
-pub fn Game.is_dead_end(self, move: Move) -> Bool {
-  not Life(@larva.tube.cases).can_hatch_after(move, @larva.vocabulary)
-}
+pub fn Game.score(self) -> Int { @course.score(anchors: @floods.anchors) }
+pub fn Game.points_for(self, move: Move) -> Int { @course.points_for(move, is_hinted: @is_hinted) }
+pub fn Game.is_dead_end(self, move: Move) -> Bool { @course.is_dead_end(move) }
 
 // Whether the next flood would tear this word loose. One that hatches the larva meets no flood.
 pub fn Game.is_too_light(self, move: Move) -> Bool {
   weight_of(move.word) < @floods.demand and @larva.growth_after(move) < full_growth
 }
 
-// Whether binding this move would itself bring a flood that it's too light for.
-pub fn Game.would_lose_anchor(self, move: Move) -> Bool {
-  not @floods.water.is_timed and @floods.wait <= 1 and @is_too_light(move)
-}
-
 // Whether binding the draft would itself bring the flood that takes the last anchor.
 pub fn Game.would_be_swept_away(self) -> Bool {
   :ready(move) = @draft else return false
-  if @floods.anchors != 1 or not @would_lose_anchor(move) { return false }
+  if @floods.anchors != 1 or not @course.would_lose_anchor(move) { return false }
 
   // A word that nothing continues walls the larva in before the flood can come.
   is_continued(@larva.vocabulary, move.word, instar_at(@larva.growth_after(move)).length)
@@ -235,7 +221,7 @@ pub fn Game.bind(edit self) -> Verdict? {
   // A flood may pass before the next case is built, so that's planned for the one after it.
   proposed =
     Life(@larva.tube.cases + [move]).propose(@larva.vocabulary, @floods.demand + 1, edit @rng)
-  @case_points += @points_for(move)
+  @course.follow(Binding { move, is_hinted: @is_hinted })
 
   // allow(slow-guard): It's only one scan of the vocabulary for each case.
   @larva.bind(move, proposed)

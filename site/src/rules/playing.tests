@@ -1,6 +1,7 @@
 // Steps that the tests of a Game share.
 import random { Rng }
 import ../words/english { built_in_words }
+import ./course { Binding, Course }
 import ./floods { Verdict, Water }
 import ./game { Game }
 import ./joining { Move }
@@ -33,6 +34,17 @@ pub fn build(edit game: Game, trim: Int, letters: Str) -> Verdict? {
   game.set_trim(trim)
   catch_letters(edit game, letters)
   game.bind()
+}
+
+// Goes on through these words, keeping as much of each case as it can.
+pub fn course_through(take course: Course, words: Str) -> Course {
+  for word in words.words() {
+    moves = moves_from(course.vocabulary, course.word(), "", course.length())
+    move = moves.first_where(it => it.word == word) else panic("that word isn't legal")
+    course.follow(Binding { move, is_hinted: false })
+  }
+
+  course
 }
 
 fn light_move(game: Game, edit rng: Rng) -> Move {

@@ -75,7 +75,7 @@ fn advise_binding(game: Game, move: Move) -> Advice {
     return Advice(:bad, "{move.word} is a dead end. No words lead from it to hatching.{also}")
   }
 
-  if game.would_lose_anchor(move) { return Advice(:bad, "{opening} {flood}.") }
+  if game.course.would_lose_anchor(move) { return Advice(:bad, "{opening} {flood}.") }
 
   if game.larva.tube.has_been(move.word) {
     return Advice(:calm, "{opening} You've worn it before, so it gives no growth or points.")

@@ -1,8 +1,8 @@
 // The pause screen, which has the whole of the rules.
 import widgets/dialog
 import widgets/shortcuts
+import ../rules/course { points_per_anchor }
 import ../rules/floods { anchor_count }
-import ../rules/game { points_per_anchor }
 import ./advice { length_limit }
 import ./commands { ignore_held_key }
 import ./session

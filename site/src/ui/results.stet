@@ -1,6 +1,7 @@
 // The end of a life, with every case that it wore.
 import widgets/dialog
-import ../rules/game { Ending, Game, points_per_anchor }
+import ../rules/course { points_per_anchor }
+import ../rules/game { Ending, Game }
 import ./advice { epitaph }
 import ./commands { ignore_held_key }
 import ./lineage { Lineage }

@@ -1,0 +1,87 @@
+// A life on paper: the words that were bound, and all that follows from them alone. It has no
+// stream and no clock, so it's quick to play through again.
+import ../words/vocabulary { Vocabulary }
+import ./floods { Floods, Water }
+import ./growth { full_growth, instar_at }
+import ./joining { Move }
+import ./mineral { weight_of }
+import ./planner { Life, is_continued }
+import ./tube { Letter }
+
+pub const points_per_anchor = 50
+
+pub data Binding { move: Move, is_hinted: Bool }
+
+pub type Course {
+  pub readonly vocabulary: Vocabulary,
+  pub readonly gem: Letter?,
+  pub readonly cases: List<Move>,
+  // There's one for each case but the first.
+  pub readonly bindings: List<Binding> = [],
+  pub readonly growth: Int = 0,
+  // These are the floods that bindings bring, so in timed water they never come nearer.
+  pub readonly floods: Floods,
+  pub readonly points: Int = 0,
+}
+  claim @cases.size >= 1
+  claim every i in 1..@cases.size { @cases[i].continues(@cases[i - 1].word) }
+
+pub fn Course.new(vocabulary: Vocabulary, word: Str, water: Water, gem: Letter? = none) -> Course {
+  Course { vocabulary, gem, cases: [Move { shed: 0, word }], floods: Floods(water) }
+}
+
+pub fn Course.beginning(self) -> Course {
+  Course(@vocabulary, @cases[0].word, @floods.water, gem: @gem)
+}
+
+pub fn Course.word(self) -> Str { @cases[@cases.size - 1].word }
+pub fn Course.length(self) -> Int { instar_at(@growth).length }
+pub fn Course.has_hatched(self) -> Bool { @growth >= full_growth }
+pub fn Course.has_worn(self, word: Str) -> Bool { @cases.any(case => case.word == word) }
+
+pub fn Course.is_over(self) -> Bool {
+  @has_hatched() or @floods.anchors <= 0 or not is_continued(@vocabulary, @word(), @length())
+}
+
+// In timed water, only the game knows how many anchors are left.
+pub fn Course.score(self, anchors: Int? = none) -> Int {
+  @points + (if @has_hatched() { (anchors else @floods.anchors) * points_per_anchor } else { 0 })
+}
+
+pub fn Course.is_dead_end(self, move: Move) -> Bool {
+  not Life(@cases).can_hatch_after(move, @vocabulary)
+}
+
+pub fn Course.adds_gem(self, move: Move) -> Bool {
+  @gem is some(gem) and move.added_to(@word()).bytes.has(gem)
+}
+
+// Adding letters makes the larva grow, but keeping them is what scores.
+pub fn Course.points_for(self, move: Move, is_hinted: Bool = false) -> Int {
+  if is_hinted or @has_worn(move.word) { return 0 }
+  weight_of(move.word) * (@word().size - move.shed) * (if @adds_gem(move) { 2 } else { 1 })
+}
+
+fn Course.growth_after(self, move: Move) -> Int {
+  if @has_worn(move.word) { @growth } else { @growth + move.added_to(@word()).size }
+}
+
+// Whether binding this move would itself bring a flood that it's too light for. One that hatches
+// the larva meets no flood.
+pub fn Course.would_lose_anchor(self, move: Move) -> Bool {
+  not @floods.water.is_timed
+    and @floods.wait <= 1
+    and weight_of(move.word) < @floods.demand
+    and @growth_after(move) < full_growth
+}
+
+pub fn Course.follow(edit self, binding: Binding) {
+  require binding.move.continues(@word())
+
+  move = binding.move
+  @points += @points_for(move, is_hinted: binding.is_hinted)
+  @growth = @growth_after(move)
+  @cases.push(move)
+  @bindings.push(binding)
+  if not @floods.water.is_timed and not @is_over() { _ = @floods.approach(1, weight_of(move.word)) }
+}

@@ -1,0 +1,41 @@
+// The best that could have been built: the top word at each case, and par.
+import ./course { Binding, Course }
+import ./joining { Move }
+import ./planner { moves_from }
+
+pub data Scored { move: Move, points: Int }
+
+// The new word that leads on to hatching and scores most, and keeps the anchors if any can.
+pub fn top_word(course: Course) -> Scored? {
+  var moves = moves_from(course.vocabulary, course.word(), "", course.length())
+  moves.sort_by(move => (course.would_lose_anchor(move), -course.points_for(move), move.word[..]))
+  move = try moves.first_where(it => not course.has_worn(it.word) and not course.is_dead_end(it))
+  Scored { move, points: course.points_for(move) }
+}
+
+// Goes on by the top word for as long as there is one.
+pub fn follow_top_words(take course: Course) -> Course {
+  while not course.is_over() and top_word(course) is some(top) {
+    course.follow(Binding { move: top.move, is_hinted: false })
+  }
+
+  course
+}
+
+// A word that was bound, and the top word that could have been bound instead.
+pub data Comparison { bound: Scored, top: Scored? }
+
+pub fn compare_with_top_words(course: Course) -> List<Comparison> {
+  var so_far = course.beginning(), comparisons = List<Comparison>()
+  for binding in course.bindings {
+    points = so_far.points_for(binding.move, is_hinted: binding.is_hinted)
+    comparisons.push(Comparison {
+      bound: Scored { move: binding.move, points },
+      top: top_word(so_far),
+    })
+
+    so_far.follow(binding)
+  }
+
+  comparisons
+}
