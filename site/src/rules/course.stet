@@ -1,5 +1,6 @@
 // A life on paper: the words that were bound, and all that follows from them alone. It has no
 // stream and no clock, so it's quick to play through again.
+import json { Json }
 import ../words/vocabulary { Vocabulary }
 import ./floods { Floods, Water }
 import ./growth { full_growth, instar_at }
@@ -11,6 +12,7 @@ import ./tube { Letter }
 pub const points_per_anchor = 50
 
 pub data Binding { move: Move, is_hinted: Bool }
+pub Binding is Json
 
 pub type Course {
   pub readonly vocabulary: Vocabulary,
@@ -22,6 +24,7 @@ pub type Course {
   // These are the floods that bindings bring, so in timed water they never come nearer.
   pub readonly floods: Floods,
   pub readonly points: Int = 0,
+  pub readonly has_given_up: Bool = false,
 }
   claim @cases.size >= 1
   claim every i in 1..@cases.size { @cases[i].continues(@cases[i - 1].word) }
@@ -40,7 +43,14 @@ pub fn Course.has_hatched(self) -> Bool { @growth >= full_growth }
 pub fn Course.has_worn(self, word: Str) -> Bool { @cases.any(case => case.word == word) }
 
 pub fn Course.is_over(self) -> Bool {
-  @has_hatched() or @floods.anchors <= 0 or not is_continued(@vocabulary, @word(), @length())
+  @has_hatched()
+    or @floods.anchors <= 0
+    or @has_given_up
+    or not is_continued(@vocabulary, @word(), @length())
+}
+
+pub fn Course.allows(self, move: Move) -> Bool {
+  not @is_over() and move.is_legal(@word(), @length(), @vocabulary.starting_with(move.word))
 }
 
 // In timed water, only the game knows how many anchors are left.
@@ -85,3 +95,5 @@ pub fn Course.follow(edit self, binding: Binding) {
   @bindings.push(binding)
   if not @floods.water.is_timed and not @is_over() { _ = @floods.approach(1, weight_of(move.word)) }
 }
+
+pub fn Course.give_up(edit self) { @has_given_up = true }

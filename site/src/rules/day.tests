@@ -1,5 +1,7 @@
 import ../words/english { built_in_words }
+import ./game { Game }
 import ./planner { moves_from }
+import ./playing { build }
 
 const all_words = built_in_words()
 
@@ -40,5 +42,18 @@ test "on every date, par hatches the larva with three anchors" {
   for date in one_round() {
     par = par_of(all_words, date)
     expect par.has_hatched() and par.floods.anchors == 3
+  }
+}
+
+test "on every date, par can be scored with stones from the stream" {
+  set_time_limit(120s)
+  for seed, date in one_round() {
+    par = par_of(all_words, date)
+    var game = Game.resume(daily_beginning(all_words, date), none, seed)
+    for move in par.cases[1..] {
+      _ = build(edit game, move.shed, copy move.added_to(game.word()))
+    }
+
+    expect game.ending() == :hatched and game.floods.anchors == 3 and game.score() == par.score()
   }
 }

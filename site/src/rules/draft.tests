@@ -1,4 +1,5 @@
 import ../words/vocabulary { Vocabulary }
+import ./course { Course }
 import ./tube { Letter }
 
 const spare_slot = 17
@@ -12,7 +13,7 @@ fn catch_letters(edit larva: Larva, letters: Str) {
 
 fn scar_with(loose: Str) -> Larva {
   words = Vocabulary(["ARENA", "ARENAS", "CARE", "NAP", "SCAR", "SCARE"])
-  var larva = Larva(words, "SCAR", none)
+  var larva = Larva(Course(words, "SCAR", :brook), none)
   catch_letters(edit larva, loose)
   larva
 }

@@ -19,10 +19,10 @@ pub fn binds_caught_word(take game: Game, move: Move) -> Bool {
   game.word() == move.word
 }
 
-// While there's a legal word, a larva that has neither hatched nor been swept away can drop what it
-// holds, catch stones that are in the stream now, and bind them.
+// While there's a legal word, a larva that hasn't hatched, been swept away or given up can drop
+// what it holds, catch stones that are in the stream now, and bind them.
 pub fn builds_from_stream(take game: Game) -> Bool {
-  proved require game.ending() is not some(:hatched | :swept_away)
+  proved require game.ending() is not some(:hatched | :swept_away | :gave_up)
   proved require any move: Move { is_legal_in(game, move) }
   claim result
 

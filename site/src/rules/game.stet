@@ -10,12 +10,13 @@ import ./joining { Move, least_kept }
 import ./larva { Larva, most_loose }
 import ./mineral { mineral_of, weight_of }
 import ./planner { Life, is_continued }
+import ./progress { Progress }
 import ./stream { Slot, stone_count }
 import ./tube { Letter }
 
 const rarest_letter: Letter = 'Q'
 
-pub type Ending = hatched | swept_away | walled_in
+pub type Ending = hatched | swept_away | walled_in | gave_up
 
 pub type Game {
   pub readonly larva: Larva,
@@ -36,13 +37,35 @@ pub fn Game.new(vocabulary: Vocabulary, word: Str, water: Water, seed: Int) -> G
   claim result.word() == word and result.loose().is_empty()
   claim identical(result.larva.vocabulary, vocabulary)
 
+  Game.resume(Course(vocabulary, word, water), none, seed)
+}
+
+// Takes up a course where it left off, with fresh gravel. A hint brings its own trim with it.
+pub fn Game.resume(course: Course, hint: Move?, seed: Int) -> Game {
   var rng = random.new(seed)
-  course = Course(vocabulary, word, water)
-  proposed = Life(course.cases).propose(vocabulary, course.floods.demand, edit rng)
-  larva = Larva(vocabulary, word, proposed)
-  var game = Game { larva, floods: course.floods, course, dealer: Dealer(seed), rng }
+  proposed = if hint is not none {
+    hint
+  } else {
+    Life(course.cases).propose(course.vocabulary, course.floods.demand, edit rng)
+  }
+
+  larva = Larva(course, proposed)
+  var game = Game {
+    larva,
+    floods: course.floods,
+    course,
+    is_hinted: hint is not none,
+    dealer: Dealer(seed),
+    rng,
+  }
+
   game.stir()
+  if hint is some(move) { game.set_trim(move.shed) }
   game
+}
+
+pub fn Game.progress(self) -> Progress {
+  Progress { bindings: @course.bindings, hint: @hint(), has_given_up: @course.has_given_up }
 }
 
 pub fn Game.word(self) -> Str { @larva.tube.word() }
@@ -72,7 +95,8 @@ pub fn Game.ending(self) -> Ending? {
 
   if @larva.growth >= full_growth { return :hatched }
   if @floods.anchors <= 0 { return :swept_away }
-  if @larva.promise is none { :walled_in } else { none }
+  if @larva.promise is none { return :walled_in }
+  if @course.has_given_up { :gave_up } else { none }
 }
 
 pub fn Game.is_over(self) -> Bool { @ending() is not none }
@@ -230,6 +254,10 @@ pub fn Game.bind(edit self) -> Verdict? {
   @draft = :bare
   @stir()
   if @floods.water.is_timed or @is_over() { none } else { @floods.approach(1, @weight()) }
+}
+
+pub fn Game.give_up(edit self) {
+  if not @is_over() { @course.give_up() }
 }
 
 pub fn Game.pass_time(edit self, milliseconds: Int) -> Verdict? {

@@ -1,10 +1,12 @@
 // The rule for turning one case into the next. A word's first letter is the case's tail, and its
 // last letter is the case's mouth.
+import json { Json }
 
 pub const least_kept = 2
 
 // One way to rebuild a case: how many letters fall off its tail, and the word that it becomes.
 pub data Move { shed: Size, word: Text }
+pub Move is Json
 
 // Whether the move keeps enough of `case`, unchanged, and adds something to it.
 pub fn Move.continues(self, case: Str) -> Bool {

@@ -1,6 +1,7 @@
 // The larva, its tube and the stream that it builds from. Only this file can change them, so its
 // claims hold whatever the rest of the game does.
 import ../words/vocabulary { Vocabulary, longest_word }
+import ./course { Course }
 import ./growth { Instar, instar_at }
 import ./joining { Move, first_legal_move, least_kept }
 import ./stream { Slot, Stream }
@@ -39,12 +40,18 @@ fn fair_promise(proposed: Move?, case: Str, length: Int, words: [Text]) -> Move?
   first_legal_move(case, length, words)
 }
 
-pub fn Larva.new(vocabulary: Vocabulary, word: Str, proposed: Move?) -> Larva {
-  claim result.tube.word() == word and result.tube.loose.is_empty()
+// The larva at the end of a course, with nothing at its mouth.
+pub fn Larva.new(course: Course, proposed: Move?) -> Larva {
+  claim result.tube.word() == course.word() and result.tube.loose.is_empty()
 
-  promise = fair_promise(proposed, word, instar_at(0).length, vocabulary.words)
-  stream = Stream { promised: letters_for(promise, word) }
-  Larva { vocabulary, tube: Tube(word), growth: 0, stream, promise }
+  promise = fair_promise(proposed, course.word(), course.length(), course.vocabulary.words)
+  Larva {
+    vocabulary: course.vocabulary,
+    tube: Tube(course.cases),
+    growth: course.growth,
+    stream: Stream { promised: letters_for(promise, course.word()) },
+    promise,
+  }
 }
 
 pub fn Larva.instar(self) -> Instar { instar_at(@growth) }

@@ -16,32 +16,33 @@ fn keep_promise(edit larva: Larva, next: Move?) {
 }
 
 test "the promised letters stay in the water, whatever is restocked" {
-  var larva = Larva(few_words(), "SCAR", Move { shed: 2, word: "AREA" })
+  var larva = Larva(Course(few_words(), "SCAR", :brook), Move { shed: 2, word: "AREA" })
   for slot in 0..3 { larva.restock(slot, 'Z') }
   expect letters_in_water(larva, 3) == "EAZ"
 }
 
 test "a legal word is promised even if the planner offers none, or a wrong one" {
   proposed: Move? = each(none, Move { shed: 1, word: "CART" }, Move { shed: 3, word: "REAR" })
-  expect Larva(few_words(), "SCAR", proposed).promise == Move { shed: 2, word: "ARE" }
+  expect Larva(Course(few_words(), "SCAR", :brook), proposed).promise
+    == Move { shed: 2, word: "ARE" }
 }
 
 test "nothing is promised at a dead end" {
-  var larva = Larva(few_words(), "SCAR", Move { shed: 1, word: "CARRY" })
+  var larva = Larva(Course(few_words(), "SCAR", :brook), Move { shed: 1, word: "CARRY" })
   keep_promise(edit larva, none)
   expect larva.tube.word() == "CARRY" and larva.promise is none
 }
 
 test "a word can't be bound without catching its letters" {
   care = Move { shed: 1, word: "CARE" }
-  var larva = Larva(few_words(), "SCAR", care)
+  var larva = Larva(Course(few_words(), "SCAR", :brook), care)
   expect not larva.can_bind(care)
   expect larva.catch_stone(0)
   expect larva.can_bind(care)
 }
 
 test "the mouth holds eight stones" {
-  var larva = Larva(few_words(), "SCAR", none)
+  var larva = Larva(Course(few_words(), "SCAR", :brook), none)
   for _ in 0..8 { expect larva.catch_stone(0) }
   expect not larva.catch_stone(0)
   expect can_build_from_water(larva)
@@ -49,7 +50,7 @@ test "the mouth holds eight stones" {
 
 test "new words feed the larva, and a word that it has worn doesn't" {
   area = Move { shed: 2, word: "AREA" }
-  var larva = Larva(few_words(), "REAR", area)
+  var larva = Larva(Course(few_words(), "REAR", :brook), area)
   keep_promise(edit larva, Move { shed: 1, word: "REAR" })
   expect larva.growth == 2
   keep_promise(edit larva, area)

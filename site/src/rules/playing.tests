@@ -55,12 +55,16 @@ fn light_move(game: Game, edit rng: Rng) -> Move {
 // Plays carelessly, and calls `check` after each step. It takes hints and strays from them, lets
 // floods pass, and favors light words, so it's often in danger.
 pub fn roam(water: Water, seed: Int, check: fn(Game)) {
-  var rng = random.new(seed), game = Game(all_words, "SCAR", water, seed)
+  roam_from(Game(all_words, "SCAR", water, seed), seed, check)
+}
+
+pub fn roam_from(take game: Game, seed: Int, check: fn(Game)) {
+  var rng = random.new(seed)
   for _ in 0..40 {
     if game.is_over() { return }
     if rng.below(2) == 0 { game.take_hint() }
     while (game.floods.anchors > 1 or game.weight() >= game.floods.demand) and rng.below(3) > 0 {
-      _ = game.pass_time(water.gap)
+      _ = game.pass_time(game.floods.water.gap)
     }
 
     check(game)

@@ -12,7 +12,13 @@ pub type Tube {
   // Every new case begins with an unchanged ending of the old one, at least two letters long.
   claim every i in 1..@cases.size { @cases[i].continues(@cases[i - 1].word) }
 
-pub fn Tube.new(word: Str) -> Tube { Tube { cases: [Move { shed: 0, word }] } }
+// The tube of a larva that has already been through these cases.
+pub fn Tube.new(cases: [Move]) -> Tube {
+  proved require cases.size >= 1
+  proved require every i in 1..cases.size { cases[i].continues(cases[i - 1].word) }
+
+  Tube { cases }
+}
 
 pub fn Tube.word(self) -> Str { @cases[@cases.size - 1].word }
 

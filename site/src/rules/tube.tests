@@ -1,5 +1,5 @@
 test "SCAR becomes CARE and then AREA" {
-  var tube = Tube("SCAR")
+  var tube = Tube([Move { shed: 0, word: "SCAR" }])
   tube.hold('E')
   tube.rebuild(Move { shed: 1, word: "CARE" })
   tube.hold('A')
@@ -9,7 +9,7 @@ test "SCAR becomes CARE and then AREA" {
 }
 
 test "a move needs all of the loose stones, and no others" {
-  var tube = Tube("SCAR")
+  var tube = Tube([Move { shed: 0, word: "SCAR" }])
   area = Move { shed: 2, word: "AREA" }
   tube.hold('E')
   expect not tube.is_ready_for(area)

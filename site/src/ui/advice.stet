@@ -94,5 +94,6 @@ pub fn epitaph(game: Game, ending: Ending) -> Text {
     :swept_away =>
       "{game.word()} weighed {game.weight()}, and the flood demanded {game.floods.demand - 1}."
     :walled_in => "No word of {game.larva.length()} or more letters carries on from {game.word()}."
+    :gave_up => "The larva stays in {game.word()}, and won't hatch."
   }
 }

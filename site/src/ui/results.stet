@@ -12,6 +12,7 @@ table headline(ending: Ending) -> Str {
   :hatched    => "You hatched!"
   :swept_away => "Swept away"
   :walled_in  => "Walled in"
+  :gave_up    => "Gave up"
 }
 
 fn story(game: Game, ending: Ending) -> Text {

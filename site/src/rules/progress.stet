@@ -1,0 +1,50 @@
+// What's saved of a daily: just what the player did. Everything else is worked out again from that.
+import json { Json }
+import ./course { Binding, Course }
+import ./joining { Move }
+import ./mineral { weight_of }
+import ./planner { moves_from }
+
+pub data Progress { bindings: List<Binding>, hint: Move?, has_given_up: Bool }
+pub Progress is Json { is_saved = true }
+
+pub const no_progress = Progress { bindings: [], hint: none, has_given_up: false }
+
+// Plays it through from the beginning. It's none if it breaks a rule.
+pub fn Progress.replay(self, take course: Course) -> Course? {
+  for binding in @bindings {
+    if not course.allows(binding.move) { return none }
+    course.follow(binding)
+  }
+
+  if @hint is some(move) and not could_be_hint(course, move) { return none }
+  if @has_given_up {
+    if course.is_over() { return none }
+    course.give_up()
+  }
+
+  course
+}
+
+// A hint is a dead end only where every word is.
+fn could_be_hint(course: Course, hint: Move) -> Bool {
+  if not course.allows(hint) { return false }
+  not course.is_dead_end(hint)
+    or moves_from(course.vocabulary, course.word(), "", course.length())
+      .all(move => course.is_dead_end(move))
+}
+
+// Whether playing on from here could come to `later`, so that it takes back nothing.
+pub fn Progress.leads_to(self, later: Progress) -> Bool {
+  if @has_given_up { return later == self }
+  if not later.bindings.starts_with(@bindings) { return false }
+  hint = @hint else return true
+  if later.bindings.get(@bindings.size) is some(next) { return next.is_hinted }
+  later.hint is some(other) and (other == hint or weight_of(other.word) > weight_of(hint.word))
+}
+
+// What a tab should go on from. It's ahead of what's saved only if the browser wouldn't save, and
+// if the two have parted ways, the one that every tab can see wins.
+pub fn furthest(saved: Progress, own: Progress) -> Progress {
+  if saved.leads_to(own) { own } else { saved }
+}
