@@ -58,3 +58,41 @@ test "the best score is kept for its own water, and a lower one doesn't replace 
     tab.click("Begin")
   }
 }
+
+test "the results show each word beside the top word, and nothing shows that sooner" {
+  tab = start_game()
+  build(tab, "F")
+  expect not tab.screen().contains("SCARECROW")
+  tab.click("Bind it anyway")
+  wait(3s)
+  expect tab.texts(css("tbody tr")) == ["SCARF 32 SCARECROW 52"]
+  expect not tab.screen().lower_ascii().contains("par")
+}
+
+test "the results say so where there was no top word" {
+  set_time_limit(120s)
+  tab = start_game(water: "Pool")
+  for letters in ["E", "ST", "ORK"] { build(tab, letters) }
+  tab.click("Bind it anyway")
+  _ = follow_hint(tab)
+  tab.click("Bind it anyway")
+  wait(3s)
+  expect tab.texts(css("tbody tr"))
+    == ["SCARE 24 SCARECROW 52", "REST 8 SCARECROW 65", "STORK 14 RESTOCKING 56", "STORKS 0 None"]
+}
+
+test "a long life's words go on to a second page of the results" {
+  set_time_limit(120s)
+  tab = start_game()
+  for _ in 0..13 {
+    build(tab, "EA")
+    build(tab, "R")
+  }
+
+  build(tab, "KS")
+  tab.click("Bind it anyway")
+  wait(3s)
+  expect tab.count(css("tbody tr")) == 25
+  tab.click("Next page")
+  expect tab.texts(css("tbody td:first-child")) == ["REAR", "ARKS"]
+}

@@ -2,8 +2,10 @@
 import widgets/dialog
 import ../rules/course { points_per_anchor }
 import ../rules/game { Ending, Game }
+import ../rules/top_words { compare_with_top_words }
 import ./advice { epitaph }
 import ./commands { ignore_held_key }
+import ./comparison { ComparisonTable }
 import ./lineage { Lineage }
 import ./records { best_score }
 import ./session
@@ -24,6 +26,7 @@ fn story(game: Game, ending: Ending) -> Text {
 
 pub view Results(ending: Ending) {
   live game = session.game
+  live comparisons = compare_with_top_words(@game.course)
   var copy_label = "Copy the story"
 
   fn copy_story() {
@@ -54,6 +57,7 @@ pub view Results(ending: Ending) {
         <button on.click={session.show_title()}>"Change water"</button>
         <button on.click={await copy_story()}>{@copy_label}</button>
       </div>
+      if not @comparisons.is_empty() { <ComparisonTable comparisons={@comparisons}/> }
     </div>
   </dialog.AlertDialog>
 }
