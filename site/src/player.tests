@@ -11,6 +11,21 @@ pub fn start_game(water: Str = "Brook") -> BrowserTab {
   tab
 }
 
+// Builds par's words for 1 March 2027, from the case that `done` of them leave.
+pub fn build_par(tab: BrowserTab, done: Int = 0) {
+  for letters in ["ECROW", "DED", "UCTIBLE", "MISHED", "GEHOG", "LING", "ERING", "LEADER", "IVATIVE"][done..] {
+    build(tab, letters)
+  }
+}
+
+pub fn give_up(tab: BrowserTab) {
+  tab.press("escape")
+  tab.click("Give up")
+  tab.click("End the game")
+}
+
+pub fn score_in(tab: BrowserTab) -> Text { tab.texts(css(".score")).join("") }
+
 pub fn advice_in(tab: BrowserTab) -> Text { tab.texts(css("footer [role=status]")).join("") }
 
 // Whatever the advice is, it spells out the end of the case and then the loose stones.

@@ -68,14 +68,22 @@ fn advise_binding(game: Game, move: Move) -> Advice {
   weighs = "{move.word} weighs {weight_of(move.word)}"
   opening = if is_light_hint { "{move.word} is {too_light(game, move)}" } else { "{weighs}." }
   flood = "Binding it brings a flood that needs {game.floods.demand}"
-  if game.would_be_swept_away() { return Advice(:bad, "{opening} {flood}, and {swept_away}") }
+  gem = if game.course.adds_gem(move) and game.points_for(move) > 0 {
+    " The gem makes it score double."
+  } else {
+    ""
+  }
+
+  if game.would_be_swept_away() {
+    return Advice(:bad, "{opening} {flood}, and {swept_away}{gem}")
+  }
 
   if game.is_dead_end(move) {
     also = if is_light_hint { " It's also {too_light(game, move)}" } else { "" }
-    return Advice(:bad, "{move.word} is a dead end. No words lead from it to hatching.{also}")
+    return Advice(:bad, "{move.word} is a dead end. No words lead from it to hatching.{also}{gem}")
   }
 
-  if game.course.would_lose_anchor(move) { return Advice(:bad, "{opening} {flood}.") }
+  if game.course.would_lose_anchor(move) { return Advice(:bad, "{opening} {flood}.{gem}") }
 
   if game.larva.tube.has_been(move.word) {
     return Advice(:calm, "{opening} You've worn it before, so it gives no growth or points.")
@@ -85,7 +93,7 @@ fn advise_binding(game: Game, move: Move) -> Advice {
     return Advice(:good, "{opening} After a hint, it scores nothing.")
   }
 
-  Advice(:good, "{weighs} and scores {game.points_for(move)}. Bind it, or keep catching.")
+  Advice(:good, "{weighs} and scores {game.points_for(move)}.{gem} Bind it, or keep catching.")
 }
 
 pub fn epitaph(game: Game, ending: Ending) -> Text {

@@ -1,5 +1,9 @@
+import ../rules/course { Course }
 import ../rules/floods { Water }
-import ../rules/playing { roam }
+import ../rules/playing { roam, roam_from }
+import ../words/english { built_in_words }
+
+const all_words = built_in_words()
 
 test "the advice says that the hint is too light just when it is, unless it hatches the larva" {
   set_time_limit(120s)
@@ -46,5 +50,16 @@ test "the advice runs the case and its stones together only as a word, or the st
     } else {
       expect not game.larva.vocabulary.starting_with(spelled).is_empty()
     }
+  })
+}
+
+test "the advice says that a word scores double just when it does" {
+  set_time_limit(120s)
+  seed = each(0..15)
+  roam_from(Game.resume(Course(all_words, "SCAR", :pool, gem: 'E'), none, seed), seed, game => {
+    var bound = copy game
+    _ = bound.bind()
+    is_doubled = bound.course.points > game.course.points and game.loose().has('E')
+    expect advise(game).text.contains("The gem makes it score double.") == is_doubled
   })
 }

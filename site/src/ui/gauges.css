@@ -45,6 +45,14 @@ p { display: flex; grid-column: 1 / -1; gap: 5px; align-items: center; margin: 0
 .score { padding-block: 5px; white-space: nowrap }
 .score b { color: #f5d283; font: bold 1.5em var(--font-heading) }
 
+/* The daily's gem and par go under the score, which is shorter than the gauges beside it. */
+header:has(.daily) section { grid-row: 1 / 3 }
+header:has(.daily) .growth { grid-column: 1 }
+header:has(.daily) .flood { grid-column: -2 }
+.daily { display: flex; grid-area: 2 / 2; flex-wrap: wrap; gap: 0 1em; justify-content: center; padding-block: 3px }
+.daily span { display: flex; gap: 0.3em; align-items: center }
+.daily b { color: #f5d283; font: bold 1.2em var(--font-heading) }
+
 @media (max-width: 620px), (max-height: 480px) {
   header { margin: 5px 5px 160px; font-size: 0.72rem }
   .panel { padding: 5px 8px }
@@ -55,4 +63,6 @@ p { display: flex; grid-column: 1 / -1; gap: 5px; align-items: center; margin: 0
   header { grid-template-columns: minmax(0, 1fr) minmax(0, 1fr) }
   .middle { grid-area: 2 / 1 / 3 / 3 }
   .score { margin-right: auto }
+  header:has(.daily) section { grid-row: 1 }
+  .daily { grid-area: 3 / 1 / 4 / 3; padding-block: 2px }
 }

@@ -27,6 +27,12 @@ pub view Gauges() {
       </button>
     </div>
     <FloodGauge/>
+    if session.daily is some(daily) and session.game.course.gem is some(gem) {
+      <div class="panel daily">
+        <span><Icon name={icons.diamond}/>"Gem "<b>"{Char(gem)}"</b></span>
+        <span>"Par "<b>{daily.par.score()}</b></span>
+      </div>
+    }
   </header>
 }
 

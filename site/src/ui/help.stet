@@ -38,6 +38,13 @@ pub view Help() {
       "A new word scores its weight times the letters that it kept, unless you took a hint. At "
       "hatching, each anchor adds {points_per_anchor}."
     </p>
+    if session.game.course.gem is some(gem) {
+      <p>
+        <b>"The daily. "</b>
+        "A word scores double if it adds the gem, {Char(gem)}. Par is what the top word would score "
+        "at every case. There's one try a day."
+      </p>
+    }
     <shortcuts.Sheet class="wide-only" commands={commands.key_commands}/>
   </dialog.Dialog>
 }

@@ -1,7 +1,7 @@
 // The end of a life, with every case that it wore.
 import widgets/dialog
 import ../rules/course { points_per_anchor }
-import ../rules/game { Ending, Game }
+import ../rules/game { Ending }
 import ../rules/top_words { compare_with_top_words }
 import ./advice { epitaph }
 import ./commands { ignore_held_key }
@@ -9,20 +9,7 @@ import ./comparison { ComparisonTable }
 import ./lineage { Lineage }
 import ./records { best_score }
 import ./session
-
-table headline(ending: Ending) -> Str {
-  :hatched    => "You hatched!"
-  :swept_away => "Swept away"
-  :walled_in  => "Walled in"
-  :gave_up    => "Gave up"
-}
-
-fn story(game: Game, ending: Ending) -> Text {
-  """
-    The Caddis Case ({game.floods.water.title}, {game.score()} points): {headline(ending)}
-    {game.larva.tube.cases.map(case => case.word).join(" → ")}
-    """
-}
+import ./story { daily_story, headline, story }
 
 pub view Results(ending: Ending) {
   live game = session.game
@@ -30,7 +17,8 @@ pub view Results(ending: Ending) {
   var copy_label = "Copy the story"
 
   fn copy_story() {
-    is_copied = await Clipboard.write(story(@game, ending))
+    text = if session.daily is some(daily) { daily_story(@game, ending, daily) } else { story(@game, ending) }
+    is_copied = await Clipboard.write(text)
     @copy_label = if is_copied { "Copied" } else { "Couldn't copy" }
   }
 
@@ -49,15 +37,27 @@ pub view Results(ending: Ending) {
           ", with {@game.floods.anchors * points_per_anchor} for anchors"
         }
       </p>
-      <p>"Your best in the {@game.floods.water.name} is {best_score(@game.floods.water)}."</p>
+      if session.daily is some(daily) {
+        <p class="standing">"Par is {daily.par.score()}."</p>
+      } else {
+        <p>"Your best in the {@game.floods.water.name} is {best_score(@game.floods.water)}."</p>
+      }
       <div class="row">
-        <button class="primary" autofocus on.click={session.start(@game.floods.water)}>
-          "Play again"
-        </button>
-        <button on.click={session.show_title()}>"Change water"</button>
+        if session.daily is none {
+          <button class="primary" autofocus on.click={session.start(@game.floods.water)}>
+            "Play again"
+          </button>
+          <button on.click={session.show_title()}>"Change water"</button>
+        } else {
+          <button class="primary" autofocus on.click={session.show_title()}>"Back to the title"</button>
+        }
         <button on.click={await copy_story()}>{@copy_label}</button>
       </div>
       if not @comparisons.is_empty() { <ComparisonTable comparisons={@comparisons}/> }
+      if session.daily is some(daily) {
+        <h3>"Par's words"</h3>
+        <div class="cases par"><Lineage cases={daily.par.cases}/></div>
+      }
     </div>
   </dialog.AlertDialog>
 }

@@ -1,5 +1,8 @@
 // The game that's being played and its scene. Each function here keeps the two in step.
+import time { Date }
 import widgets/dialog
+import ../rules/course { Course }
+import ../rules/day { daily_beginning, par_of }
 import ../rules/floods { Verdict, Water }
 import ../rules/game { Game }
 import ../rules/stream { Slot }
@@ -9,6 +12,7 @@ import ../scene/scene { Flood, Scene }
 import ../scene/stage { Stage }
 import ../words/english { built_in_words }
 import ./advice { Advice }
+import ./diary
 import ./records
 import ./sounds
 
@@ -19,9 +23,16 @@ const news_time = 3500ms
 
 pub type Phase = title | playing | paused | results
 
+pub type Choice = daily | water(Water)
+pub data Daily { date: Date, par: Course }
+
 pub var phase = Phase.title
 pub var game = Game(built_in_words(), first_word, :brook, new_seed())
 pub var scene = Scene(@game, Stage {}, new_seed())
+
+// Which daily the game is, if it's one. It keeps its date past midnight.
+pub var daily: Daily? = none
+pub var last_choice: Choice? = none
 
 // News, or why the player's last step did nothing. It takes the advice's place for a few seconds,
 // or until their next step.
@@ -53,13 +64,25 @@ pub fn advance(seconds: F64) {
 
 pub fn start(water: Water) {
   word = if @has_played { later_words[Random.below(later_words.size)] } else { first_word }
-  set_up(word, water)
+  set_up(new_game(word, water))
   @has_played = true
+  @last_choice = :water(water)
+  resume()
+}
+
+pub fn open_daily() {
+  (vocabulary, date) = (copy @game.larva.vocabulary, diary.today)
+  set_up(Game.resume(daily_beginning(vocabulary, date), none, new_seed()), daily: Daily {
+    date,
+    par: par_of(vocabulary, date),
+  })
+
+  @last_choice = :daily
   resume()
 }
 
 pub fn show_title() {
-  set_up(first_word, @game.floods.water)
+  set_up(new_game(first_word, @game.floods.water))
   @phase = :title
 }
 
@@ -68,7 +91,11 @@ pub action ask_to_give_up() {
 
   is_sure = await dialog.confirm(
     "Give up this game?",
-    detail: "Your {@game.score()} points will count toward your best in the {@game.floods.water.name}.",
+    detail: if @daily is none {
+      "Your {@game.score()} points will count toward your best in the {@game.floods.water.name}."
+    } else {
+      "This is the day's only try. It will end with your {@game.score()} points."
+    },
     accept: "End the game",
     decline: "Keep this game",
     is_destructive: true,
@@ -77,12 +104,22 @@ pub action ask_to_give_up() {
 }
 
 fn give_up() {
-  records.note_score(@game.floods.water, @game.score())
-  show_title()
+  if @daily is none {
+    records.note_score(@game.floods.water, @game.score())
+    return show_title()
+  }
+
+  @game.give_up()
+  @phase = :results
 }
 
-fn set_up(word: Str, water: Water) {
-  @game = Game(@game.larva.vocabulary, word, water, new_seed())
+fn new_game(word: Str, water: Water) -> Game {
+  Game(@game.larva.vocabulary, word, water, new_seed())
+}
+
+fn set_up(take next: Game, take daily: Daily? = none) {
+  @game = next
+  @daily = daily
   @scene = Scene { ..Scene(@game, @scene.stage, new_seed()), current: @scene.current }
   @seconds_since_tick = 0.0
   @notice = none
@@ -101,7 +138,7 @@ pub fn resume() {
 task show_results {
   run while @phase == :playing and @game.is_over()
 
-  records.note_score(@game.floods.water, @game.score())
+  if @daily is none { records.note_score(@game.floods.water, @game.score()) }
   has_hatched = @game.ending() == :hatched
   sounds.play(if has_hatched { :hatched } else { :lost })
   await sleep(if has_hatched { 5s } else { 2500ms })

@@ -39,7 +39,7 @@ ul { display: grid; gap: 4px; justify-self: center; margin: 0; padding: 0; list-
 li { margin: 0 }
 b { color: #f5d283 }
 
-.waters { display: grid; grid-template-columns: repeat(3, 1fr); gap: 8px }
+.waters { display: grid; grid-template-columns: 1.3fr repeat(3, 1fr); gap: 8px }
 
 .waters label {
   display: flex;
@@ -71,6 +71,14 @@ button {
 
 @media (max-width: 620px), (max-height: 740px) {
   form { gap: 10px; margin-top: 0; padding: 14px; font-size: 0.88rem }
+}
+
+/* On a phone, the daily has a row to itself. */
+@media (max-width: 500px) {
+  .waters { grid-template-columns: repeat(3, 1fr); gap: 6px }
+  .waters label { padding: 4px }
+  .waters label:first-child { grid-column: 1 / -1; flex-flow: row wrap; gap: 0 0.6em; justify-content: center }
+  .waters label:first-child small { max-width: none }
 }
 
 @media (max-height: 480px) {

@@ -1,9 +1,12 @@
 // The first screen.
+import zone
+import ../rules/day { gem_of, word_of }
 import ../rules/floods { Water }
 import ../rules/joining { Move }
+import ./diary
 import ./lineage { Lineage }
 import ./records { best_score }
-import ./session
+import ./session { Choice }
 
 const example: List<Move> = [
   Move { shed: 0, word: "SCAR" },
@@ -20,11 +23,18 @@ fn describe(water: Water) -> Text {
 }
 
 pub view Title() {
-  var chosen = session.game.floods.water
+  var chosen: Choice = session.last_choice else :water(:brook)
+
+  fn begin() {
+    match @chosen {
+      :daily => session.open_daily()
+      :water(water) => session.start(water)
+    }
+  }
 
   <div class="title">
     <h1>"The Caddis Case"</h1>
-    <form on.submit={session.start(@chosen)}>
+    <form on.submit={begin()}>
       <p class="lead">"You're a caddisfly larva, and your home is a word."</p>
       <div class="example"><Lineage cases={example}/></div>
       <ul>
@@ -33,22 +43,32 @@ pub view Title() {
         <li><b>"Grow"</b>" into longer words, heavy enough for the floods, until you hatch."</li>
       </ul>
       <div class="waters" role="radiogroup" aria-label="Water">
+        <Option choice={:daily} chosen={edit @chosen}>
+          <b>"Daily"</b>
+          <small>"{zone.format("%-d %B", diary.today.start_of_day())}: {word_of(diary.today)}, gem {Char(gem_of(diary.today))}"</small>
+        </Option>
         for water in Water.all {
-          <label>
-            <input
-              type="radio"
-              class="sr-only"
-              name="water"
-              checked={@chosen == water}
-              on.change={@chosen = water}
-            />
+          <Option choice={:water(water)} chosen={edit @chosen}>
             <b>{water.title}</b>
             <small>{describe(water)}</small>
             if best_score(water) > 0 { <small class="best">"Best: {best_score(water)}"</small> }
-          </label>
+          </Option>
         }
       </div>
       <button class="primary" autofocus>"Begin"</button>
     </form>
   </div>
+}
+
+view Option(choice: Choice, edit chosen: Choice, children: view()) {
+  <label>
+    <input
+      type="radio"
+      class="sr-only"
+      name="water"
+      checked={@chosen == choice}
+      on.change={@chosen = choice}
+    />
+    children()
+  </label>
 }
