@@ -3,6 +3,7 @@ import test_tabs { BrowserTab, becomes_true, css, wait }
 import ./player { advice_in, build, catch_letters, letters_in, spelling_in, start_game }
 import ./reading { Sighting, read_letter, read_stream, stage_of }
 import ./scene/masonry { Masonry }
+import ./scene/point { Point }
 
 with test_tabs
 
@@ -150,4 +151,33 @@ test "a hint shows its letters at the mouth, and just the stones with the next o
 
   expect advice_in(tab).starts_with("RENEW weighs")
   expect not stones.any(stone => is_glowing(tab, stone))
+}
+
+// A gem's white rim crosses the diagonal at about 0.9 of the radius, where a pebble has only shade.
+fn has_gems_rim(tab: BrowserTab, center: Point, radius: F64) -> Bool {
+  List.filled_by(12, i => center + Point(-1.0, 1.0) * (radius * (0.52 + 0.02 * F64(i)))).any(at => {
+    color = tab.color_at(css("canvas"), at.x, at.y)
+    color.r > 225 and color.b > 225
+  })
+}
+
+test "in the daily just the gem's stones are cut as gems, and in the pool none is" {
+  set_time_limit(180s)
+  (water, gem) = each(("Daily", "E"), ("Pool", "none"))
+  tab = start_game(water: water)
+  tab.resize(600, 700)
+  wait(swelling_time)
+  stones = read_stream(tab)
+  expect spelled(stones) == letters_in(tab) and letters_in(tab).contains("E")
+  for stone in stones {
+    expect has_gems_rim(tab, stone.at, stage_of(tab).gravel_radius()) == (stone.letter == gem)
+  }
+
+  build(tab, "E")
+  catch_letters(tab, "D")
+  expect read_case(tab, 6) == "SCARED"
+  row = Masonry { span: 6.0, tube_length: 0.0 }.row(stage_of(tab))
+  for i, letter in "SCARED".char_list() {
+    expect has_gems_rim(tab, row.place(i), row.stone_radius()) == ("{letter}" == gem)
+  }
 }

@@ -46,7 +46,7 @@ fn paint_gravel(pen: Pen, scene: Scene, game: Game) {
     tilt = (stone.age * 0.7 + F64(stone.shape)).sin() * 0.22
     letter = game.larva.stream.letter(slot)
     if game.hinted_letters().get(0) == letter { paint_halo(pen, at, size, scene.current.seconds) }
-    paint_stone(pen, letter, stone.shape, at, size, tilt)
+    paint_stone(pen, letter, stone.shape, at, size, tilt, game.course.gem)
   }
 }
 

@@ -2,6 +2,7 @@
 import browser
 import math { tau }
 import ../rules/mineral { Mineral, mineral_of }
+import ../rules/tube { Letter }
 import ../scene/point { Point }
 import ./brush { Pen, fade, noise, oval, placed }
 
@@ -19,17 +20,16 @@ table colors_of(mineral: Mineral) -> Colors {
   :garnet => Colors { lit: "#dc5f63", shaded: "#842238", ink: "#fff4ea" }
 }
 
-pub fn paint_stone(pen: Pen, letter: u8, shape: Int, at: Point, size: F64, tilt: F64) {
+// A stone whose letter is the gem is cut to a diamond, with a bright rim and a sparkle.
+pub fn paint_stone(pen: Pen, letter: u8, shape: Int, at: Point, size: F64, tilt: F64, gem: Letter?) {
+  is_gem = gem is some(it) and it == letter
   mineral = mineral_of(letter)
   colors = colors_of(mineral)
   placed(pen, at, size / radius, tilt, () => {
-    trace_pebble(pen, shape)
+    if is_gem { trace_points(pen, Point {}, 35.0, 19.0) } else { trace_pebble(pen, shape) }
     pen.fill_style = fade(pen, -radius, radius, [colors.lit, colors.shaded])
     pen.fill()
-    pen.stroke_style = "rgb(16 26 30 / 0.55)"
-    pen.line_width = 1.6
-    pen.stroke()
-    oval(pen, Point(10.0, -20.0), 9.0, 3.0, "rgb(255 255 255 / 0.3)", tilt: 0.4)
+    if is_gem { polish_gem(pen) } else { polish_pebble(pen) }
     write_letter(pen, letter, colors.ink)
 
     // The dots give the weight to people who can't tell the colors apart.
@@ -37,6 +37,26 @@ pub fn paint_stone(pen: Pen, letter: u8, shape: Int, at: Point, size: F64, tilt:
       oval(pen, Point(F64(2 * dot + 1 - mineral.weight) * 3.6, 18.5), 2.1, 2.1, colors.ink)
     }
   })
+}
+
+fn polish_pebble(pen: Pen) {
+  pen.stroke_style = "rgb(16 26 30 / 0.55)"
+  pen.line_width = 1.6
+  pen.stroke()
+  oval(pen, Point(10.0, -20.0), 9.0, 3.0, "rgb(255 255 255 / 0.3)", tilt: 0.4)
+}
+
+fn polish_gem(pen: Pen) {
+  for (width, color) in [(6.0, "#2a1450"), (2.6, "#ffffff")] {
+    pen.stroke_style = color
+    pen.line_width = width
+    pen.line_join = :round
+    pen.stroke()
+  }
+
+  trace_points(pen, Point(21.0, -23.0), 12.0, 2.2)
+  pen.fill_style = "#ffffff"
+  pen.fill()
 }
 
 pub fn paint_empty_place(pen: Pen, at: Point, size: F64, hinted: u8?) {
@@ -73,4 +93,17 @@ fn trace_pebble(pen: Pen, shape: Int) {
     middle = (point + corner(shape, number + 1)) / 2.0
     pen.quadratic_curve_to(point.x, point.y, middle.x, middle.y)
   }
+}
+
+// A shape with four points. It's a diamond if `waist` is about half of `reach`, or a star if less.
+fn trace_points(pen: Pen, center: Point, reach: F64, waist: F64) {
+  pen.begin_path()
+  for quarter in 0..4 {
+    for point in [Point(reach, 0.0), Point(waist, waist)] {
+      at = center + point.turned(tau * F64(quarter) / 4.0)
+      pen.line_to(at.x, at.y)
+    }
+  }
+
+  pen.close_path()
 }
