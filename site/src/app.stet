@@ -27,8 +27,9 @@ claim before Game.bind() {
   Game.would_be_swept_away returned false or dialog.confirm returned true
 }
 
-// A game is thrown away only from the title, from its results, or once the player has said yes.
-claim never uses session.set_up except [Title, Results, session.give_up]
+// A game is thrown away only from the title, from its results, or once the player has said yes. A
+// daily can also be left for now, or give way to what another tab has played.
+claim never uses session.set_up except [Title, Results, session.give_up, session.leave_for_now, session.catch_up]
 claim before session.give_up() { dialog.confirm returned true }
 
 // Only a hint takes several loose stones away at once.

@@ -2,14 +2,26 @@
 import test_tabs { BrowserTab, becomes_true, css, open_tab, role }
 
 // A small window and few frames make a long game quick to paint.
-pub fn start_game(water: Str = "Brook") -> BrowserTab {
+pub fn open_title() -> BrowserTab {
   tab = open_tab("/")
   tab.resize(390, 700)
   tab.set_frame_rate(4)
-  tab.click(css("label", showing: water))
-  tab.click("Begin")
   tab
 }
+
+pub fn choose(tab: BrowserTab, water: Str, button: Str = "Begin") {
+  tab.click(css("label", showing: water))
+  tab.click(button)
+}
+
+pub fn start_game(water: Str = "Brook") -> BrowserTab {
+  tab = open_title()
+  choose(tab, water)
+  tab
+}
+
+// What the title says of today's daily.
+pub fn offer_in(tab: BrowserTab) -> Text { tab.texts(css("label:first-child small")).join(" | ") }
 
 // Builds par's words for 1 March 2027, from the case that `done` of them leave.
 pub fn build_par(tab: BrowserTab, done: Int = 0) {

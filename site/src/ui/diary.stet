@@ -1,11 +1,40 @@
-// Today's date, by the device's clock.
-import locale
+// Each date's daily, which the browser keeps under a key of its own. So one that's damaged takes no
+// other with it, and tabs on different dates don't write over each other.
+import json
 import time { Date }
+import ../rules/course { Course }
+import ../rules/day { daily_beginning }
+import ../rules/progress { Progress, furthest, no_progress }
+import ../words/vocabulary { Vocabulary }
 
-pub var today = local_date()
+pub const key_prefix = "daily/"
+pub const unsaved_warning = "This game isn't being saved."
 
-// A browser that can't tell its time zone goes by UTC.
-fn local_date() -> Date {
-  now = Clock.now()
-  locale.local_date(now) else time.date(now)
+// What the browser wouldn't keep still lasts until the page is reloaded.
+var unsaved = Map<Date, Progress>()
+
+// A day's progress, and the course that it makes.
+pub data Entry { progress: Progress, course: Course }
+
+pub fn is_unsaved(date: Date) -> Bool { @unsaved.has(date) }
+
+fn read_saved(beginning: Course, date: Date) -> Entry? {
+  progress = try json.try_decode<Progress>(try Storage.get(:local, "{key_prefix}{date}"))
+  Entry { progress, course: try progress.replay(beginning) }
+}
+
+// A saved game that's unreadable or breaks the rules counts as none, and the next save replaces it.
+pub fn look_up(vocabulary: Vocabulary, date: Date) -> Entry {
+  beginning = daily_beginning(vocabulary, date)
+  saved = read_saved(beginning, date) else Entry { progress: no_progress, course: beginning }
+  progress = furthest(saved.progress, @unsaved.get(date) else return saved)
+  Entry { progress, course: progress.replay(beginning) else panic("a game that was played keeps the rules") }
+}
+
+pub fn save(date: Date, progress: Progress) {
+  if Storage.set(:local, "{key_prefix}{date}", json.encode(progress)) {
+    _ = @unsaved.swap_remove(date)
+  } else {
+    @unsaved[date] = progress
+  }
 }

@@ -51,6 +51,7 @@ header:has(.daily) .growth { grid-column: 1 }
 header:has(.daily) .flood { grid-column: -2 }
 .daily { display: flex; grid-area: 2 / 2; flex-wrap: wrap; gap: 0 1em; justify-content: center; padding-block: 3px }
 .daily span { display: flex; gap: 0.3em; align-items: center }
+.daily [role=alert] { color: #ffa596 }
 .daily b { color: #f5d283; font: bold 1.2em var(--font-heading) }
 
 @media (max-width: 620px), (max-height: 480px) {

@@ -3,6 +3,7 @@ import icons { Icon }
 import ../rules/floods { Floods, anchor_count }
 import ../rules/growth { Instar, full_growth }
 import ./commands { leave_enter_to_button }
+import ./diary
 import ./session
 import ./sounds
 
@@ -31,6 +32,7 @@ pub view Gauges() {
       <div class="panel daily">
         <span><Icon name={icons.diamond}/>"Gem "<b>"{Char(gem)}"</b></span>
         <span>"Par "<b>{daily.par.score()}</b></span>
+        if diary.is_unsaved(daily.date) { <span role="alert">{diary.unsaved_warning}</span> }
       </div>
     }
   </header>

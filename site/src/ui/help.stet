@@ -16,6 +16,9 @@ pub view Help() {
     <h2>"Paused"</h2>
     <div class="row">
       <button class="primary" autofocus on.click={session.resume()}>"Resume"</button>
+      if session.daily is not none {
+        <button on.click={session.leave_for_now()}>"Leave for now"</button>
+      }
       <button on.click={session.ask_to_give_up()}>"Give up"</button>
     </div>
     <p>

@@ -6,6 +6,7 @@ import ../rules/top_words { compare_with_top_words }
 import ./advice { epitaph }
 import ./commands { ignore_held_key }
 import ./comparison { ComparisonTable }
+import ./diary
 import ./lineage { Lineage }
 import ./records { best_score }
 import ./session
@@ -39,6 +40,7 @@ pub view Results(ending: Ending) {
       </p>
       if session.daily is some(daily) {
         <p class="standing">"Par is {daily.par.score()}."</p>
+        if diary.is_unsaved(daily.date) { <p class="unsaved">{diary.unsaved_warning}</p> }
       } else {
         <p>"Your best in the {@game.floods.water.name} is {best_score(@game.floods.water)}."</p>
       }

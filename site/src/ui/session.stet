@@ -1,8 +1,9 @@
 // The game that's being played and its scene. Each function here keeps the two in step.
+import storage
 import time { Date }
 import widgets/dialog
 import ../rules/course { Course }
-import ../rules/day { daily_beginning, par_of }
+import ../rules/day { par_of }
 import ../rules/floods { Verdict, Water }
 import ../rules/game { Game }
 import ../rules/stream { Slot }
@@ -12,7 +13,7 @@ import ../scene/scene { Flood, Scene }
 import ../scene/stage { Stage }
 import ../words/english { built_in_words }
 import ./advice { Advice }
-import ./diary
+import ./diary { Entry }
 import ./records
 import ./sounds
 
@@ -26,8 +27,9 @@ pub type Phase = title | playing | paused | results
 pub type Choice = daily | water(Water)
 pub data Daily { date: Date, par: Course }
 
+pub live vocabulary = built_in_words()
 pub var phase = Phase.title
-pub var game = Game(built_in_words(), first_word, :brook, new_seed())
+pub var game = Game(@vocabulary, first_word, :brook, new_seed())
 pub var scene = Scene(@game, Stage {}, new_seed())
 
 // Which daily the game is, if it's one. It keeps its date past midnight.
@@ -70,16 +72,45 @@ pub fn start(water: Water) {
   resume()
 }
 
-pub fn open_daily() {
-  (vocabulary, date) = (copy @game.larva.vocabulary, diary.today)
-  set_up(Game.resume(daily_beginning(vocabulary, date), none, new_seed()), daily: Daily {
-    date,
-    par: par_of(vocabulary, date),
-  })
-
+// Begins the date's game, continues it, or shows its results.
+pub fn open_daily(date: Date) {
   @last_choice = :daily
-  resume()
+  take_up(diary.look_up(@vocabulary, date), Daily { date, par: par_of(@vocabulary, date) })
+  if not @game.is_over() { resume() }
 }
+
+fn take_up(entry: Entry, daily: Daily) {
+  set_up(Game.resume(entry.course, entry.progress.hint, new_seed()), daily: daily)
+  if @game.is_over() { @phase = :results }
+}
+
+// Only a daily can be left without asking, since it's all in the diary.
+pub fn leave_for_now() {
+  if @daily is not none { show_title() }
+}
+
+fn save() {
+  if @daily is some(daily) { diary.save(daily.date, @game.progress()) }
+}
+
+// Takes up what another tab has played. It returns true if this one was behind.
+fn catch_up() -> Bool {
+  current = copy @daily else return false
+  entry = diary.look_up(@vocabulary, current.date)
+  if @game.is_over() or entry.progress.leads_to(@game.progress()) { return false }
+  take_up(entry, current)
+  show_notice(Advice(:calm, "Caught up with another tab. The case is {@game.word()}."), news_time)
+  true
+}
+
+// A question that's open was about the game as it stood before.
+fn hear_other_tab() {
+  if not catch_up() { return }
+  bind.stop()
+  ask_to_give_up.stop()
+}
+
+live other_tabs = storage.watch(diary.key_prefix, on.outside_change: hear_other_tab())
 
 pub fn show_title() {
   set_up(new_game(first_word, @game.floods.water))
@@ -109,12 +140,14 @@ fn give_up() {
     return show_title()
   }
 
+  _ = catch_up()
   @game.give_up()
+  save()
   @phase = :results
 }
 
 fn new_game(word: Str, water: Water) -> Game {
-  Game(@game.larva.vocabulary, word, water, new_seed())
+  Game(@vocabulary, word, water, new_seed())
 }
 
 fn set_up(take next: Game, take daily: Daily? = none) {
@@ -194,7 +227,9 @@ pub fn trim_more() { set_trim(@game.shed() + 1) }
 pub fn trim_less() { set_trim(@game.trim - 1) }
 
 pub fn take_hint() {
+  if catch_up() or @game.is_over() { return }
   @game.take_hint()
+  save()
   @scene.masonry.release(@game.word().size + @game.loose().size, @scene.masonry.pieces.size)
   @notice = none
 }
@@ -214,6 +249,7 @@ fn set_trim(trim: Int) {
 pub action bind() {
   skip if running
 
+  if catch_up() { return }
   :ready(move) = copy @game.draft else return
   is_fatal = @game.would_be_swept_away()
   if is_fatal or @game.is_dead_end(move) {
@@ -228,7 +264,7 @@ pub action bind() {
       decline: "Keep building",
       is_destructive: true,
     )
-    if not is_sure { return }
+    if not is_sure or catch_up() { return }
   }
 
   cement(move.shed)
@@ -237,6 +273,7 @@ pub action bind() {
 fn cement(shed: Int) {
   length = @game.larva.length()
   verdict = @game.bind()
+  save()
   @scene.masonry.shed(shed)
   @scene.drift.scatter()
   sounds.play(:bound)

@@ -55,8 +55,9 @@ b { color: #f5d283 }
 
 .waters label:has(:checked) { border-color: #f5d283; background: rgb(245 210 131 / 0.12) }
 .waters label:has(:focus-visible) { outline: 2px solid white; outline-offset: 2px }
+.waters label:first-child small { max-width: none }
 .waters small { max-width: 8.5em; color: #b9d8d2; font-size: 0.8em; line-height: 1.25 }
-.waters small.best { color: #fbf1d8; font-weight: 700 }
+.waters small:is(.best, .standing) { color: #fbf1d8; font-weight: 700 }
 
 /* Begin stays in sight where the screen has to scroll. */
 button {
@@ -78,7 +79,6 @@ button {
   .waters { grid-template-columns: repeat(3, 1fr); gap: 6px }
   .waters label { padding: 4px }
   .waters label:first-child { grid-column: 1 / -1; flex-flow: row wrap; gap: 0 0.6em; justify-content: center }
-  .waters label:first-child small { max-width: none }
 }
 
 @media (max-height: 480px) {

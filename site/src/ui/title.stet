@@ -3,10 +3,11 @@ import zone
 import ../rules/day { gem_of, word_of }
 import ../rules/floods { Water }
 import ../rules/joining { Move }
-import ./diary
+import ../rules/progress { no_progress }
 import ./lineage { Lineage }
 import ./records { best_score }
 import ./session { Choice }
+import ./today
 
 const example: List<Move> = [
   Move { shed: 0, word: "SCAR" },
@@ -22,12 +23,15 @@ fn describe(water: Water) -> Text {
   }
 }
 
+live is_daily_begun = today.entry.progress != no_progress
+live is_daily_over = today.entry.course.is_over()
+
 pub view Title() {
-  var chosen: Choice = session.last_choice else :water(:brook)
+  var chosen: Choice = session.last_choice else if @is_daily_begun { :daily } else { :water(:brook) }
 
   fn begin() {
     match @chosen {
-      :daily => session.open_daily()
+      :daily => session.open_daily(today.local_date())
       :water(water) => session.start(water)
     }
   }
@@ -43,10 +47,7 @@ pub view Title() {
         <li><b>"Grow"</b>" into longer words, heavy enough for the floods, until you hatch."</li>
       </ul>
       <div class="waters" role="radiogroup" aria-label="Water">
-        <Option choice={:daily} chosen={edit @chosen}>
-          <b>"Daily"</b>
-          <small>"{zone.format("%-d %B", diary.today.start_of_day())}: {word_of(diary.today)}, gem {Char(gem_of(diary.today))}"</small>
-        </Option>
+        <Option choice={:daily} chosen={edit @chosen}><DailyStanding/></Option>
         for water in Water.all {
           <Option choice={:water(water)} chosen={edit @chosen}>
             <b>{water.title}</b>
@@ -55,9 +56,24 @@ pub view Title() {
           </Option>
         }
       </div>
-      <button class="primary" autofocus>"Begin"</button>
+      <button class="primary" autofocus>
+        if @chosen != :daily or not @is_daily_begun { "Begin" } else if @is_daily_over { "See results" } else { "Continue" }
+      </button>
     </form>
   </div>
+}
+
+view DailyStanding() {
+  live day = zone.format("%-d %B", today.date.start_of_day())
+  live points = today.entry.course.score()
+
+  <b>"Daily"</b>
+  <small>"{@day}: {word_of(today.date)}, gem {Char(gem_of(today.date))}"</small>
+  if @is_daily_over {
+    <small class="standing">"{@points} points, par {today.par}"</small>
+  } else if @is_daily_begun {
+    <small class="standing">"Continue from {@points} points"</small>
+  }
 }
 
 view Option(choice: Choice, edit chosen: Choice, children: view()) {

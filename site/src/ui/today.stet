@@ -1,0 +1,38 @@
+// How today's daily stands, for the title and the results.
+import locale
+import storage
+import time { Date }
+import ../rules/day { par_of }
+import ./diary { Entry }
+import ./session
+
+// Nothing tells a page that its date has changed, so it has to look.
+const date_check = 1s
+
+pub var date = local_date()
+pub var entry: Entry = diary.look_up(session.vocabulary, @date)
+pub live par = par_of(session.vocabulary, @date).score()
+
+// A browser that can't tell its time zone goes by UTC.
+pub fn local_date() -> Date {
+  now = Clock.now()
+  locale.local_date(now) else time.date(now)
+}
+
+fn look_again() {
+  @date = local_date()
+  @entry = diary.look_up(session.vocabulary, @date)
+}
+
+live other_tabs = storage.watch(diary.key_prefix, on.outside_change: look_again())
+
+task follow_date {
+  run while session.phase is :title | :results
+  restart on session.phase
+
+  look_again()
+  loop {
+    await sleep(date_check)
+    if local_date() != @date { look_again() }
+  }
+}
