@@ -1,6 +1,8 @@
 // A daily that's played at one sitting. Every test begins on 1 March 2027.
 import test_tabs { css, role, wait }
-import ./player { advice_in, build, build_par, catch_letters, follow_hint, score_in, start_game }
+import ./player {
+  advice_in, build, build_par, catch_letters, follow_hint, offer_in, score_in, start_game,
+}
 
 with test_tabs
 
@@ -43,11 +45,12 @@ test "par's words hatch the larva with par, and leave the pool without a best" {
       "SCARECROW 104", "CROWDED 96", "DEDUCTIBLE 84", "BLEMISHED 78", "HEDGEHOG 78", "OGLING 16",
       "LINGERING 88", "RINGLEADER 96", "DERIVATIVE 90",
     ].map(row => "{row} {row}")
+  expect tab.texts(css(".standing")) == ["Par is 880. Your streak is 1 day."]
   tab.click("Copy the story")
   expect tab.copied()
     == "The Caddis Case (Daily 2027-03-01, 880 points, par 880): You hatched!\n{"🟩".repeat(9)}"
   tab.click("Back to the title")
-  expect tab.count(css(".best")) == 0
+  expect tab.count(css(".best")) == 0 and offer_in(tab).ends_with("880 points, par 880 | Streak: 1")
 }
 
 test "giving up ends the day with the points so far, and shows par's words only then" {

@@ -38,3 +38,16 @@ pub fn save(date: Date, progress: Progress) {
     @unsaved[date] = progress
   }
 }
+
+// The days in a row on which the daily hatched, up to today, or to yesterday while today's isn't
+// over.
+pub fn streak(vocabulary: Vocabulary, today: Date) -> Int {
+  var count = 0
+  var day = if look_up(vocabulary, today).course.is_over() { today } else { today.plus_days(-1) }
+  while day is some(date) and look_up(vocabulary, date).course.has_hatched() {
+    count += 1
+    day = date.plus_days(-1)
+  }
+
+  count
+}

@@ -11,6 +11,7 @@ import ./lineage { Lineage }
 import ./records { best_score }
 import ./session
 import ./story { daily_story, headline, story }
+import ./today
 
 pub view Results(ending: Ending) {
   live game = session.game
@@ -39,7 +40,7 @@ pub view Results(ending: Ending) {
         }
       </p>
       if session.daily is some(daily) {
-        <p class="standing">"Par is {daily.par.score()}."</p>
+        <p class="standing">"Par is {daily.par.score()}. Your streak is {today.streak.with_noun("day", "days")}."</p>
         if diary.is_unsaved(daily.date) { <p class="unsaved">{diary.unsaved_warning}</p> }
       } else {
         <p>"Your best in the {@game.floods.water.name} is {best_score(@game.floods.water)}."</p>

@@ -74,6 +74,7 @@ view DailyStanding() {
   } else if @is_daily_begun {
     <small class="standing">"Continue from {@points} points"</small>
   }
+  <small class="streak">"Streak: {today.streak}"</small>
 }
 
 view Option(choice: Choice, edit chosen: Choice, children: view()) {

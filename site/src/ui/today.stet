@@ -11,6 +11,7 @@ const date_check = 1s
 
 pub var date = local_date()
 pub var entry: Entry = diary.look_up(session.vocabulary, @date)
+pub var streak = 0
 pub live par = par_of(session.vocabulary, @date).score()
 
 // A browser that can't tell its time zone goes by UTC.
@@ -22,17 +23,19 @@ pub fn local_date() -> Date {
 fn look_again() {
   @date = local_date()
   @entry = diary.look_up(session.vocabulary, @date)
+  @streak = diary.streak(session.vocabulary, @date)
 }
 
-live other_tabs = storage.watch(diary.key_prefix, on.outside_change: look_again())
+live is_shown = session.phase is :title | :results
+live other_tabs = storage.watch(diary.key_prefix, on.outside_change: if @is_shown { look_again() })
 
 task follow_date {
-  run while session.phase is :title | :results
+  run while @is_shown
   restart on session.phase
 
   look_again()
   loop {
-    await sleep(date_check)
+    if Window.is_visible() { await sleep(date_check) } else { await Window.wait_for(["visibilitychange"]) }
     if local_date() != @date { look_again() }
   }
 }
