@@ -1,6 +1,8 @@
 // Nothing that a player needs may be covered or cut off, whatever the size of the window.
 import test_tabs { BoundingBox, BrowserTab, css, open_tab, wait }
-import ./player { advice_in, build, catch_letters, letters_in, start_game }
+import ./player {
+  advice_in, build, build_par, catch_letters, choose, give_up, letters_in, start_game,
+}
 import ./reading { stage_of }
 
 with test_tabs
@@ -132,4 +134,87 @@ test "Begin shows in every window, and leaves the waters clear on a phone" {
     expect 0.0 <= begin.y and begin.y + begin.height <= F64(height)
     if width >= 568 or height >= 568 { expect not begin.overlaps(tab.bounding_box(css(".waters"))) }
   })
+}
+
+test "the gem and par are in sight and cover no gravel, even with the warning about saving" {
+  set_time_limit(180s)
+  tab = start_game(water: "Daily")
+  is_saving = each(true, false)
+  tab.set_storage_full(not is_saving)
+  build(tab, "ECROW")
+  in_each_window(tab, (width, height) => {
+    stage = stage_of(tab)
+    top = stage.highest_lane() - stage.bob_height() - stage.gravel_radius()
+    panels = tab.bounding_boxes(css("header .panel"))
+    expect panels.size == (if is_saving { 6 } else { 7 })
+    expect not tab.overflows_horizontally(css("header, header .panel"))
+    for i, panel in panels {
+      expect 0.0 <= panel.y and panel.y + panel.height <= min(top, F64(height))
+      expect not panels[..i].any(other => other.overlaps(panel))
+    }
+
+    expect stage.gravel_radius() >= 8.9
+
+    // Only a window that's both narrow and short has to be scrolled to reach the buttons.
+    bind = tab.bounding_box("Bind")
+    if is_saving and (width >= 568 or height >= 568) { expect bind.y + bind.height <= F64(height) }
+  })
+}
+
+test "advice about the gem and a flood at once isn't cut off" {
+  set_time_limit(180s)
+  tab = start_game(water: "Daily")
+  for letters in ["E", "NT", "S", "AR", "EA"] { build(tab, letters) }
+  catch_letters(tab, "TEN")
+  expect advice_in(tab).ends_with("will be swept away. The gem makes it score double.")
+  in_each_window(tab, (_, _) => expect_clear_guidance(tab))
+}
+
+test "the title's button shows in every window, however the daily stands" {
+  set_time_limit(180s)
+  tab = start_game()
+  build(tab, "E")
+  give_up(tab)
+  choose(tab, "Daily")
+  build(tab, "ECROW")
+  button = each("Continue", "See results")
+  if button == "See results" { give_up(tab) }
+  tab.reload()
+  in_each_window(tab, (width, height) => {
+    box = tab.bounding_box(button)
+    expect 0.0 <= box.y and box.y + box.height <= F64(height)
+    expect not tab.overflows_horizontally(css(".title"))
+    if width >= 568 or height >= 568 { expect not box.overlaps(tab.bounding_box(css(".waters"))) }
+  })
+}
+
+test "on a small phone, every row and button of the daily's results can be reached" {
+  set_time_limit(300s)
+  tab = start_game(water: "Daily")
+  build_par(tab)
+  tab.resize(320, 568)
+  wait(6s)
+  expect not tab.overflows_horizontally(css("dialog, .results, .results div"))
+  frame = tab.bounding_box(css("dialog"))
+  expect 0.0 <= frame.y and frame.y + frame.height <= 568.0
+
+  wanted = css(".results :is(h2, button, tbody tr, .par li)")
+  var seen = Set<Int>()
+  tab.scroll_by(css("dialog"), 0.0, -2000.0)
+  for _ in 0..8 {
+    for i, box in tab.bounding_boxes(wanted) {
+      is_across = frame.x <= box.x and box.x + box.width <= frame.x + frame.width
+      if is_across and frame.y <= box.y and box.y + box.height <= frame.y + frame.height {
+        seen.add(i)
+      }
+    }
+
+    tab.scroll_by(css("dialog"), 0.0, 150.0)
+  }
+
+  expect seen.size == 1 + 2 + 9 + 10
+  tab.scroll_by(css("dialog"), 0.0, -2000.0)
+  tab.click("Copy the story")
+  tab.click("Back to the title")
+  expect tab.is_visible("See results")
 }

@@ -49,15 +49,22 @@ p { display: flex; grid-column: 1 / -1; gap: 5px; align-items: center; margin: 0
 header:has(.daily) section { grid-row: 1 / 3 }
 header:has(.daily) .growth { grid-column: 1 }
 header:has(.daily) .flood { grid-column: -2 }
-.daily { display: flex; grid-area: 2 / 2; flex-wrap: wrap; gap: 0 1em; justify-content: center; padding-block: 3px }
+.daily { display: flex; grid-area: 2 / 2; gap: 1em; justify-content: center; padding-block: 3px }
 .daily span { display: flex; gap: 0.3em; align-items: center }
-.daily [role=alert] { color: #ffa596 }
 .daily b { color: #f5d283; font: bold 1.2em var(--font-heading) }
+.panel.unsaved { grid-column: 1 / -1; justify-self: center; padding-block: 2px; color: #ffa596 }
 
 @media (max-width: 620px), (max-height: 480px) {
   header { margin: 5px 5px 160px; font-size: 0.72rem }
   .panel { padding: 5px 8px }
   section { gap: 2px 0 }
+}
+
+/* A phone on its side has no height to spare, so the two rows fit beside the gauges. */
+@media (max-height: 480px) and (min-width: 501px) {
+  header:has(.daily) { row-gap: 2px }
+  header:has(.daily) .middle button { min-height: 32px }
+  .daily { padding-block: 1px }
 }
 
 @media (max-width: 620px) and (min-height: 481px), (max-width: 500px) {

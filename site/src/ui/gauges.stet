@@ -32,8 +32,10 @@ pub view Gauges() {
       <div class="panel daily">
         <span><Icon name={icons.diamond}/>"Gem "<b>"{Char(gem)}"</b></span>
         <span>"Par "<b>{daily.par.score()}</b></span>
-        if diary.is_unsaved(daily.date) { <span role="alert">{diary.unsaved_warning}</span> }
       </div>
+      if diary.is_unsaved(daily.date) {
+        <div class="panel unsaved" role="alert">{diary.unsaved_warning}</div>
+      }
     }
   </header>
 }
