@@ -29,8 +29,29 @@ claim before Game.bind() {
 
 // A game is thrown away only from the title, from its results, or once the player has said yes. A
 // daily can also be left for now, or give way to what another tab has played.
-claim never uses session.set_up except [Title, Results, session.give_up, session.leave_for_now, session.catch_up]
+claim never uses session.set_up except [
+  Title,
+  Results,
+  session.give_up,
+  session.leave_for_now,
+  session.catch_up,
+]
+
 claim before session.give_up() { dialog.confirm returned true }
+claim before Game.give_up() { dialog.confirm returned true }
+
+// A daily is taken up only from the title or from another tab, so no other way leads to a case.
+claim never uses Game.resume except [Game.new, session.open_daily, session.catch_up]
+
+// A tab that's behind neither binds nor hints, and catches up before it gives up.
+claim before Game.bind() { session.catch_up returned false }
+claim before Game.take_hint() { session.catch_up returned false }
+claim before Game.give_up() { session.catch_up returned _ }
+
+// These are the functions that claim to save the game after they've changed it.
+claim never uses Game.bind except [session.cement]
+claim never uses Game.take_hint except [session.take_hint]
+claim never uses Game.give_up except [session.end_daily]
 
 // Only a hint takes several loose stones away at once.
 claim never uses Game.keep_loose except [session.take_hint]

@@ -25,7 +25,9 @@ pub fn offer_in(tab: BrowserTab) -> Text { tab.texts(css("label:first-child smal
 
 // Builds par's words for 1 March 2027, from the case that `done` of them leave.
 pub fn build_par(tab: BrowserTab, done: Int = 0) {
-  for letters in ["ECROW", "DED", "UCTIBLE", "MISHED", "GEHOG", "LING", "ERING", "LEADER", "IVATIVE"][done..] {
+  for letters in [
+    "ECROW", "DED", "UCTIBLE", "MISHED", "GEHOG", "LING", "ERING", "LEADER", "IVATIVE",
+  ][done..] {
     build(tab, letters)
   }
 }

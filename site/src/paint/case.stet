@@ -70,7 +70,15 @@ fn paint_pieces(pen: Pen, masonry: Masonry, row: Row, game: Game, seconds: F64) 
     is_loose = i >= game.word().size
     wobble = if is_shed or is_loose { (seconds * 3.0 + F64(i) * 1.9).sin() * 0.13 } else { 0.0 }
     faded(pen, if is_shed { 0.45 } else { 1.0 }, () => {
-      paint_stone(pen, piece.letter, piece.shape, piece.at, row.stone_radius(), wobble, game.course.gem)
+      paint_stone(
+        pen,
+        piece.letter,
+        piece.shape,
+        piece.at,
+        row.stone_radius(),
+        wobble,
+        game.course.gem,
+      )
     })
   }
 

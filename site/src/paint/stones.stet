@@ -21,7 +21,15 @@ table colors_of(mineral: Mineral) -> Colors {
 }
 
 // A stone whose letter is the gem is cut to a diamond, with a bright rim and a sparkle.
-pub fn paint_stone(pen: Pen, letter: u8, shape: Int, at: Point, size: F64, tilt: F64, gem: Letter?) {
+pub fn paint_stone(
+  pen: Pen,
+  letter: u8,
+  shape: Int,
+  at: Point,
+  size: F64,
+  tilt: F64,
+  gem: Letter?,
+) {
   is_gem = gem is some(it) and it == letter
   mineral = mineral_of(letter)
   colors = colors_of(mineral)

@@ -2,7 +2,7 @@
 // stream and no clock, so it's quick to play through again.
 import json { Json }
 import ../words/vocabulary { Vocabulary }
-import ./floods { Floods, Water }
+import ./floods { Floods, Verdict, Water }
 import ./growth { full_growth, instar_at }
 import ./joining { Move }
 import ./mineral { weight_of }
@@ -28,6 +28,8 @@ pub type Course {
 }
   claim @cases.size >= 1
   claim every i in 1..@cases.size { @cases[i].continues(@cases[i - 1].word) }
+  claim @bindings.size == @cases.size - 1
+  claim every i, binding in @bindings { binding.move == @cases[i + 1] }
 
 pub fn Course.new(vocabulary: Vocabulary, word: Str, water: Water, gem: Letter? = none) -> Course {
   Course { vocabulary, gem, cases: [Move { shed: 0, word }], floods: Floods(water) }
@@ -50,6 +52,8 @@ pub fn Course.is_over(self) -> Bool {
 }
 
 pub fn Course.allows(self, move: Move) -> Bool {
+  claim result == (not @is_over() and move.is_legal(@word(), @length(), @vocabulary.words))
+
   not @is_over() and move.is_legal(@word(), @length(), @vocabulary.starting_with(move.word))
 }
 
@@ -68,6 +72,18 @@ pub fn Course.adds_gem(self, move: Move) -> Bool {
 
 // Adding letters makes the larva grow, but keeping them is what scores.
 pub fn Course.points_for(self, move: Move, is_hinted: Bool = false) -> Int {
+  require move.continues(@word())
+
+  // Only a stone that's added can double the word, and several gems double it just once.
+  spec kept = @word().size - move.shed
+  spec is_doubled = any i in kept..move.word.size { @gem is some(gem) and move.word[i] == gem }
+  spec is_new = every case in @cases { case.word != move.word }
+  claim if is_hinted or not is_new {
+    result == 0
+  } else {
+    result == weight_of(move.word) * kept * (if is_doubled { 2 } else { 1 })
+  }
+
   if is_hinted or @has_worn(move.word) { return 0 }
   weight_of(move.word) * (@word().size - move.shed) * (if @adds_gem(move) { 2 } else { 1 })
 }
@@ -85,15 +101,35 @@ pub fn Course.would_lose_anchor(self, move: Move) -> Bool {
     and @growth_after(move) < full_growth
 }
 
-pub fn Course.follow(edit self, binding: Binding) {
-  require binding.move.continues(@word())
+// In untimed water a binding may bring a flood, whose verdict this returns.
+pub fn Course.follow(edit self, binding: Binding) -> ignorable Verdict? {
+  require @allows(binding.move)
+  claim @bindings == old @bindings + [binding] and @cases == old @cases + [binding.move]
+  claim @points == old @points + (old self).points_for(binding.move, is_hinted: binding.is_hinted)
+  claim @growth == (old self).growth_after(binding.move)
+  claim identical(@vocabulary, old @vocabulary) and @gem == old @gem and not @has_given_up
+
+  // A flood comes if it's due, unless the word has ended the life first.
+  claim (result is not none)
+    == (not @floods.water.is_timed
+      and old @floods.wait <= 1
+      and not @has_hatched()
+      and is_continued(@vocabulary, @word(), @length()))
+  claim (result == :torn) == (result is not none and weight_of(@word()) < old @floods.demand)
+  claim @floods.anchors == old @floods.anchors - (if result == :torn { 1 } else { 0 })
+  claim @floods.demand == old @floods.demand + (if result is none { 0 } else { 1 })
+  claim @floods.water == old @floods.water
 
   move = binding.move
   @points += @points_for(move, is_hinted: binding.is_hinted)
   @growth = @growth_after(move)
   @cases.push(move)
   @bindings.push(binding)
-  if not @floods.water.is_timed and not @is_over() { _ = @floods.approach(1, weight_of(move.word)) }
+  if @floods.water.is_timed or @is_over() {
+    none
+  } else {
+    @floods.approach(1, weight_of(move.word))
+  }
 }
 
 pub fn Course.give_up(edit self) { @has_given_up = true }

@@ -28,3 +28,15 @@ pub fn daily_beginning(vocabulary: Vocabulary, date: Date) -> Course {
 pub fn par_of(vocabulary: Vocabulary, date: Date) -> Course {
   follow_top_words(daily_beginning(vocabulary, date))
 }
+
+pub proof fn gem_is_fresh(yesterday: Date, today: Date) {
+  require Int(today.day_number()) == Int(yesterday.day_number()) + 1
+  claim gem_of(today) != gem_of(yesterday)
+  claim gem_of(today) is not 'J' | 'Q' | 'X' | 'Z'
+}
+
+// A test checks that the list has no word twice.
+pub proof fn word_is_fresh(earlier: Date, later: Date) {
+  require 0 < Int(later.day_number()) - earlier.day_number() <= 365
+  claim turn_of(earlier, words.size) != turn_of(later, words.size)
+}

@@ -177,8 +177,10 @@ test "the top word is the one that a plain search finds" (seed: u32, is_pool: Bo
   wander(seed, (game, position, words) => {
     var course =
       Course(game.larva.vocabulary, words[0], if is_pool { :pool } else { :brook }, gem: 'B')
-    for binding in game.course.bindings { course.follow(binding) }
-    if course.floods.anchors == 0 { return }
+    for binding in game.course.bindings {
+      course.follow(binding)
+      if course.floods.anchors == 0 { return }
+    }
 
     bound = course.bindings.size
     needed = if is_pool and bound % 2 == 1 { 6 + bound / 2 } else { 0 }

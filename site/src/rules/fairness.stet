@@ -37,3 +37,11 @@ pub fn builds_from_stream(take game: Game) -> Bool {
 
   binds_caught_word(game, move)
 }
+
+// The title and the streak go by a daily's course, and so have to see the same ending as its game.
+pub proof fn ends_with_its_course(game: Game) {
+  require not game.floods.water.is_timed
+  claim if game.course.is_over() returns is_over { is_over == game.is_over() }
+  claim game.course.has_hatched() == (game.ending() == :hatched)
+  claim game.course.score() == game.score()
+}

@@ -32,6 +32,11 @@ pub type Game {
 }
   // The page offers Bind by the draft, so that must never be out of date.
   claim is_true_draft(@draft, @larva.tube, @trim, @larva.length(), @larva.vocabulary.words)
+  // The course is all that's saved, and all that par is worked out on, so it must never differ
+  // from the game.
+  claim @course.cases == @larva.tube.cases and @course.growth == @larva.growth
+  claim identical(@course.vocabulary, @larva.vocabulary) and @course.floods.water == @floods.water
+  claim @floods.water.is_timed or @course.floods == @floods
 
 pub fn Game.new(vocabulary: Vocabulary, word: Str, water: Water, seed: Int) -> Game {
   claim result.word() == word and result.loose().is_empty()
@@ -42,6 +47,13 @@ pub fn Game.new(vocabulary: Vocabulary, word: Str, water: Water, seed: Int) -> G
 
 // Takes up a course where it left off, with fresh gravel. A hint brings its own trim with it.
 pub fn Game.resume(course: Course, hint: Move?, seed: Int) -> Game {
+  claim identical(result.course, course) and result.floods == course.floods
+  claim result.loose().is_empty() and result.is_hinted == (hint is not none)
+  claim if hint is some(move)
+      and move.is_legal(course.word(), course.length(), course.vocabulary.words) {
+    result.hint() == hint and result.trim == move.shed
+  }
+
   var rng = random.new(seed)
   proposed = if hint is not none {
     hint
@@ -174,6 +186,7 @@ pub fn Game.take_hint(edit self) {
   claim @loose().bytes.is_prefix_of((old @loose()).bytes) and is_same_progress(self, old self)
   claim @hint() == @larva.promise
   claim is_kept_or_bettered(old @larva.promise, @larva.promise, @floods.demand)
+  claim old @is_over() or (old @progress()).leads_to(@progress())
 
   // Catching the letters that glow finishes the hinted word.
   claim if @hint() is some(move) {
@@ -231,6 +244,11 @@ pub fn Game.bind(edit self) -> Verdict? {
     @larva.growth == old @larva.growth + (if is_worn { 0 } else { (old @loose()).size })
   }
 
+  claim (old @progress()).leads_to(@progress())
+  claim if old @draft is :ready(move) and not old @is_over() {
+    @course.points == old @course.points + (old self).points_for(move)
+  }
+
   // It's the new case that meets the flood.
   claim is_judged(result, @word(), old @floods, @floods)
 
@@ -245,18 +263,23 @@ pub fn Game.bind(edit self) -> Verdict? {
   // A flood may pass before the next case is built, so that's planned for the one after it.
   proposed =
     Life(@larva.tube.cases + [move]).propose(@larva.vocabulary, @floods.demand + 1, edit @rng)
-  @course.follow(Binding { move, is_hinted: @is_hinted })
+  verdict = @course.follow(Binding { move, is_hinted: @is_hinted })
+  if not @floods.water.is_timed { @floods = @course.floods }
 
   // allow(slow-guard): It's only one scan of the vocabulary for each case.
   @larva.bind(move, proposed)
+  prove @course.cases == @larva.tube.cases and @course.growth == @larva.growth
   @is_hinted = false
   @trim = 0
   @draft = :bare
   @stir()
-  if @floods.water.is_timed or @is_over() { none } else { @floods.approach(1, @weight()) }
+  verdict
 }
 
 pub fn Game.give_up(edit self) {
+  claim @is_over() and @score() == old @score() and (old @progress()).leads_to(@progress())
+  claim if old @is_over() { identical(self, old self) }
+
   if not @is_over() { @course.give_up() }
 }
 
@@ -286,17 +309,18 @@ spec fn is_kept_or_bettered(before: Move?, after: Move?, demand: Int) -> Bool {
       and weight_of(light.word) < min(demand, weight_of(heavy.word))
 }
 
-// Whether two games differ at most in their loose stones, trim, hint and unpromised gravel.
+// Whether two games differ at most in their loose stones, trim and unpromised gravel.
 spec fn is_same_life(a: Game, b: Game) -> Bool {
-  is_same_progress(a, b) and a.larva.promise == b.larva.promise
+  is_same_progress(a, b) and a.larva.promise == b.larva.promise and a.is_hinted == b.is_hinted
 }
 
-// The same, but the promise may differ too.
+// The same, but the promise and the hint may differ too.
 spec fn is_same_progress(a: Game, b: Game) -> Bool {
   a.larva.tube.cases == b.larva.tube.cases
     and a.larva.growth == b.larva.growth
     and identical(a.larva.vocabulary, b.larva.vocabulary)
     and a.floods == b.floods
+    and identical(a.course, b.course)
 }
 
 // Deals every stone afresh. The old letters are wiped out first, or the dealer would count on

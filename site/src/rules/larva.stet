@@ -124,6 +124,7 @@ pub fn Larva.bind(edit self, move: Move, proposed: Move?) {
   // Added letters come only from gravel that was caught, and each stone is used once.
   claim @tube.word().bytes == (old @tube.word()).bytes[move.shed..] + (old @tube.loose).bytes
   claim @tube.loose.is_empty()
+  claim @tube.cases == old @tube.cases + [move] and @growth == (old self).growth_after(move)
   claim @vocabulary.words.has(@tube.word()) and @tube.word().size >= old @length()
 
   growth = @growth_after(move)

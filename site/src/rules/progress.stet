@@ -12,7 +12,19 @@ pub const no_progress = Progress { bindings: [], hint: none, has_given_up: false
 
 // Plays it through from the beginning. It's none if it breaks a rule.
 pub fn Progress.replay(self, take course: Course) -> Course? {
-  for binding in @bindings {
+  claim if result is some(played) {
+    played.bindings == old course.bindings + @bindings
+      and played.has_given_up == (old course.has_given_up or @has_given_up)
+      and if @hint is some(move) {
+        move.is_legal(played.word(), played.length(), played.vocabulary.words)
+      }
+  }
+
+  spec beginning = course
+  for at, binding in @bindings {
+    invariant course.bindings == beginning.bindings + @bindings[..at]
+    invariant course.has_given_up == beginning.has_given_up
+
     if not course.allows(binding.move) { return none }
     course.follow(binding)
   }
@@ -36,6 +48,22 @@ fn could_be_hint(course: Course, hint: Move) -> Bool {
 
 // Whether playing on from here could come to `later`, so that it takes back nothing.
 pub fn Progress.leads_to(self, later: Progress) -> Bool {
+  // Every binding stands, and so does giving up.
+  claim if result {
+    later.bindings.size >= @bindings.size
+      and (every i, binding in @bindings { later.bindings[i] == binding })
+      and (not @has_given_up or later.has_given_up and later.bindings == @bindings)
+  }
+
+  // A hint still shows, or else the word that came after it is marked as hinted.
+  claim if result and @hint is not none {
+    if later.bindings.size == @bindings.size {
+      later.hint is not none
+    } else {
+      later.bindings[@bindings.size].is_hinted
+    }
+  }
+
   if @has_given_up { return later == self }
   if not later.bindings.starts_with(@bindings) { return false }
   hint = @hint else return true
@@ -46,5 +74,14 @@ pub fn Progress.leads_to(self, later: Progress) -> Bool {
 // What a tab should go on from. It's ahead of what's saved only if the browser wouldn't save, and
 // if the two have parted ways, the one that every tab can see wins.
 pub fn furthest(saved: Progress, own: Progress) -> Progress {
+  claim saved.leads_to(result)
+  claim if own.leads_to(saved) or saved.leads_to(own) { own.leads_to(result) }
+
   if saved.leads_to(own) { own } else { saved }
+}
+
+// What no single step takes back, no run of steps does.
+pub proof fn leads_on(first: Progress, second: Progress, third: Progress) {
+  require first.leads_to(second) and second.leads_to(third)
+  claim first.leads_to(third)
 }

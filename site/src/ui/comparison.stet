@@ -1,6 +1,6 @@
 // Each word that was bound, beside the top word that could have been bound instead.
-import extra/data_table
 import fields
+import extra/data_table
 import ../rules/top_words { Comparison }
 
 data Row { number: Int, word: Text, points: Int, top_word: Text, top_points: Int? }

@@ -28,7 +28,10 @@ pub fn look_up(vocabulary: Vocabulary, date: Date) -> Entry {
   beginning = daily_beginning(vocabulary, date)
   saved = read_saved(beginning, date) else Entry { progress: no_progress, course: beginning }
   progress = furthest(saved.progress, @unsaved.get(date) else return saved)
-  Entry { progress, course: progress.replay(beginning) else panic("a game that was played keeps the rules") }
+  Entry {
+    progress,
+    course: progress.replay(beginning) else panic("a game that was played keeps the rules"),
+  }
 }
 
 pub fn save(date: Date, progress: Progress) {

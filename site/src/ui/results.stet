@@ -19,7 +19,12 @@ pub view Results(ending: Ending) {
   var copy_label = "Copy the story"
 
   fn copy_story() {
-    text = if session.daily is some(daily) { daily_story(@game, ending, daily) } else { story(@game, ending) }
+    text = if session.daily is some(daily) {
+      daily_story(@game, ending, daily)
+    } else {
+      story(@game, ending)
+    }
+
     is_copied = await Clipboard.write(text)
     @copy_label = if is_copied { "Copied" } else { "Couldn't copy" }
   }
@@ -40,7 +45,9 @@ pub view Results(ending: Ending) {
         }
       </p>
       if session.daily is some(daily) {
-        <p class="standing">"Par is {daily.par.score()}. Your streak is {today.streak.with_noun("day", "days")}."</p>
+        <p class="standing">
+          "Par is {daily.par.score()}. Your streak is {today.streak.with_noun("day", "days")}."
+        </p>
         if diary.is_unsaved(daily.date) { <p class="unsaved">{diary.unsaved_warning}</p> }
       } else {
         <p>"Your best in the {@game.floods.water.name} is {best_score(@game.floods.water)}."</p>
@@ -52,7 +59,9 @@ pub view Results(ending: Ending) {
           </button>
           <button on.click={session.show_title()}>"Change water"</button>
         } else {
-          <button class="primary" autofocus on.click={session.show_title()}>"Back to the title"</button>
+          <button class="primary" autofocus on.click={session.show_title()}>
+            "Back to the title"
+          </button>
         }
         <button on.click={await copy_story()}>{@copy_label}</button>
       </div>

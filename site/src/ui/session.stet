@@ -86,6 +86,8 @@ fn take_up(entry: Entry, daily: Daily) {
 
 // Only a daily can be left without asking, since it's all in the diary.
 pub fn leave_for_now() {
+  claim if old @daily is none { set_up never called }
+
   if @daily is not none { show_title() }
 }
 
@@ -95,6 +97,8 @@ fn save() {
 
 // Takes up what another tab has played. It returns true if this one was behind.
 fn catch_up() -> Bool {
+  claim if old @daily is none { set_up never called }
+
   current = copy @daily else return false
   entry = diary.look_up(@vocabulary, current.date)
   if @game.is_over() or entry.progress.leads_to(@game.progress()) { return false }
@@ -135,10 +139,13 @@ pub action ask_to_give_up() {
 }
 
 fn give_up() {
-  if @daily is none {
-    records.note_score(@game.floods.water, @game.score())
-    return show_title()
-  }
+  if @daily is not none { return end_daily() }
+  records.note_score(@game.floods.water, @game.score())
+  show_title()
+}
+
+fn end_daily() {
+  claim after Game.give_up() returned _ { save called }
 
   _ = catch_up()
   @game.give_up()
@@ -146,9 +153,7 @@ fn give_up() {
   @phase = :results
 }
 
-fn new_game(word: Str, water: Water) -> Game {
-  Game(@vocabulary, word, water, new_seed())
-}
+fn new_game(word: Str, water: Water) -> Game { Game(@vocabulary, word, water, new_seed()) }
 
 fn set_up(take next: Game, take daily: Daily? = none) {
   @game = next
@@ -227,6 +232,8 @@ pub fn trim_more() { set_trim(@game.shed() + 1) }
 pub fn trim_less() { set_trim(@game.trim - 1) }
 
 pub fn take_hint() {
+  claim after Game.take_hint() returned _ { save called }
+
   if catch_up() or @game.is_over() { return }
   @game.take_hint()
   save()
@@ -271,6 +278,8 @@ pub action bind() {
 }
 
 fn cement(shed: Int) {
+  claim after Game.bind() returned _ { save called }
+
   length = @game.larva.length()
   verdict = @game.bind()
   save()

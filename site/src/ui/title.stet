@@ -27,7 +27,8 @@ live is_daily_begun = today.entry.progress != no_progress
 live is_daily_over = today.entry.course.is_over()
 
 pub view Title() {
-  var chosen: Choice = session.last_choice else if @is_daily_begun { :daily } else { :water(:brook) }
+  var chosen: Choice = session.last_choice
+    else if @is_daily_begun { :daily } else { :water(:brook) }
 
   fn begin() {
     match @chosen {
@@ -57,7 +58,13 @@ pub view Title() {
         }
       </div>
       <button class="primary" autofocus>
-        if @chosen != :daily or not @is_daily_begun { "Begin" } else if @is_daily_over { "See results" } else { "Continue" }
+        if @chosen != :daily or not @is_daily_begun {
+          "Begin"
+        } else if @is_daily_over {
+          "See results"
+        } else {
+          "Continue"
+        }
       </button>
     </form>
   </div>

@@ -35,7 +35,12 @@ task follow_date {
 
   look_again()
   loop {
-    if Window.is_visible() { await sleep(date_check) } else { await Window.wait_for(["visibilitychange"]) }
+    if Window.is_visible() {
+      await sleep(date_check)
+    } else {
+      await Window.wait_for(["visibilitychange"])
+    }
+
     if local_date() != @date { look_again() }
   }
 }
