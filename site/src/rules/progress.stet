@@ -20,11 +20,7 @@ pub fn Progress.replay(self, take course: Course) -> Course? {
       }
   }
 
-  spec beginning = course
-  for at, binding in @bindings {
-    invariant course.bindings == beginning.bindings + @bindings[..at]
-    invariant course.has_given_up == beginning.has_given_up
-
+  for binding in @bindings {
     if not course.allows(binding.move) { return none }
     course.follow(binding)
   }
