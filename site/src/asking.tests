@@ -59,7 +59,7 @@ test "a dead end that's also too light asks once, and names the ending that it b
 
 test "a double click on Give up doesn't answer its question" {
   (width, height) = each((320, 568), (390, 700), (568, 320), (1280, 800))
-  tab = start_game()
+  tab = start_game(water: each("Brook", "Daily"))
   tab.resize(width, height)
   tab.press("escape")
   tab.double_click("Give up")
