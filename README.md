@@ -35,8 +35,8 @@ The browser keeps your best score in each water, and whether you've muted the so
 The daily plays by the pool's rules, but never changes the pool's best.
 
 - **The day.** The device's local date alone decides the first word and the gem, which is a letter. The word has four or five letters and 20 continuations or more, and none comes twice in 365 days. The gem is never J, Q, X, Z or yesterday's.
-- **The gem.** A word scores double if any stone that it adds is the gem. Gems weigh as usual, and hinted and worn words still score nothing.
-- **Par** is the score for binding the top word every time, which hatches the larva with three anchors. The results show its words.
+- **The gem.** A word scores double if any stone that it adds is the gem. Gems weigh as usual, and hinted and worn words still score nothing. Gem stones are cut as diamonds.
+- **Par** is the score for binding the top word every time, which hatches the larva with three anchors. The results show its words. It can be beaten, since the top word doesn't look ahead to later points.
 - **One try.** Each date keeps its own game, which is saved at every binding and hint. Leave for now, or a reload, drops only the loose stones and the trim. Giving up ends the day with the points so far. Tabs share the game, and one that's behind catches up before it can bind or hint.
 - **Midnight.** A game that's on screen can be finished, and counts for its own date. The title always offers today's.
 - **The streak** is the days in a row on which the daily hatched, up to today, or up to yesterday while today's isn't over.
@@ -46,7 +46,11 @@ The daily plays by the pool's rules, but never changes the pool's best.
 It has these limits:
 
 - Clearing the browser's storage gives another try, and ends the streak. So does another browser or device.
-- Adding words to the vocabulary may change par and the top words, even for a day that's been played.
+- Adding words to the vocabulary may change par and the top words, even for a day that's been played. It may also leave a date's par short of three anchors. A test then fails, and that date needs another word in site/src/words/daily-words.txt.
+- The words and gems start again after 374 days.
+- What the browser wouldn't save lasts only in its own tab, until that's reloaded or another tab saves a different move. A browser that's killed may lose its last minute of saves.
+- A browser has no lock on its storage, so if two tabs bind within a few milliseconds, one binding may be lost.
+- The device's date is trusted, so setting it opens any day. So is a saved game that keeps the rules, even if it was written by hand.
 
 ## The rules that it keeps
 
@@ -56,27 +60,35 @@ These are proved in site/src/rules, up to the `Game` that the page plays through
 
 1. **Every new case begins with an unchanged ending of the old one, at least two letters long.** It's also a word of the vocabulary, and long enough for the larva. (tube.stet, larva.stet)
 2. **Added letters come only from gravel that was caught.** A catch puts just that stone's letter at the mouth, and trimming, letting go, hints and time add none. Letting one stone go leaves the others in order. Binding adds exactly the stones that are there, and uses them up. (larva.stet, game.stet)
-3. **The stream supplies a legal continuation whenever the vocabulary contains one.** The stream's stones always include all the letters of one such word. Whatever you've caught or wasted, a larva that hasn't hatched or been swept away can drop it, catch those stones and bind them. You're never told that you're walled in while there's a legal word. (larva.stet, game.stet, fairness.stet)
+3. **The stream supplies a legal continuation whenever the vocabulary contains one.** The stream's stones always include all the letters of one such word. Whatever you've caught or wasted, a larva that hasn't hatched, been swept away or given up can drop it, catch those stones and bind them. You're never told that you're walled in while there's a legal word. (larva.stet, game.stet, fairness.stet)
 4. **Any legal word whose letters you've caught is offered once you trim to it, and binds,** unless the game is over. With less trimmed, the longest word that they finish is offered. The game finds that no word fits your stones only if, with that much trimmed, they begin no legal word. The quick search behind this finds every legal word, and no others. (draft.stet, planner.stet, game.stet, fairness.stet)
 5. **A flood takes an anchor exactly when the bound case's stones weigh less than it demands,** and the next flood demands one more. What each letter weighs, and when floods come, are only tested. (floods.stet, game.stet)
 6. **Binding grows the larva by just the stones that it adds to a word that it hasn't worn,** and never changes the vocabulary. (game.stet)
 7. **A hint names the promised word,** and leaves the trim and the loose stones so that the letters that it asks for finish that. Asking changes the promise only if it's too light for the next flood, and only to a heavier word, whose letters the stream then carries. A flood changes neither. (game.stet, larva.stet)
 8. **The planner passes over no word that's nearer the weight that it's asked for,** among the new ones that its search finds to lead on. That a hint asks it for the right weight, and takes its answer, is only tested. (planner.stet)
 9. **The game foresees exactly the bindings that would have the larva swept away.** (game.stet)
+10. **A new word scores its weight times the letters that it kept, and double if it adds the gem.** Hinted and worn words score nothing. (course.stet, game.stet)
+11. **No word outranks the top word,** among the new ones that the planner's search finds to lead on. The top word is one of those, and there's none only if there are none. That the search is right, and which bindings would cost an anchor, are only tested. (top_words.stet)
+12. **A game never differs from its course,** which is the record that a daily is saved from, and that par is worked out on. They have the same cases and growth, and in the pool the same floods, score and ending. A game that's taken up from a course has that course, and its hint if that's legal. So rules 1 to 10 hold for a continued game, though the words that it had already bound come from what was saved. (game.stet, fairness.stet)
+13. **No step of a game takes back a binding, a hint or giving up,** and nor does any run of steps. Choosing between a tab's unsaved game and the saved one never takes back the saved one. Playing a saved game through again gives it just the bindings that were saved. That it gives the same points, anchors and ending, and that a real game is never dropped, are only tested. (progress.stet, game.stet)
+14. **The gem is never J, Q, X, Z or yesterday's,** and no two dates within 365 days take the same place in the list of words. That the list has no word twice is tested. (day.stet)
 
-These cover the whole page (app.stet). It's proved that nothing is bound without a yes from the player, unless the game has found that it's no dead end and wouldn't have the larva swept away. It's also proved that no game is given up without a yes. That they're asked the right question, about the right word, is only tested. The compiler checks that only giving up, the title and the results set up another game, that one function catches a stone, one action binds, only a hint drops several stones at once, and only the function that moves the stream passes time for the floods.
+These cover the whole page (app.stet). It's proved that nothing is bound without a yes from the player, unless the game has found that it's no dead end and wouldn't have the larva swept away. It's also proved that no game is given up without a yes. That they're asked the right question, about the right word, is only tested. It's proved that a tab looks for another's moves before it binds, hints or gives up, and calls for a save afterward. That it looks again after a question, and what it then reads and writes, are only tested. The compiler checks that only giving up, the title, the results, Leave for now and catching up set up another game, and the last two are proved to leave the three waters alone. It also checks that one function catches a stone, one action binds, only a hint drops several stones at once, and only the function that moves the stream passes time for the floods.
 
-The proofs are about calls that return, so they don't rule out a panic or a search that never ends. The rules' code expects words in capitals, and a test checks that of every built-in word. They say nothing of what the page shows, or which call a key or a touch makes. That a binding is legal, and that a caught stone is in view, are checked at run time, each time.
+The proofs are about calls that return, so they don't rule out a panic or a search that never ends. The rules' code expects words in capitals, and a test checks that of every built-in word. They say nothing of what the page shows, or which call a key or a touch makes. That a binding is legal, whether it's new or saved, and that a caught stone is in view, are checked at run time, each time.
 
 These are only tested:
 
-- **The letters on the canvas.** Tests read them back from its pixels: all 26 on drifting stones, a few cases with their loose stones and the faded ones that are about to be shed, and a hint with its glow. A touch catches the letter that's shown. After every event of every page test, the case's stones have to spell the game's word. Stones that have left the case, and are tumbling away, aren't read.
+- **The letters on the canvas.** Tests read them back from its pixels: all 26 on drifting stones, a few cases with their loose stones and the faded ones that are about to be shed, a hint with its glow, and which stones are gems. A touch catches the letter that's shown. After every event of every page test, the case's stones have to spell the game's word. Stones that have left the case, and are tumbling away, aren't read.
 - **The stones' drift.** They come into view. They keep apart, in the water and clear of the resting case, on canvases from 240 by 220 to 3840 by 2160 and through resizing. That takes them as circles, so two pebbles' rough edges may touch.
-- **The layout,** in 132 windows from 320 by 320 to 1280 by 800. No gauge, text or button lies over the gravel or the case, the advice isn't cut off, and Begin is in sight.
+- **The layout,** in 132 windows from 320 by 320 to 1280 by 800. No gauge, text or button lies over the gravel or the case, the advice isn't cut off, and Begin is in sight. The daily's results are checked at 320 by 568.
 - **Touches and keys.** A touch picks the stone of the case that's painted there, even in a flood. Holding Enter, Escape or a letter does what one press does.
 - **The floods' clock** counts just the time that's played, however often that's interrupted.
 - **Dead ends and hints.** On drawn vocabularies, and lives that go back to worn words, the warning agrees with a plain search, and the hints lead to hatching wherever that search can, floods aside. Between floods, each hint is as heavy as that search says it should be.
 - **The advice,** at each step of some careless games. It warns of a light hint, and of being swept away, just when it should.
+- **Every date's daily.** All 374 words are checked for their length and continuations. Each par is played with stones from the stream, and hatches with three anchors. That the words are everyday ones was judged by eye.
+- **Top words** agree with a plain search, on drawn vocabularies.
+- **Continuing.** Careless games are saved and taken up at each step, and go on as they would have. Page tests cover reloads, damaged saves, full storage, several tabs, midnight, time zones, the streak and the story. A test's clock can't go back, so they set the date back by changing the time zone.
 - That the Bind button follows the game's offer, the counts of words, and that letters also come for words other than the promised one.
 - The built-in words' endings, points, the gauges, pausing and the saved scores.
 
@@ -88,6 +100,11 @@ The scenery and the animations were checked only by eye, and nobody has listened
 - A word may be worn again, but gives no growth or points. A hint goes back to one only if no new word leads to hatching, and then by the shortest way.
 - A word that nothing continues walls the larva in at once, and so brings no flood. Bind asks about it as a dead end, even on the last anchor. Any other dead end that would take that anchor gets just the question about being swept away.
 - The warning about a light hint stays while your stones stray from the hint. Long advice is set smaller in a small window, and in a short one it takes the place of the list of endings.
+- A hint trims the case for its word, so a continued daily keeps that trim along with the hint. It drops any that you made.
+- A tab that's behind catches up in place of the Bind or Hint that was pressed, and any question that it was asking goes away. Giving up ends the game as the other tab left it.
+- Where there was no top word, a binding that scored gets 🟨, since it matched nothing.
+- The title starts on Daily once today's has been begun, and otherwise on the brook. After a game, it stays on what was played.
+- A saved hint breaks the rules if it's illegal, or if it's a dead end while another word isn't.
 - The page uses the device's font. So the tests that read letters pass only where that comes out as DejaVu Serif, as on most Linux machines. site/src/capitals.txt was traced from that.
 - The gravel drifts in five lanes, or in as few as two in a short window. A resize that changes their number spreads the same stones out afresh. A window that's both narrow and short, such as 480 by 320, has to be scrolled to reach the buttons.
 - The floods go by the stream's clock, so both slow down on a device that paints under four frames a second.
@@ -98,11 +115,11 @@ The scenery and the animations were checked only by eye, and nobody has listened
 
 | In site/src | |
 |-|-|
-| words/ | The vocabulary |
+| words/ | The vocabulary, and the daily's first words |
 | rules/ | The game, with no vars or views |
 | scene/ | Where things are, and how they move |
 | paint/ | The drawing |
 | ui/ | The page's state, input, views and sounds |
 | *.tests | Page tests, which play the game in a browser |
 
-The page uses Stet's look, icons, dialog and shortcuts. It leaves out toasts, since a phone has no room for one that wouldn't cover the gravel or a control. It also leaves out tooltips, since the play buttons carry their own labels and a finger can't hover.
+The page uses Stet's look, icons, dialog, shortcuts and data table. It leaves out toasts, since a phone has no room for one that wouldn't cover the gravel or a control. It also leaves out tooltips, since the play buttons carry their own labels and a finger can't hover.
