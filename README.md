@@ -14,13 +14,15 @@ It's written in Stet, and draws on a 2D canvas. Stet's pages are experimental, a
 | To | Pointer | Key |
 |-|-|-|
 | Catch a stone | Tap it | Its letter |
-| Let a loose stone go | Tap it, or Let go for the last | Backspace, for the last |
+| Let a loose stone or an outline go | Tap it, or Let go for the last | Backspace, for the last |
 | Trim more or less of the tail | Tap the case, or Trim and Untrim | → and ← |
 | Bind the new word | Bind | Enter |
 | See a legal word, and drop the stones that don't begin it | Hint | ? |
 | Pause, and read the rules | The pause button | Escape |
 
 - **Building.** The game reads the longest word that your stones finish, and trims the tail to suit. SCAR and an E make SCARE, and you trim once more for CARE. Words have ten letters at most, and when none fits, the advice names the case and the loose stones apart. It warns you if no words lead from yours to hatching, and asks before binding it. A case that nothing continues ends the game.
+- **Outlines.** A letter that you type while it isn't in reach takes its place at the mouth as an outline, and so do the letters that you type after it. The larva fills them in order, each with the first stone of its letter that's in reach, but not during a pause. The advice and the trim count them as letters of the word, and the advice names the one that's awaited. The mouth holds eight letters, outlines included. Tapping a drifting stone, or asking for a hint, first clears the outlines.
+- **Binding early.** Press Enter or Bind on a word that still has outlines, and it's bound once they're filled. Typing on, trimming, letting go, tapping a stone or asking for a hint calls that off.
 - **Growing.** The larva hatches once 48 stones have been bound into words that it hadn't worn before. Its four molts raise the shortest word from 3 letters to 7.
 - **Floods.** A stone weighs 1, 2 or 3, as its dots show. The first flood demands a case that weighs 6, and each later one demands one more. A lighter case loses one of its three anchors, and is swept away with the last. Floods come every 60 seconds in the brook and every 30 in the torrent. The pool has no clock, and floods after every second case. There, if binding a word would bring the flood that takes your last anchor, the advice says so, and Bind asks first.
 - **Hints.** A hint is a new word that leads on to hatching, and weighs what the flood gauge needs when you ask. If none weighs that much, it's the heaviest of them. Asking may change letters in the water, but a flood changes neither those nor the hint. Asking again gives the same word, unless that's now too light and there's a heavier one. While the hinted word is too light, the advice says so, unless it hatches the larva.
@@ -37,7 +39,7 @@ The daily plays by the pool's rules, but never changes the pool's best.
 - **The day.** The device's local date alone decides the first word and the gem, which is a letter. The word has four or five letters and 20 continuations or more, and none comes twice in 365 days. The gem is never J, Q, X, Z or yesterday's.
 - **The gem.** A word scores double if any stone that it adds is the gem. Gems weigh as usual, and hinted and worn words still score nothing. Gem stones are cut as diamonds.
 - **Par** is the score for binding the top word every time, which hatches the larva with three anchors. The results show its words. It can be beaten, since the top word doesn't look ahead to later points.
-- **One try.** Each date keeps its own game, which is saved at every binding and hint. Leave for now, or a reload, drops only the loose stones and the trim. Giving up ends the day with the points so far. Tabs share the game, and one that's behind catches up before it can bind or hint.
+- **One try.** Each date keeps its own game, which is saved at every binding and hint. Leave for now, or a reload, drops only the loose stones, the outlines and the trim. Giving up ends the day with the points so far. Tabs share the game, and one that's behind catches up before it can bind or hint.
 - **Midnight.** A game that's on screen can be finished, and counts for its own date. The title always offers today's.
 - **The streak** is the days in a row on which the daily hatched, up to today, or up to yesterday while today's isn't over.
 - **The story** gives away no words. It has a mark for each binding: ⬜ if it scored nothing, 🟩 if it matched or beat the top word, and otherwise 🟨.
@@ -97,6 +99,10 @@ The scenery and the animations were checked only by eye, and nobody has listened
 ## Decisions that the brief left open
 
 - A legal continuation adds at least one letter and fits the larva. Trimming alone doesn't make a new case.
+- The outlines' ticket doesn't say what Enter does before they're filled, but wants you to get your word without watching the water. So Enter waits for them. Any question about a dead end or the last anchor comes when they're filled.
+- You can't type the next word ahead. Letters that follow a waiting Enter join the word at the mouth, so VE, Enter, S would turn CARVE and then CARVES into SCARVES. Bind therefore asks before it binds such a word.
+- The stream deals the same stones whatever outlines there are. So one that no word calls for may never be filled.
+- While there's an outline, no stone glows for a hint, since tapping it would clear the outline. The advice says which letter to type.
 - A word may be worn again, but gives no growth or points. A hint goes back to one only if no new word leads to hatching, and then by the shortest way.
 - A word that nothing continues walls the larva in at once, and so brings no flood. Bind asks about it as a dead end, even on the last anchor. Any other dead end that would take that anchor gets just the question about being swept away.
 - The warning about a light hint stays while your stones stray from the hint. Long advice is set smaller in a small window, and in a short one it takes the place of the list of endings.
