@@ -1,8 +1,7 @@
-// What the case and its loose stones spell so far.
+// What the case and the letters at its mouth spell so far, whether they're stones or outlines.
 import ./joining { Move, is_open, least_kept }
 import ./larva { Larva }
 import ./planner { moves_from }
-import ./tube { Tube }
 
 pub type Draft =
   | bare
@@ -11,61 +10,83 @@ pub type Draft =
   | too_short(Move)
   | nonsense
 
-// The stones are ready exactly when they finish a legal word, and it's the longest such word.
+// The letters are ready exactly when they finish a legal word, and it's the longest such word.
 // Otherwise the player is told to keep catching exactly when they begin one.
-pub spec fn is_true_draft(draft: Draft, tube: Tube, trim: Int, length: Int, words: [Text]) -> Bool {
-  (case, loose) = (tube.word(), tube.loose)
+pub spec fn is_true_draft(
+  draft: Draft,
+  case: Str,
+  mouth: Str,
+  trim: Int,
+  length: Int,
+  words: [Text],
+) -> Bool {
   is_begun = any move: Move {
-    move.shed >= trim and is_open(move, case, loose, length, words)
+    move.shed >= trim and is_open(move, case, mouth, length, words)
   }
 
   match draft {
-    :ready(move) => is_finished(move, tube, trim, length, words) and every other: Move {
-      if is_finished(other, tube, trim, length, words) { other.shed >= move.shed }
+    :ready(move) => is_finished(move, case, mouth, trim, length, words) and every other: Move {
+      if is_finished(other, case, mouth, trim, length, words) { other.shed >= move.shed }
     }
-    :bare => loose.is_empty()
+    :bare => mouth.is_empty()
     :begun(_, _) => is_begun
-      and every move: Move { not is_finished(move, tube, trim, length, words) }
+      and every move: Move { not is_finished(move, case, mouth, trim, length, words) }
     :too_short(_) | :nonsense => not is_begun
   }
 }
 
-spec fn is_finished(move: Move, tube: Tube, trim: Int, length: Int, words: [Text]) -> Bool {
+spec fn is_finished(
+  move: Move,
+  case: Str,
+  mouth: Str,
+  trim: Int,
+  length: Int,
+  words: [Text],
+) -> Bool {
   move.shed >= trim
-    and move.is_legal(tube.word(), length, words)
-    and move.word.bytes == tube.word().bytes[move.shed..] + tube.loose.bytes
+    and move.is_legal(case, length, words)
+    and move.word.bytes == case.bytes[move.shed..] + mouth.bytes
 }
 
 // Reads the longest word that's left once at least `trim` letters have been shed. So the tail comes
 // off by itself where it has to, and the player only trims it to choose a shorter word.
-pub fn read_draft(larva: Larva, trim: Size) -> Draft {
-  claim is_true_draft(result, larva.tube, trim, larva.length(), larva.vocabulary.words)
-  claim (result == :bare) == larva.tube.loose.is_empty()
+pub fn read_draft(larva: Larva, mouth: Str, trim: Size) -> Draft {
+  claim is_true_draft(
+    result,
+    larva.tube.word(),
+    mouth,
+    trim,
+    larva.length(),
+    larva.vocabulary.words,
+  )
+  claim (result == :bare) == mouth.is_empty()
 
-  (case, loose) = (larva.tube.word(), larva.tube.loose)
-  if loose.is_empty() { return :bare }
+  case = larva.tube.word()
+  if mouth.is_empty() { return :bare }
 
   var spelled = List<Move>()
   for shed in trim..=case.size - least_kept {
     invariant every i, move in spelled {
       move.shed == trim + i
         and move.shed <= case.size
-        and move.word.bytes == case.bytes[move.shed..] + loose.bytes
+        and move.word.bytes == case.bytes[move.shed..] + mouth.bytes
     }
 
-    spelled.push(Move { shed, word: "{case[shed..]}{loose}" })
+    spelled.push(Move { shed, word: "{case[shed..]}{mouth}" })
   }
 
   prove every move: Move {
-    if is_finished(move, larva.tube, trim, larva.length(), larva.vocabulary.words) {
+    if is_finished(move, case, mouth, trim, larva.length(), larva.vocabulary.words) {
       move.shed - trim < spelled.size and spelled[move.shed - trim] == move
     }
   }
 
-  if spelled.first_where(move => larva.can_bind(move)) is some(move) { return :ready(move) }
+  finished =
+    spelled.first_where(move => move.is_legal(case, larva.length(), larva.vocabulary.words))
+  if finished is some(move) { return :ready(move) }
 
   possible =
-    moves_from(larva.vocabulary, case, loose, larva.length()).filter(move => move.shed >= trim)
+    moves_from(larva.vocabulary, case, mouth, larva.length()).filter(move => move.shed >= trim)
   if possible.first() is some(first) {
     return :begun(first.shed, possible.count(move => move.shed == first.shed))
   }

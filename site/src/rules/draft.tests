@@ -11,32 +11,30 @@ fn catch_letters(edit larva: Larva, letters: Str) {
   }
 }
 
-fn scar_with(loose: Str) -> Larva {
+fn scar() -> Larva {
   words = Vocabulary(["ARENA", "ARENAS", "CARE", "NAP", "SCAR", "SCARE"])
-  var larva = Larva(Course(words, "SCAR", :brook), none)
-  catch_letters(edit larva, loose)
-  larva
+  Larva(Course(words, "SCAR", :brook), none)
 }
 
-expect read_draft(scar_with(""), 0) == :bare
-expect read_draft(scar_with("EN"), 0) == :begun(2, 2)
-expect read_draft(scar_with("ENA"), 0) == :ready(Move { shed: 2, word: "ARENA" })
-expect read_draft(scar_with("Z"), 0) == :nonsense
+expect read_draft(scar(), "", 0) == :bare
+expect read_draft(scar(), "EN", 0) == :begun(2, 2)
+expect read_draft(scar(), "ENA", 0) == :ready(Move { shed: 2, word: "ARENA" })
+expect read_draft(scar(), "Z", 0) == :nonsense
 
 test "trimming chooses among the words that the same stones spell" {
-  expect read_draft(scar_with("E"), 0) == :ready(Move { shed: 0, word: "SCARE" })
-  expect read_draft(scar_with("E"), 1) == :ready(Move { shed: 1, word: "CARE" })
-  expect read_draft(scar_with("E"), 2) == :begun(2, 2)
+  expect read_draft(scar(), "E", 0) == :ready(Move { shed: 0, word: "SCARE" })
+  expect read_draft(scar(), "E", 1) == :ready(Move { shed: 1, word: "CARE" })
+  expect read_draft(scar(), "E", 2) == :begun(2, 2)
 }
 
 test "a word that the larva has outgrown is too short" {
-  var larva = scar_with("ENA")
+  var larva = scar()
+  catch_letters(edit larva, "ENA")
   larva.bind(Move { shed: 2, word: "ARENA" }, none)
-  catch_letters(edit larva, "P")
-  expect read_draft(larva, 0) == :too_short(Move { shed: 3, word: "NAP" })
+  expect read_draft(larva, "P", 0) == :too_short(Move { shed: 3, word: "NAP" })
 }
 
 test "each ending that begins a word is an opening" {
-  found = openings(scar_with("")).map(opening => "{opening.ending} {opening.word_count}")
+  found = openings(scar()).map(opening => "{opening.ending} {opening.word_count}")
   expect found == ["SCAR 1", "CAR 1", "AR 2"]
 }

@@ -9,7 +9,7 @@ spec fn is_legal_in(game: Game, move: Move) -> Bool {
 
 // Once the letters of any legal word have been caught, trimming to it offers it, and it binds.
 pub fn binds_caught_word(take game: Game, move: Move) -> Bool {
-  proved require not game.is_over() and is_legal_in(game, move)
+  proved require not game.is_over() and not game.has_outlines() and is_legal_in(game, move)
   proved require move.word.bytes == game.word().bytes[move.shed..] + game.loose().bytes
   claim result
 
@@ -30,7 +30,7 @@ pub fn builds_from_stream(take game: Game) -> Bool {
   needed = copy game.larva.stream.promised
   game.keep_loose(0)
   for slot in 0..needed.size {
-    invariant game.loose().bytes == needed.bytes[..slot]
+    invariant game.loose().bytes == needed.bytes[..slot] and not game.has_outlines()
 
     if not game.catch_stone(slot) { return false }
   }

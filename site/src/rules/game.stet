@@ -22,6 +22,9 @@ pub type Game {
   pub readonly larva: Larva,
   pub readonly floods: Floods,
   pub readonly course: Course,
+  // The loose stones' letters, and then the outlines: letters that were typed, and have no stone
+  // yet.
+  pub readonly mouth: Text = "",
   // Reading the draft searches the vocabulary, so it's done once for each change.
   pub readonly draft: Draft = :bare,
   pub readonly is_hinted: Bool = false,
@@ -31,7 +34,15 @@ pub type Game {
   rng: Rng,
 }
   // The page offers Bind by the draft, so that must never be out of date.
-  claim is_true_draft(@draft, @larva.tube, @trim, @larva.length(), @larva.vocabulary.words)
+  claim is_true_draft(
+    @draft,
+    @larva.tube.word(),
+    @mouth,
+    @trim,
+    @larva.length(),
+    @larva.vocabulary.words,
+  )
+  claim @mouth.bytes.starts_with(@larva.tube.loose.bytes) and @mouth.size <= most_loose
   // The course is all that's saved, and all that par is worked out on, so it must never differ
   // from the game.
   claim @course.cases == @larva.tube.cases and @course.growth == @larva.growth
@@ -39,7 +50,7 @@ pub type Game {
   claim @floods.water.is_timed or @course.floods == @floods
 
 pub fn Game.new(vocabulary: Vocabulary, word: Str, water: Water, seed: Int) -> Game {
-  claim result.word() == word and result.loose().is_empty()
+  claim result.word() == word and result.mouth.is_empty()
   claim identical(result.larva.vocabulary, vocabulary)
 
   Game.resume(Course(vocabulary, word, water), none, seed)
@@ -48,7 +59,7 @@ pub fn Game.new(vocabulary: Vocabulary, word: Str, water: Water, seed: Int) -> G
 // Takes up a course where it left off, with fresh gravel. A hint brings its own trim with it.
 pub fn Game.resume(course: Course, hint: Move?, seed: Int) -> Game {
   claim identical(result.course, course) and result.floods == course.floods
-  claim result.loose().is_empty() and result.is_hinted == (hint is not none)
+  claim result.mouth.is_empty() and result.is_hinted == (hint is not none)
   claim if hint is some(move)
       and move.is_legal(course.word(), course.length(), course.vocabulary.words) {
     result.hint() == hint and result.trim == move.shed
@@ -82,15 +93,21 @@ pub fn Game.progress(self) -> Progress {
 
 pub fn Game.word(self) -> Str { @larva.tube.word() }
 pub fn Game.loose(self) -> Str { @larva.tube.loose }
+pub fn Game.outlines(self) -> Str { @mouth[@loose().size..] }
+pub fn Game.has_outlines(self) -> Bool { @mouth != @loose() }
+
+// The letter of the outline that's to be filled next.
+pub fn Game.awaited(self) -> u8? { @mouth.bytes.get(@loose().size) }
+
 pub fn Game.weight(self) -> Int { weight_of(@word()) }
 
 pub fn Game.hint(self) -> Move? {
   if @is_hinted { @larva.promise } else { none }
 }
 
-// The letters that the hint still needs. There are none if the loose stones have strayed from it.
+// The letters that the hint still needs. There are none if the mouth's have strayed from it.
 pub fn Game.hinted_letters(self) -> Str {
-  if @is_hinted { @larva.stream.promised.strip_prefix(@loose()) else "" } else { "" }
+  if @is_hinted { @larva.stream.promised.strip_prefix(@mouth) else "" } else { "" }
 }
 
 pub fn Game.ending(self) -> Ending? {
@@ -145,46 +162,83 @@ pub fn Game.set_trim(edit self, trim: Int) {
   claim identical(self, Game { ..old self, trim: @trim, draft: @draft })
 
   @trim = trim.clamp(0, @word().size - least_kept)
-  @draft = read_draft(@larva, @trim)
+  @draft = read_draft(@larva, @mouth, @trim)
 }
 
-// Returns false if the stone can't be taken. Otherwise its slot gets a new stone.
-pub fn Game.catch_stone(edit self, slot: Slot) -> Bool {
-  claim result == (not old @is_over() and (old @loose()).size < most_loose)
+// Puts an outline behind whatever is at the mouth. It returns false if there's no room.
+pub fn Game.type_letter(edit self, letter: Letter) -> Bool {
+  claim result == (not old @is_over() and old @mouth.size < 8)
+  claim @mouth.bytes == (old @mouth).bytes + if result { [letter] } else { [] }
+  claim identical(self, Game { ..old self, mouth: @mouth, draft: @draft })
+
+  if @is_over() or @mouth.size >= most_loose { return false }
+  @mouth.push(letter)
+  @draft = read_draft(@larva, @mouth, @trim)
+  true
+}
+
+// Fills the first outline, if the stone has its letter. That never changes what's being spelled.
+pub fn Game.fill_outline(edit self, slot: Slot) -> Bool {
+  claim result == (not old @is_over() and old @awaited() == old @larva.stream.letter(slot))
   claim @loose().bytes
     == (old @loose()).bytes + if result { [old @larva.stream.letter(slot)] } else { [] }
-  claim is_same_life(self, old self)
+  claim @mouth == old @mouth and @draft == old @draft and is_same_life(self, old self)
 
-  if @is_over() or not @larva.catch_stone(slot) { return false }
-  @draft = read_draft(@larva, @trim)
+  if @is_over() or @awaited() != @larva.stream.letter(slot) { return false }
+  if not @larva.catch_stone(slot) { panic("an outline keeps room for its stone") }
   @restock(slot)
   true
 }
 
-// Lets go of one loose stone, and the others close up.
-pub fn Game.let_go(edit self, index: Size) {
-  require index < @loose().size
-  claim @loose().bytes == (old @loose()).bytes[..index] + (old @loose()).bytes[index + 1..]
+// Returns false if the stone can't be taken. Otherwise the outlines go, and its slot gets a new
+// stone.
+pub fn Game.catch_stone(edit self, slot: Slot) -> Bool {
+  claim result == (not old @is_over() and (old @loose()).size < most_loose)
+  claim @loose().bytes
+    == (old @loose()).bytes + if result { [old @larva.stream.letter(slot)] } else { [] }
+  claim if result { not @has_outlines() } else { @mouth == old @mouth }
   claim is_same_life(self, old self)
 
-  @larva.let_go(index)
-  @draft = read_draft(@larva, @trim)
+  if @is_over() or not @larva.catch_stone(slot) { return false }
+  @mouth = @larva.tube.loose
+  @draft = read_draft(@larva, @mouth, @trim)
+  @restock(slot)
+  true
 }
 
-// Lets go of all the loose stones but the first `count`.
+// Lets go of one loose stone or outline, and the others close up.
+pub fn Game.let_go(edit self, index: Size) {
+  require index < @mouth.size
+  claim @mouth.bytes == (old @mouth).bytes[..index] + (old @mouth).bytes[index + 1..]
+  claim if index < (old @loose()).size {
+    @loose().bytes == (old @loose()).bytes[..index] + (old @loose()).bytes[index + 1..]
+  } else {
+    @loose() == old @loose()
+  }
+
+  claim is_same_life(self, old self)
+
+  mouth = "{@mouth[..index]}{@mouth[index + 1..]}"
+  if index < @loose().size { @larva.let_go(index) }
+  @mouth = mouth
+  @draft = read_draft(@larva, @mouth, @trim)
+}
+
+// Lets go of the outlines, and of all the loose stones but the first `count`.
 pub fn Game.keep_loose(edit self, count: Size) {
   claim @loose().bytes == (old @loose()).bytes[..min(count, (old @loose()).size)]
-  claim is_same_life(self, old self)
+  claim not @has_outlines() and is_same_life(self, old self)
 
   @larva.keep_loose(count)
-  @draft = read_draft(@larva, @trim)
+  @mouth = @larva.tube.loose
+  @draft = read_draft(@larva, @mouth, @trim)
 }
 
-// Reveals the promised word, or a heavier one if the next flood calls for that, and lets go of any
-// stones that aren't part of it.
+// Reveals the promised word, or a heavier one if the next flood calls for that, and lets go of the
+// outlines and any stones that aren't part of it.
 pub fn Game.take_hint(edit self) {
   claim @loose().bytes.is_prefix_of((old @loose()).bytes) and is_same_progress(self, old self)
-  claim @hint() == @larva.promise
+  claim @hint() == @larva.promise and (@is_over() or not @has_outlines())
   claim is_kept_or_bettered(old @larva.promise, @larva.promise, @floods.demand)
   claim old @is_over() or (old @progress()).leads_to(@progress())
 
@@ -228,24 +282,27 @@ pub fn Game.restock(edit self, slot: Slot) {
   @larva.restock(slot, letter)
 }
 
-// Binds the draft if it's ready. In untimed water that may bring a flood, whose verdict it returns.
+// Binds the draft if it's ready and has no outlines. In untimed water that may bring a flood, whose
+// verdict it returns.
 pub fn Game.bind(edit self) -> Verdict? {
+  spec can_bind = not old @is_over() and not old @has_outlines()
+
   // What was offered is bound, and nothing else ever is.
   claim match old @draft {
-    :ready(move) if not old @is_over() =>
-      @larva.tube.cases == old @larva.tube.cases + [move] and @loose().is_empty()
+    :ready(move) if can_bind =>
+      @larva.tube.cases == old @larva.tube.cases + [move] and @mouth.is_empty()
     else => identical(self, old self)
   }
 
   // The other claims go by the game's own vocabulary and growth, so these mustn't slip either.
   claim identical(@larva.vocabulary, old @larva.vocabulary)
-  claim if old @draft is :ready(move) and not old @is_over() {
+  claim if old @draft is :ready(move) and can_bind {
     is_worn = any case in old @larva.tube.cases { case.word == move.word }
     @larva.growth == old @larva.growth + (if is_worn { 0 } else { (old @loose()).size })
   }
 
   claim (old @progress()).leads_to(@progress())
-  claim if old @draft is :ready(move) and not old @is_over() {
+  claim if old @draft is :ready(move) and can_bind {
     @course.points == old @course.points + (old self).points_for(move)
   }
 
@@ -254,10 +311,10 @@ pub fn Game.bind(edit self) -> Verdict? {
 
   // Being swept away never comes as a surprise, and the warning is never a false alarm.
   claim if (old self).would_be_swept_away() returns is_foreseen {
-    old @is_over() or (@ending() == :swept_away) == is_foreseen
+    not can_bind or (@ending() == :swept_away) == is_foreseen
   }
 
-  if @is_over() { return none }
+  if @is_over() or @has_outlines() { return none }
   :ready(move) = copy @draft else return none
 
   // A flood may pass before the next case is built, so that's planned for the one after it.
@@ -271,6 +328,7 @@ pub fn Game.bind(edit self) -> Verdict? {
   prove @course.cases == @larva.tube.cases and @course.growth == @larva.growth
   @is_hinted = false
   @trim = 0
+  @mouth = ""
   @draft = :bare
   @stir()
   verdict
@@ -309,7 +367,7 @@ spec fn is_kept_or_bettered(before: Move?, after: Move?, demand: Int) -> Bool {
       and weight_of(light.word) < min(demand, weight_of(heavy.word))
 }
 
-// Whether two games differ at most in their loose stones, trim and unpromised gravel.
+// Whether two games differ at most in their mouths, trim and unpromised gravel.
 spec fn is_same_life(a: Game, b: Game) -> Bool {
   is_same_progress(a, b) and a.larva.promise == b.larva.promise and a.is_hinted == b.is_hinted
 }

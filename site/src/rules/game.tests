@@ -1,5 +1,5 @@
 import ../words/english { built_in_words }
-import ./playing { build, catch_letters }
+import ./playing { build, catch_letters, fill_next, type_letters }
 
 const all_words = built_in_words()
 
@@ -128,4 +128,67 @@ test "when a hint changes to one that adds fewer letters, the freed stones are d
   }
 
   expect shortened > 0
+}
+
+test "outlines are part of the word at once, but it can't be bound until they're filled" {
+  var game = Game(all_words, "SCAR", :pool, 1)
+  catch_letters(edit game, "E")
+  type_letters(edit game, "CROW")
+  for outlines in ["CROW", "ROW", "OW", "W"] {
+    expect game.outlines() == outlines and game.draft == :ready(Move { shed: 0, word: "SCARECROW" })
+    _ = game.bind()
+    expect game.word() == "SCAR"
+    fill_next(edit game)
+  }
+
+  _ = game.bind()
+  expect game.word() == "SCARECROW" and game.score() == 52 and game.mouth == ""
+}
+
+type MouthStep = key(Letter) | fill(Slot) | fill_any | tap(Slot) | drop(u8) | hint
+
+// This keeps its own account of the stones and the outlines, by the ticket's words.
+test "the mouth keeps its letters in order, whatever comes and goes" (
+  seed: u8,
+  steps: List<MouthStep>,
+) {
+  set_time_limit(120s)
+  var game = Game(all_words, "SCAR", :pool, seed), stones = List<u8>(), outlines = List<u8>()
+  for step in steps {
+    stream = copy game.larva.stream
+    match step {
+      :key(letter) => {
+        has_room = stones.size + outlines.size < 8
+        expect game.type_letter(letter) == has_room
+        if has_room { outlines.push(letter) }
+      }
+      :fill(_) | :fill_any => for slot in 0..stone_count {
+        if step is :fill(only) and slot != only { continue }
+        is_awaited = outlines.first() == game.larva.stream.letter(slot)
+        expect game.fill_outline(slot) == is_awaited
+        if is_awaited { stones.push(outlines.remove(0)) }
+      }
+      :tap(slot) => {
+        outlines.clear()
+        expect game.catch_stone(slot) == (stones.size < 8)
+        if stones.size < 8 { stones.push(stream.letter(slot)) }
+      }
+      :drop(number) => if not game.mouth.is_empty() {
+        index = number % game.mouth.size
+        game.let_go(index)
+        _ = if index < stones.size {
+          stones.remove(index)
+        } else {
+          outlines.remove(index - stones.size)
+        }
+      }
+      :hint => {
+        outlines.clear()
+        game.take_hint()
+        while not game.larva.stream.promised.bytes.starts_with(stones) { _ = stones.pop() }
+      }
+    }
+
+    expect game.loose().bytes == stones and game.outlines().bytes == outlines
+  }
 }

@@ -8,6 +8,7 @@ import ./joining { Move }
 import ./mineral { weight_of }
 import ./planner { moves_from }
 import ./stream { Slot, stone_count }
+import ./tube { Letter }
 
 const all_words = built_in_words()
 
@@ -28,6 +29,20 @@ fn wait_for(edit game: Game, letter: u8) {
 
 pub fn catch_letters(edit game: Game, letters: Str) {
   for letter in letters.bytes { wait_for(edit game, letter) }
+}
+
+pub fn type_letters(edit game: Game, letters: Str) {
+  for letter in letters.bytes { expect game.type_letter(Letter(letter)) }
+}
+
+// Lets stones drift by until one fills the first outline.
+pub fn fill_next(edit game: Game) {
+  for turn in 0..stone_count * 20 {
+    if game.fill_outline(turn % stone_count) { return }
+    game.restock(turn % stone_count)
+  }
+
+  panic("the letter never came")
 }
 
 pub fn build(edit game: Game, trim: Int, letters: Str) -> Verdict? {
