@@ -26,15 +26,6 @@ test "CARTEL is offered" {
   expect advice_in(tab) == "CARTEL weighs 7 and scores 21. Bind it, or keep catching."
 }
 
-test "a letter that isn't in the water can't be typed" {
-  tab = start_game()
-  absent = "ZQXJKWVY".char_list().first_where(letter => not letters_in(tab).contains("{letter}"))
-    else panic("every rare letter is in view")
-  tab.press("{absent}".lower_ascii())
-  expect advice_in(tab) == "No {absent} is in reach. Watch for one upstream."
-  expect tab.is_disabled("Let go")
-}
-
 test "a wrong stone can't be bound, and can be let go" {
   tab = start_game()
   build(tab, "EM")

@@ -1,50 +1,13 @@
 // The letters on the canvas are all that a player goes by, so these read them back.
 import test_tabs { BrowserTab, becomes_true, css, wait }
-import ./player { advice_in, build, catch_letters, letters_in, spelling_in, start_game }
-import ./reading { Sighting, read_letter, read_stream, stage_of }
+import ./player {
+  advice_in, build, catch_letters, fish_out, letters_in, spelling_in, start_game, type_letters,
+}
+import ./reading { Sighting, read_case, read_stream, settle, stage_of, swelling_time, touch }
 import ./scene/masonry { Masonry }
 import ./scene/point { Point }
 
 with test_tabs
-
-// Long enough for fresh gravel to swell to its size, and short enough that none has left the view.
-const swelling_time = 750ms
-
-// A pause holds the drifting stones where they are, while the picture catches up with the game.
-fn settle(tab: BrowserTab) {
-  tab.press("escape")
-  wait(2s)
-  tab.click("Resume")
-}
-
-// The letters in a row of `places`, from the place `from` on. An empty one reads as "?". The first
-// `faded` of them are about to be shed.
-fn read_case(
-  tab: BrowserTab,
-  places: Int,
-  from: Int = 0,
-  faded: Int = 0,
-  scale: F64 = 1.0,
-) -> Text {
-  settle(tab)
-  row = Masonry { span: F64(places), tube_length: 0.0 }.row(stage_of(tab))
-  List
-    .filled_by(
-      places - from,
-      i => read_letter(
-        tab,
-        row.place(from + i),
-        row.stone_radius() * scale,
-        is_faded: from + i < faded,
-      ),
-    )
-    .join("")
-}
-
-fn touch(tab: BrowserTab, stone: Sighting) {
-  tab.finger_down(css("canvas"), stone.at.x, stone.at.y)
-  tab.finger_up()
-}
 
 fn spelled(stones: [Sighting]) -> Text { stones.map(stone => stone.letter).sorted().join(" ") }
 
@@ -74,11 +37,7 @@ test "the stones show the stream's letters, and a touch catches the letter that 
 
 // Waits for a new stone with this letter, and reads the end of the stream that it comes in at.
 fn read_arrival(tab: BrowserTab, letter: Str) -> List<Text> {
-  while letters_in(tab).contains(letter) {
-    catch_letters(tab, letter)
-    tab.press("backspace")
-  }
-
+  fish_out(tab, letter)
   expect becomes_true(120s, () => letters_in(tab).contains(letter))
   wait(1750ms)
   read_stream(tab, left: 335.0).map(stone => stone.letter)
@@ -151,6 +110,28 @@ test "a hint shows its letters at the mouth, and just the stones with the next o
 
   expect advice_in(tab).starts_with("RENEW weighs")
   expect not stones.any(stone => is_glowing(tab, stone))
+}
+
+test "outlines take up a hint's letters, and nothing glows until they're gone" {
+  set_time_limit(180s)
+  tab = start_game()
+  tab.click("Trim")
+  build(tab, "E")
+  wait(swelling_time)
+  tab.click("Hint")
+  fish_out(tab, "N")
+  type_letters(tab, "N")
+  expect advice_in(tab) == "Try RENEW. Type E next. Waiting for an N."
+  expect read_case(tab, 7, from: 5, scale: 0.9) == "EW"
+  stones = read_stream(tab)
+  expect stones.any(stone => stone.letter == "E")
+    and not stones.any(stone => is_glowing(tab, stone))
+
+  type_letters(tab, "Z")
+  tab.click("Hint")
+  expect advice_in(tab) == "Try RENEW. Catch the glowing N next."
+  type_letters(tab, "N")
+  expect becomes_true(60s, () => advice_in(tab) == "Try RENEW. Catch the glowing E next.")
 }
 
 // A gem's white rim crosses the diagonal at about 0.9 of the radius, where a pebble has only shade.

@@ -57,6 +57,19 @@ pub fn catch_letters(tab: BrowserTab, letters: Str) {
   }
 }
 
+// Types the letters all at once, without looking at the water.
+pub fn type_letters(tab: BrowserTab, letters: Str) {
+  for letter in letters.chars { tab.press("{letter}".lower_ascii()) }
+}
+
+// Takes a letter out of reach, by catching its stones and letting them go.
+pub fn fish_out(tab: BrowserTab, letter: Str) {
+  while letters_in(tab).contains(letter) {
+    catch_letters(tab, letter)
+    tab.press("backspace")
+  }
+}
+
 pub fn build(tab: BrowserTab, letters: Str) {
   catch_letters(tab, letters)
   tab.press("enter")

@@ -1,6 +1,7 @@
 // Reads letters off the canvas by their pixels, as a player does. A pixel takes a few milliseconds
 // to fetch, so this looks at as few as it can.
-import test_tabs { BrowserTab, css }
+import test_tabs { BrowserTab, css, wait }
+import ./scene/masonry { Masonry }
 import ./scene/point { Point }
 import ./scene/stage { Stage }
 
@@ -127,4 +128,43 @@ pub fn read_stream(tab: BrowserTab, left: F64 = 0.0) -> List<Sighting> {
   }
 
   sightings
+}
+
+// Long enough for fresh gravel to swell to its size, and short enough that none has left the view.
+pub const swelling_time = 750ms
+
+// A pause holds the drifting stones where they are, while the picture catches up with the game.
+pub fn settle(tab: BrowserTab) {
+  tab.press("escape")
+  wait(2s)
+  tab.click("Resume")
+}
+
+// The letters in a row of `places`, from the place `from` on. An empty one reads as "?". The first
+// `faded` of them are about to be shed.
+pub fn read_case(
+  tab: BrowserTab,
+  places: Int,
+  from: Int = 0,
+  faded: Int = 0,
+  scale: F64 = 1.0,
+) -> Text {
+  settle(tab)
+  row = Masonry { span: F64(places), tube_length: 0.0 }.row(stage_of(tab))
+  List
+    .filled_by(
+      places - from,
+      i => read_letter(
+        tab,
+        row.place(from + i),
+        row.stone_radius() * scale,
+        is_faded: from + i < faded,
+      ),
+    )
+    .join("")
+}
+
+pub fn touch(tab: BrowserTab, stone: Sighting) {
+  tab.finger_down(css("canvas"), stone.at.x, stone.at.y)
+  tab.finger_up()
 }

@@ -5,7 +5,7 @@ import ../scene/masonry { Masonry, Row, debris_seconds, place_count }
 import ../scene/point { Point }
 import ./brush { Pen, curve, faded, oval, placed }
 import ./creature { paint_body, paint_head, paint_tube }
-import ./stones { paint_empty_place, paint_stone }
+import ./stones { paint_empty_place, paint_outline, paint_stone }
 
 const silk = "rgb(245 255 250 / 0.85)"
 
@@ -19,8 +19,13 @@ pub fn paint_case(pen: Pen, masonry: Masonry, row: Row, game: Game, seconds: F64
     paint_tube(pen, masonry.tube_length)
   })
 
-  for index in masonry.pieces.size..place_count(game) {
-    hinted = game.hinted_letters().get(index - masonry.pieces.size)
+  for i, letter in game.outlines().bytes {
+    paint_outline(pen, letter, row.place(masonry.pieces.size + i), row.stone_radius())
+  }
+
+  first_empty = masonry.pieces.size + game.outlines().size
+  for index in first_empty..place_count(game) {
+    hinted = game.hinted_letters().get(index - first_empty)
     paint_empty_place(pen, row.place(index), row.stone_radius(), hinted)
   }
 

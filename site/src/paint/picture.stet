@@ -36,6 +36,8 @@ fn paint_moored_case(pen: Pen, scene: Scene, game: Game) {
 }
 
 fn paint_gravel(pen: Pen, scene: Scene, game: Game) {
+  // Tapping a stone would clear the outlines, so then none of them continues the hint.
+  glowing = if game.has_outlines() { none } else { game.hinted_letters().get(0) }
   for slot, stone in scene.drift.stones {
     // Gravel that hasn't begun to drift, as behind the title, isn't shown.
     if stone.age == 0.0 { continue }
@@ -45,7 +47,7 @@ fn paint_gravel(pen: Pen, scene: Scene, game: Game) {
     size = scene.stage.gravel_radius() * min(1.0, stone.age * 3.5)
     tilt = (stone.age * 0.7 + F64(stone.shape)).sin() * 0.22
     letter = game.larva.stream.letter(slot)
-    if game.hinted_letters().get(0) == letter { paint_halo(pen, at, size, scene.current.seconds) }
+    if glowing == letter { paint_halo(pen, at, size, scene.current.seconds) }
     paint_stone(pen, letter, stone.shape, at, size, tilt, game.course.gem)
   }
 }

@@ -12,6 +12,8 @@ pub const typeface = `"Iowan Old Style", "Palatino Linotype", Georgia, "DejaVu S
 const radius = 30.0
 const corner_count = 8
 
+const hollow = "rgb(9 40 48 / 0.75)"
+
 data Colors { lit: Str, shaded: Str, ink: Str }
 
 table colors_of(mineral: Mineral) -> Colors {
@@ -67,9 +69,22 @@ fn polish_gem(pen: Pen) {
   pen.fill()
 }
 
+// An outline is a square frame with no dots, so it's neither a stone nor a hint's round place.
+pub fn paint_outline(pen: Pen, letter: u8, at: Point, size: F64) {
+  placed(pen, at, size / radius, 0.0, () => {
+    pen.fill_style = hollow
+    pen.fill_rect(-26, -26, 52, 52)
+    pen.stroke_style = "#ffffff"
+    pen.line_width = 3.5
+    pen.line_join = :round
+    pen.stroke_rect(-26, -26, 52, 52)
+    write_letter(pen, letter, "#ffffff")
+  })
+}
+
 pub fn paint_empty_place(pen: Pen, at: Point, size: F64, hinted: u8?) {
   placed(pen, at, size * 0.9 / radius, 0.0, () => {
-    oval(pen, Point {}, radius, radius, "rgb(9 40 48 / 0.75)")
+    oval(pen, Point {}, radius, radius, hollow)
     pen.set_line_dash([5, 6])
     pen.stroke_style = "#e9f3cf"
     pen.line_width = 1.8

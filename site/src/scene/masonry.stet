@@ -28,9 +28,10 @@ pub data Masonry {
   slide: F64 = 0.0,
 }
 
-// The stones that are there, and the empty places that the next case still has to fill.
+// The stones and outlines that are there, and the empty places that the next case still has to
+// fill.
 pub fn place_count(game: Game) -> Int {
-  filled = game.word().size + game.loose().size
+  filled = game.word().size + game.mouth.size
   if game.is_over() { return filled }
   wanted = max(filled + game.hinted_letters().size, game.word().size + 1)
   max(wanted, game.shed() + game.larva.length())
@@ -74,10 +75,10 @@ pub fn Masonry.advance(edit self, seconds: F64, game: Game, stage: Stage) {
 }
 
 // This goes by the places in the row, so a double click can't drop a stone that's still flying in.
-pub fn Masonry.piece_at(self, point: Point, stage: Stage) -> Int? {
+pub fn Masonry.piece_at(self, point: Point, stage: Stage, outline_count: Int) -> Int? {
   row = @row(stage)
   if (point.y - row.tail.y).abs() > row.pitch * 0.75 { return none }
-  ((point.x - row.tail.x) / row.pitch).floor().to_int(0, @pieces.size - 1)
+  ((point.x - row.tail.x) / row.pitch).floor().to_int(0, @pieces.size + outline_count - 1)
 }
 
 // Gives the pieces from `from` up to `to` back to the stream.

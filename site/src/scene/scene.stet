@@ -73,8 +73,8 @@ pub fn Scene.pose(self, game: Game) -> Pose {
   }
 }
 
-// Which of the case's stones, or of the loose ones after them, is painted at this point.
+// Which of the case's stones, or of the letters at its mouth, is painted at this point.
 pub fn Scene.piece_at(self, point: Point, game: Game) -> Int? {
   Pose { middle, shift, tilt } = @pose(game)
-  @masonry.piece_at(middle + (point - shift - middle).turned(-tilt), @stage)
+  @masonry.piece_at(middle + (point - shift - middle).turned(-tilt), @stage, game.outlines().size)
 }

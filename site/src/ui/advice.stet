@@ -19,6 +19,13 @@ pub fn advise(game: Game) -> Advice {
     return Advice(if ending == :hatched { :good } else { :bad }, epitaph(game, ending))
   }
 
+  advice = advise_building(game)
+  letter = game.awaited() else return advice
+  article = if "AEFHILMNORSX".bytes.has(letter) { "an" } else { "a" }
+  Advice(advice.mood, "{advice.text} Waiting for {article} {Char(letter)}.")
+}
+
+fn advise_building(game: Game) -> Advice {
   hint = game.hint() else return advise_draft(game)
   if not game.hinted_letters().is_empty() { return advise_hint(game, hint) }
   advice = advise_draft(game)
@@ -44,21 +51,25 @@ fn advise_hint(game: Game, hint: Move) -> Advice {
     advice = Advice(:bad, "If you bind {move.word}, {swept_away} {advice.text}")
   }
 
-  Advice(advice.mood, "{advice.text} Catch the glowing {game.hinted_letters()[..1]} next.")
+  verb = if game.has_outlines() { "Type" } else { "Catch the glowing" }
+  Advice(advice.mood, "{advice.text} {verb} {game.hinted_letters()[..1]} next.")
 }
 
 fn advise_draft(game: Game) -> Advice {
-  (kept, loose) = (game.word()[game.shed()..], game.loose())
+  (kept, mouth) = (game.word()[game.shed()..], game.mouth)
   length = game.larva.length()
   match game.draft {
     :bare => Advice(:calm, "Catch stones to turn {game.word()} into a word of {length}+ letters.")
     :ready(move) => advise_binding(game, move)
-    :begun(_, count) =>
-      Advice(:calm, "{kept}{loose}… begins {count.with_noun("word", "words")}. Keep catching.")
+    :begun(_, count) => {
+      prompt = if game.has_outlines() { "Keep typing." } else { "Keep catching." }
+      Advice(:calm, "{kept}{mouth}… begins {count.with_noun("word", "words")}. {prompt}")
+    }
     :too_short(move) => Advice(:bad, "{move.word} is too short. The larva needs {length} letters.")
     :nonsense => {
-      remedy = if game.trim > 0 { "Let a stone go, or trim less." } else { "Let a stone go." }
-      Advice(:bad, "No known word fits {kept} + {loose}. {length_limit} {remedy}")
+      let_go = if game.has_outlines() { "Let a letter go" } else { "Let a stone go" }
+      remedy = if game.trim > 0 { "{let_go}, or trim less." } else { "{let_go}." }
+      Advice(:bad, "No known word fits {kept} + {mouth}. {length_limit} {remedy}")
     }
   }
 }
@@ -93,7 +104,8 @@ fn advise_binding(game: Game, move: Move) -> Advice {
     return Advice(:good, "{opening} After a hint, it scores nothing.")
   }
 
-  Advice(:good, "{weighs} and scores {game.points_for(move)}.{gem} Bind it, or keep catching.")
+  prompt = if game.has_outlines() { "" } else { " Bind it, or keep catching." }
+  Advice(:good, "{weighs} and scores {game.points_for(move)}.{gem}{prompt}")
 }
 
 pub fn epitaph(game: Game, ending: Ending) -> Text {

@@ -1,5 +1,6 @@
 // The keyboard.
 import widgets/shortcuts { Command }
+import ../rules/tube { Letter }
 import ./session
 
 pub type Action = bind | let_go | trim | untrim | hint | pause
@@ -8,7 +9,7 @@ pub type Action = bind | let_go | trim | untrim | hint | pause
 // prover then has to show that each string is a valid shortcut.
 pub live key_commands: List<Command<Action>> = [
   Command { id: :bind, label: "Bind the word", keys: "enter" },
-  Command { id: :let_go, label: "Let the last stone go", keys: "backspace" },
+  Command { id: :let_go, label: "Let the last letter go", keys: "backspace" },
   Command { id: :trim, label: "Trim more of the tail", keys: "right" },
   Command { id: :untrim, label: "Trim less", keys: "left" },
   Command { id: :hint, label: "Show a hint", keys: "?" },
@@ -25,7 +26,7 @@ pub fn press(event: KeyEvent) {
     run(chosen)
   } else if letter_of(event) is some(letter) {
     event.prevent_default()
-    session.catch_letter(letter)
+    session.type_letter(letter)
 
     // Enter should now bind the word, and not press a button that was reached with Tab.
     Window.focus("stream")
@@ -45,10 +46,9 @@ pub fn leave_enter_to_button(event: KeyEvent) {
   if event.key == "Enter" { event.stop_propagation() }
 }
 
-fn letter_of(event: KeyEvent) -> u8? {
+fn letter_of(event: KeyEvent) -> Letter? {
   if event.key.size != 1 or event.ctrl or event.alt or event.meta or event.repeat { return none }
-  letter = event.key.upper_ascii()[0]
-  if letter is 'A'..='Z' { letter } else { none }
+  Letter.of(event.key.upper_ascii()[0])
 }
 
 fn run(chosen: Action) {

@@ -57,7 +57,7 @@ view Buttons() {
     >
       <Icon name={icons.scissors}/>"Trim"
     </button>
-    <button disabled={@game.loose().is_empty()} on.click={session.let_go()}>
+    <button disabled={@game.mouth.is_empty()} on.click={session.let_go()}>
       <Icon name={icons.delete}/>"Let go"
     </button>
     <button on.click={session.take_hint()}><Icon name={icons.lightbulb}/>"Hint"</button>

@@ -7,6 +7,7 @@ import ../rules/day { par_of }
 import ../rules/floods { Verdict, Water }
 import ../rules/game { Game }
 import ../rules/stream { Slot }
+import ../rules/tube { Letter }
 import ../scene/masonry { Piece }
 import ../scene/point { Point }
 import ../scene/scene { Flood, Scene }
@@ -62,6 +63,7 @@ pub fn advance(seconds: F64) {
   if not @is_running { return }
   for slot in @scene.drift.advance(seconds * @scene.current.speed()) { @game.restock(slot) }
   bring_floods(seconds)
+  fill_outlines()
 }
 
 pub fn start(water: Water) {
@@ -190,32 +192,49 @@ task pause_when_away {
   }
 }
 
-fn catch_stone(slot: Slot) {
+// A stone either fills the first outline, or was tapped, and then takes the outlines' place.
+fn catch_stone(slot: Slot, is_tapped: Bool) {
   stone = @scene.drift.stones[slot]
   if not stone.is_in_view() { panic("only a stone that's in view can be caught") }
 
   letter = @game.larva.stream.letter(slot)
-  if not @game.catch_stone(slot) {
-    return complain("The larva can't hold any more. Let a stone go.")
+  if is_tapped {
+    if not @game.catch_stone(slot) { return refuse_letter() }
+    @notice = none
+  } else if not @game.fill_outline(slot) {
+    panic("only the awaited letter can fill an outline")
   }
 
   @scene.masonry.pieces.push(Piece { letter, shape: stone.shape, at: stone.position(@scene.stage) })
   @scene.drift.send_upstream(slot)
   sounds.play(:caught(@game.loose().size))
-  @notice = none
 }
 
-pub fn catch_letter(letter: u8) {
-  match @scene.drift.in_view().first_where(slot => @game.larva.stream.letter(slot) == letter) {
-    some(slot) => catch_stone(slot)
-    none => complain("No {Char(letter)} is in reach. Watch for one upstream.")
+// Every typed letter starts as an outline, so none can overtake another. One that's in reach, with
+// none ahead of it, is filled before it's ever painted.
+pub fn type_letter(letter: Letter) {
+  if not @game.type_letter(letter) { return refuse_letter() }
+  @notice = none
+  fill_outlines()
+}
+
+fn fill_outlines() {
+  while @is_running {
+    letter = @game.awaited() else return
+    slot =
+      @scene.drift.in_view().first_where(it => @game.larva.stream.letter(it) == letter) else return
+    catch_stone(slot, is_tapped: false)
   }
 }
 
-// A touch catches a drifting stone, lets go of a loose one, or trims or restores one of the case's.
+// A touch catches a drifting stone, lets go of a loose one or an outline, or trims or restores one
+// of the case's.
 pub fn touch(point: Point) {
   if not @is_running { return }
-  if @scene.drift.stone_at(point, @scene.stage) is some(slot) { return catch_stone(slot) }
+  if @scene.drift.stone_at(point, @scene.stage) is some(slot) {
+    return catch_stone(slot, is_tapped: true)
+  }
+
   index = @scene.piece_at(point, @game) else return
   if index >= @game.word().size {
     let_go_of(index - @game.word().size)
@@ -225,7 +244,7 @@ pub fn touch(point: Point) {
 }
 
 pub fn let_go() {
-  if not @game.loose().is_empty() { let_go_of(@game.loose().size - 1) }
+  if not @game.mouth.is_empty() { let_go_of(@game.mouth.size - 1) }
 }
 
 pub fn trim_more() { set_trim(@game.shed() + 1) }
@@ -242,9 +261,9 @@ pub fn take_hint() {
 }
 
 fn let_go_of(index: Size) {
-  @game.let_go(index)
   place = @game.word().size + index
-  @scene.masonry.release(place, place + 1)
+  if index < @game.loose().size { @scene.masonry.release(place, place + 1) }
+  @game.let_go(index)
   @notice = none
 }
 
@@ -258,6 +277,7 @@ pub action bind() {
 
   if catch_up() { return }
   :ready(move) = copy @game.draft else return
+  if @game.has_outlines() { return }
   is_fatal = @game.would_be_swept_away()
   if is_fatal or @game.is_dead_end(move) {
     is_sure = await dialog.confirm(
@@ -321,9 +341,9 @@ fn announce(flood: Verdict?, has_molted: Bool = false) {
   }
 }
 
-fn complain(text: Str) {
+fn refuse_letter() {
   sounds.play(:refused)
-  show_notice(Advice(:bad, text), 2s)
+  show_notice(Advice(:bad, "The larva can't hold any more. Let a stone go."), 2s)
 }
 
 action show_notice(advice: Advice, time: Duration) {
