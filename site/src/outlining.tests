@@ -1,7 +1,7 @@
 // A letter that's typed while it isn't in reach waits at the mouth as an outline.
 import test_tabs { BrowserTab, becomes_true, css, wait }
 import ./player {
-  advice_in, build, fish_out, letters_in, open_title, score_in, start_game, type_letters,
+  advice_in, build, fish_out, letters_in, open_title, score_in, start_game, start_without, type_letters,
 }
 import ./reading { read_case, read_stream, settle, stage_of, swelling_time, touch }
 import ./scene/masonry { Masonry, Row }
@@ -33,13 +33,6 @@ fn touch_place(tab: BrowserTab, index: Int, places: Int) {
   at = row_in(tab, places).place(index)
   tab.finger_down(css("canvas"), at.x, at.y)
   tab.finger_up()
-}
-
-fn start_without(letter: Str, water: Str = "Pool") -> BrowserTab {
-  tab = start_game(water: water)
-  fish_out(tab, letter)
-  expect letters_in(tab).contains("E")
-  tab
 }
 
 test "a letter that's in reach is caught at once, with no outline" {

@@ -23,13 +23,14 @@ pub fn start_game(water: Str = "Brook") -> BrowserTab {
 // What the title says of today's daily.
 pub fn offer_in(tab: BrowserTab) -> Text { tab.texts(css("label:first-child small")).join(" | ") }
 
-// Builds par's words for 1 March 2027, from the case that `done` of them leave.
+// The letters that par's words add on 1 March 2027.
+pub const par_letters = [
+  "ECROW", "DED", "UCTIBLE", "MISHED", "GEHOG", "LING", "ERING", "LEADER", "IVATIVE",
+]
+
+// Builds par's words, from the case that `done` of them leave.
 pub fn build_par(tab: BrowserTab, done: Int = 0) {
-  for letters in [
-    "ECROW", "DED", "UCTIBLE", "MISHED", "GEHOG", "LING", "ERING", "LEADER", "IVATIVE",
-  ][done..] {
-    build(tab, letters)
-  }
+  for letters in par_letters[done..] { build(tab, letters) }
 }
 
 pub fn give_up(tab: BrowserTab) {
@@ -62,6 +63,14 @@ pub fn type_letters(tab: BrowserTab, letters: Str) {
   for letter in letters.chars { tab.press("{letter}".lower_ascii()) }
 }
 
+// Starts a game in which an E is in reach, and this letter isn't.
+pub fn start_without(letter: Str, water: Str = "Pool") -> BrowserTab {
+  tab = start_game(water: water)
+  fish_out(tab, letter)
+  expect letters_in(tab).contains("E")
+  tab
+}
+
 // Takes a letter out of reach, by catching its stones and letting them go.
 pub fn fish_out(tab: BrowserTab, letter: Str) {
   while letters_in(tab).contains(letter) {
@@ -85,4 +94,11 @@ pub fn follow_hint(tab: BrowserTab) -> Text {
 
   tab.click("Bind")
   hint.trim_prefix("Try ").cut('.').0
+}
+
+// Has the tab miss another's binding of SCARE, as a frozen one would. Returns what was saved.
+pub fn miss_scare(tab: BrowserTab) -> Text {
+  saved = `{"bindings":[{"move":{"shed":0,"word":"SCARE"},"is_hinted":false}],"has_given_up":false}`
+  tab.store(:local, "daily/2027-03-01", saved, is_heard: false)
+  saved
 }

@@ -3,7 +3,8 @@ import json
 import random { Rng }
 import test_tabs { BrowserTab, css, role, wait }
 import ./player {
-  advice_in, build, catch_letters, choose, give_up, offer_in, open_title, score_in, start_game,
+  advice_in, build, catch_letters, choose, give_up, miss_scare, offer_in, open_title, score_in,
+  start_game,
 }
 import ./rules/progress { Progress, no_progress }
 
@@ -40,13 +41,6 @@ test "a tab that's behind binds nothing, and the day ends in both" {
     expect tab.texts(css("dialog h2")) == ["Swept away"]
       and tab.texts(css(".total")) == ["112 points"]
   }
-}
-
-// Has the tab miss another's binding of SCARE, as a frozen one would. Returns what was saved.
-fn miss_scare(tab: BrowserTab) -> Text {
-  saved = `{"bindings":[{"move":{"shed":0,"word":"SCARE"},"is_hinted":false}],"has_given_up":false}`
-  tab.store(:local, key, saved, is_heard: false)
-  saved
 }
 
 test "a tab that hasn't heard of another's binding catches up in place of binding or hinting" {

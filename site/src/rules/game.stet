@@ -27,6 +27,9 @@ pub type Game {
   pub readonly mouth: Text = "",
   // Reading the draft searches the vocabulary, so it's done once for each change.
   pub readonly draft: Draft = :bare,
+  // The word that the player has asked to bind once its outlines are filled. Their next step calls
+  // that off.
+  pub readonly waiting: Move? = none,
   pub readonly is_hinted: Bool = false,
   // How many letters the player has asked to shed.
   pub readonly trim: Size = 0,
@@ -43,6 +46,8 @@ pub type Game {
     @larva.vocabulary.words,
   )
   claim @mouth.bytes.starts_with(@larva.tube.loose.bytes) and @mouth.size <= most_loose
+  // A Bind that waits is never left to bind some other word.
+  claim if @waiting is some(move) { @draft == :ready(move) }
   // The course is all that's saved, and all that par is worked out on, so it must never differ
   // from the game.
   claim @course.cases == @larva.tube.cases and @course.growth == @larva.growth
@@ -159,8 +164,9 @@ pub fn Game.shed(self) -> Int {
 
 pub fn Game.set_trim(edit self, trim: Int) {
   claim if 0 <= trim <= @word().size - 2 { @trim == trim }
-  claim identical(self, Game { ..old self, trim: @trim, draft: @draft })
+  claim identical(self, Game { ..old self, trim: @trim, draft: @draft, waiting: none })
 
+  @waiting = none
   @trim = trim.clamp(0, @word().size - least_kept)
   @draft = read_draft(@larva, @mouth, @trim)
 }
@@ -169,8 +175,10 @@ pub fn Game.set_trim(edit self, trim: Int) {
 pub fn Game.type_letter(edit self, letter: Letter) -> Bool {
   claim result == (not old @is_over() and old @mouth.size < 8)
   claim @mouth.bytes == (old @mouth).bytes + if result { [letter] } else { [] }
-  claim identical(self, Game { ..old self, mouth: @mouth, draft: @draft })
+  claim identical(self, Game { ..old self, mouth: @mouth, draft: @draft, waiting: none })
 
+  // Even a letter that's refused does this, or the rest of its word would be taken without it.
+  @waiting = none
   if @is_over() or @mouth.size >= most_loose { return false }
   @mouth.push(letter)
   @draft = read_draft(@larva, @mouth, @trim)
@@ -182,7 +190,8 @@ pub fn Game.fill_outline(edit self, slot: Slot) -> Bool {
   claim result == (not old @is_over() and old @awaited() == old @larva.stream.letter(slot))
   claim @loose().bytes
     == (old @loose()).bytes + if result { [old @larva.stream.letter(slot)] } else { [] }
-  claim @mouth == old @mouth and @draft == old @draft and is_same_life(self, old self)
+  claim @mouth == old @mouth and @draft == old @draft and @waiting == old @waiting
+  claim is_same_life(self, old self)
 
   if @is_over() or @awaited() != @larva.stream.letter(slot) { return false }
   if not @larva.catch_stone(slot) { panic("an outline keeps room for its stone") }
@@ -200,6 +209,7 @@ pub fn Game.catch_stone(edit self, slot: Slot) -> Bool {
   claim is_same_life(self, old self)
 
   if @is_over() or not @larva.catch_stone(slot) { return false }
+  @waiting = none
   @mouth = @larva.tube.loose
   @draft = read_draft(@larva, @mouth, @trim)
   @restock(slot)
@@ -220,6 +230,7 @@ pub fn Game.let_go(edit self, index: Size) {
 
   mouth = "{@mouth[..index]}{@mouth[index + 1..]}"
   if index < @loose().size { @larva.let_go(index) }
+  @waiting = none
   @mouth = mouth
   @draft = read_draft(@larva, @mouth, @trim)
 }
@@ -230,6 +241,7 @@ pub fn Game.keep_loose(edit self, count: Size) {
   claim not @has_outlines() and is_same_life(self, old self)
 
   @larva.keep_loose(count)
+  @waiting = none
   @mouth = @larva.tube.loose
   @draft = read_draft(@larva, @mouth, @trim)
 }
@@ -282,6 +294,13 @@ pub fn Game.restock(edit self, slot: Slot) {
   @larva.restock(slot, letter)
 }
 
+pub fn Game.wait_to_bind(edit self) {
+  claim identical(self, Game { ..old self, waiting: @waiting })
+  claim if @draft is :ready(move) { @waiting == move }
+
+  if @draft is :ready(move) { @waiting = move }
+}
+
 // Binds the draft if it's ready and has no outlines. In untimed water that may bring a flood, whose
 // verdict it returns.
 pub fn Game.bind(edit self) -> Verdict? {
@@ -328,6 +347,7 @@ pub fn Game.bind(edit self) -> Verdict? {
   prove @course.cases == @larva.tube.cases and @course.growth == @larva.growth
   @is_hinted = false
   @trim = 0
+  @waiting = none
   @mouth = ""
   @draft = :bare
   @stir()

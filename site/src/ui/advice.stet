@@ -22,7 +22,8 @@ pub fn advise(game: Game) -> Advice {
   advice = advise_building(game)
   letter = game.awaited() else return advice
   article = if "AEFHILMNORSX".bytes.has(letter) { "an" } else { "a" }
-  Advice(advice.mood, "{advice.text} Waiting for {article} {Char(letter)}.")
+  purpose = if game.waiting is some(move) { ", to bind {move.word}" } else { "" }
+  Advice(advice.mood, "{advice.text} Waiting for {article} {Char(letter)}{purpose}.")
 }
 
 fn advise_building(game: Game) -> Advice {

@@ -224,6 +224,7 @@ fn fill_outlines() {
     slot =
       @scene.drift.in_view().first_where(it => @game.larva.stream.letter(it) == letter) else return
     catch_stone(slot, is_tapped: false)
+    if @game.waiting is not none and not @game.has_outlines() { bind() }
   }
 }
 
@@ -272,12 +273,18 @@ fn set_trim(trim: Int) {
   @notice = none
 }
 
+// For a word with outlines, fill_outlines calls this again when the last is filled.
 pub action bind() {
   skip if running
 
   if catch_up() { return }
   :ready(move) = copy @game.draft else return
-  if @game.has_outlines() { return }
+  if @game.has_outlines() {
+    @game.wait_to_bind()
+    @notice = none
+    return
+  }
+
   is_fatal = @game.would_be_swept_away()
   if is_fatal or @game.is_dead_end(move) {
     is_sure = await dialog.confirm(

@@ -1,0 +1,106 @@
+// Enter may come before a word's stones do, and then binds that word or nothing.
+import test_tabs { BrowserTab, becomes_true, css, wait }
+import ./player {
+  advice_in, miss_scare, par_letters, score_in, start_game, start_without, type_letters,
+}
+
+with test_tabs
+
+fn wait_for_stones(tab: BrowserTab) {
+  expect becomes_true(120s, () => not advice_in(tab).contains("Waiting for"))
+}
+
+test "an early Enter or Bind waits for the outlines, even through a pause, and binds the word" {
+  set_time_limit(120s)
+  tab = start_without("D")
+  type_letters(tab, "ED")
+  if each(true, false) { tab.press("enter") } else { tab.click("Bind") }
+  tab.press("enter")
+  tab.press("escape")
+  wait(5s)
+  tab.click("Resume")
+  expect advice_in(tab) == "SCARED weighs 8 and scores 32. Waiting for a D, to bind SCARED."
+  expect score_in(tab) == "0 points"
+  wait_for_stones(tab)
+  expect score_in(tab) == "32 points" and advice_in(tab).contains("turn SCARED into")
+
+  // That Enter is used up.
+  type_letters(tab, "GE")
+  wait_for_stones(tab)
+  expect advice_in(tab).starts_with("EDGE weighs") and score_in(tab) == "32 points"
+}
+
+test "par's words, each typed at once and entered, score par" {
+  set_time_limit(300s)
+  tab = start_game(water: "Daily")
+  for letters in par_letters {
+    type_letters(tab, letters)
+    tab.press("enter")
+    wait_for_stones(tab)
+  }
+
+  expect score_in(tab) == "880 points"
+}
+
+test "the player's next step calls off a waiting Enter" {
+  set_time_limit(120s)
+  tab = start_without("D")
+  type_letters(tab, "ED")
+  tab.press("enter")
+  (keys, opening) = each(
+    ("right", "CARED weighs"),
+    ("backspace", "SCARE weighs"),
+    ("backspace d", "SCARED weighs"),
+    ("s backspace", "SCARED weighs"),
+    ("?", "Try "),
+  )
+  for key in keys.words() { tab.press(key) }
+  wait_for_stones(tab)
+  wait(1s)
+  expect advice_in(tab).starts_with(opening) and score_in(tab) == "0 points"
+}
+
+test "a letter that's refused calls off a waiting Enter too" {
+  set_time_limit(120s)
+  tab = start_without("T")
+  type_letters(tab, "TICULATE")
+  tab.press("enter")
+  expect advice_in(tab).ends_with("to bind ARTICULATE.")
+  type_letters(tab, "N")
+  wait(2500ms)
+  wait_for_stones(tab)
+  expect advice_in(tab).starts_with("ARTICULATE") and score_in(tab) == "0 points"
+}
+
+test "an Enter that finds no word doesn't wait for one" {
+  set_time_limit(120s)
+  tab = start_without("L")
+  type_letters(tab, "LE")
+  tab.press("enter")
+  type_letters(tab, "T")
+  wait_for_stones(tab)
+  expect advice_in(tab).starts_with("SCARLET weighs") and score_in(tab) == "0 points"
+}
+
+test "a waiting Enter asks about a dead end when its stones have come, and just once" {
+  set_time_limit(120s)
+  tab = start_without("F")
+  type_letters(tab, "F")
+  tab.press("enter")
+  wait_for_stones(tab)
+  expect tab.is_visible("Bind a dead end?")
+  tab.click("Keep building")
+  wait(2s)
+  expect tab.count(css("dialog")) == 0 and advice_in(tab).starts_with("SCARF is a dead end.")
+}
+
+test "a waiting Enter binds nothing in a tab that has fallen behind" {
+  set_time_limit(120s)
+  tab = start_without("M", water: "Daily")
+  type_letters(tab, "M")
+  tab.press("enter")
+  saved = miss_scare(tab)
+  wait_for_stones(tab)
+  expect advice_in(tab) == "Caught up with another tab. The case is SCARE."
+  expect tab.stored(:local, "daily/2027-03-01") == saved and tab.is_disabled("Let go")
+}
