@@ -27,6 +27,11 @@ claim before Game.bind() {
   Game.would_be_swept_away returned false or dialog.confirm returned true
 }
 
+// And for one that may be two words run together.
+claim before Game.bind() {
+  Game.has_run_on returned false or dialog.confirm returned true
+}
+
 // A game is thrown away only from the title, from its results, or once the player has said yes. A
 // daily can also be left for now, or give way to what another tab has played.
 claim never uses session.set_up except [

@@ -104,3 +104,34 @@ test "a waiting Enter binds nothing in a tab that has fallen behind" {
   expect advice_in(tab) == "Caught up with another tab. The case is SCARE."
   expect tab.stored(:local, "daily/2027-03-01") == saved and tab.is_disabled("Let go")
 }
+
+test "the next word, typed too soon, isn't run into the first without asking" {
+  set_time_limit(120s)
+  tab = start_without("V")
+
+  // These are meant as CARVE and then CARVES.
+  for key in each("v e enter s enter", "v e enter d backspace s enter").words() { tab.press(key) }
+  wait_for_stones(tab)
+  expect score_in(tab) == "0 points" and tab.is_visible("Bind SCARVES?")
+
+  // Somebody who isn't looking can't get past the question with Enter.
+  for _ in 0..2 { tab.press("enter") }
+  expect score_in(tab) == "0 points" and tab.is_visible("Bind SCARVES?")
+  tab.click("Keep building")
+  tab.press("backspace")
+  tab.press("enter")
+  expect score_in(tab) == "24 points" and tab.count(css("dialog")) == 0
+}
+
+test "there's no question once the entered word has been bound, or a letter of it taken back" {
+  set_time_limit(120s)
+  tab = start_without("T")
+  type_letters(tab, "T")
+  tab.press("enter")
+  (key, letters, score) = each(("", "ON", "43 points"), ("backspace", "ED", "32 points"))
+  if key.is_empty() { wait_for_stones(tab) } else { tab.press(key) }
+  type_letters(tab, letters)
+  tab.press("enter")
+  wait_for_stones(tab)
+  expect score_in(tab) == score and tab.count(css("dialog")) == 0
+}

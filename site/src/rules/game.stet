@@ -33,6 +33,8 @@ pub type Game {
   pub readonly is_hinted: Bool = false,
   // How many letters the player has asked to shed.
   pub readonly trim: Size = 0,
+  // How many letters the mouth had when Bind first had to wait, so long as they're all still there.
+  entered_count: Size? = none,
   dealer: Dealer,
   rng: Rng,
 }
@@ -153,6 +155,10 @@ pub fn Game.would_be_swept_away(self) -> Bool {
   is_continued(@larva.vocabulary, move.word, instar_at(@larva.growth_after(move)).length)
 }
 
+// Whether letters have been typed behind a word that was entered but never bound. They may have been
+// meant for the word after it.
+pub fn Game.has_run_on(self) -> Bool { @entered_count is some(count) and count < @mouth.size }
+
 // How many letters would fall off the tail, as the draft stands.
 pub fn Game.shed(self) -> Int {
   match @draft {
@@ -210,6 +216,7 @@ pub fn Game.catch_stone(edit self, slot: Slot) -> Bool {
 
   if @is_over() or not @larva.catch_stone(slot) { return false }
   @waiting = none
+  @entered_count = none
   @mouth = @larva.tube.loose
   @draft = read_draft(@larva, @mouth, @trim)
   @restock(slot)
@@ -230,6 +237,7 @@ pub fn Game.let_go(edit self, index: Size) {
 
   mouth = "{@mouth[..index]}{@mouth[index + 1..]}"
   if index < @loose().size { @larva.let_go(index) }
+  if @entered_count is some(count) and index < count { @entered_count = none }
   @waiting = none
   @mouth = mouth
   @draft = read_draft(@larva, @mouth, @trim)
@@ -242,6 +250,7 @@ pub fn Game.keep_loose(edit self, count: Size) {
 
   @larva.keep_loose(count)
   @waiting = none
+  @entered_count = none
   @mouth = @larva.tube.loose
   @draft = read_draft(@larva, @mouth, @trim)
 }
@@ -295,10 +304,12 @@ pub fn Game.restock(edit self, slot: Slot) {
 }
 
 pub fn Game.wait_to_bind(edit self) {
-  claim identical(self, Game { ..old self, waiting: @waiting })
+  claim identical(self, Game { ..old self, waiting: @waiting, entered_count: @entered_count })
   claim if @draft is :ready(move) { @waiting == move }
 
-  if @draft is :ready(move) { @waiting = move }
+  :ready(move) = copy @draft else return
+  @waiting = move
+  if @entered_count is none { @entered_count = @mouth.size }
 }
 
 // Binds the draft if it's ready and has no outlines. In untimed water that may bring a flood, whose
@@ -348,6 +359,7 @@ pub fn Game.bind(edit self) -> Verdict? {
   @is_hinted = false
   @trim = 0
   @waiting = none
+  @entered_count = none
   @mouth = ""
   @draft = :bare
   @stir()

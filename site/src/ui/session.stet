@@ -6,6 +6,7 @@ import ../rules/course { Course }
 import ../rules/day { par_of }
 import ../rules/floods { Verdict, Water }
 import ../rules/game { Game }
+import ../rules/joining { Move }
 import ../rules/stream { Slot }
 import ../rules/tube { Letter }
 import ../scene/masonry { Piece }
@@ -285,15 +286,10 @@ pub action bind() {
     return
   }
 
-  is_fatal = @game.would_be_swept_away()
-  if is_fatal or @game.is_dead_end(move) {
+  if question_about(move) is some((question, detail)) {
     is_sure = await dialog.confirm(
-      if is_fatal { "Bind and be swept away?" } else { "Bind a dead end?" },
-      detail: if is_fatal {
-        "{move.word} is too light for the flood that it brings, and this is your last anchor."
-      } else {
-        "No words lead from {move.word} to hatching."
-      },
+      question,
+      detail: detail,
       accept: "Bind it anyway",
       decline: "Keep building",
       is_destructive: true,
@@ -302,6 +298,26 @@ pub action bind() {
   }
 
   cement(move.shed)
+}
+
+// What to ask before binding, with the reason. Only the gravest question is asked.
+fn question_about(move: Move) -> (Text, Text)? {
+  if @game.would_be_swept_away() {
+    return (
+      "Bind and be swept away?",
+      "{move.word} is too light for the flood that it brings, and this is your last anchor.",
+    )
+  }
+
+  if @game.is_dead_end(move) {
+    return ("Bind a dead end?", "No words lead from {move.word} to hatching.")
+  }
+
+  if not @game.has_run_on() { return none }
+  (
+    "Bind {move.word}?",
+    "You typed on before your last word was bound, so two words may have run together.",
+  )
 }
 
 fn cement(shed: Int) {
