@@ -1,7 +1,8 @@
 // Nothing that a player needs may be covered or cut off, whatever the size of the window.
 import test_tabs { BoundingBox, BrowserTab, css, open_tab, wait }
 import ./player {
-  advice_in, build, build_par, catch_letters, choose, give_up, letters_in, start_game,
+  advice_in, build, build_par, catch_letters, choose, fish_out, give_up, letters_in, start_game,
+  type_letters,
 }
 import ./reading { stage_of }
 
@@ -168,6 +169,27 @@ test "advice about the gem and a flood at once isn't cut off" {
   catch_letters(tab, "TEN")
   expect advice_in(tab).ends_with("will be swept away. The gem makes it score double.")
   in_each_window(tab, (_, _) => expect_clear_guidance(tab))
+}
+
+test "the longest advice still fits when it also names the letter that's awaited" {
+  set_time_limit(180s)
+  tab = start_game(water: "Daily")
+  if each(true, false) {
+    build(tab, "Y")
+    tab.click("Hint")
+    type_letters(tab, "ZMMMMMMM")
+    expect advice_in(tab).ends_with("too light: it weighs 5, and 6 is needed. Waiting for a Z.")
+  } else {
+    for letters in ["E", "NT", "S", "AR", "EA"] { build(tab, letters) }
+    fish_out(tab, "T")
+    type_letters(tab, "TEN")
+    tab.press("enter")
+    expect advice_in(tab).contains("swept away. The gem makes it score double. Waiting for a T, to")
+  }
+
+  advice = advice_in(tab)
+  in_each_window(tab, (_, _) => expect_clear_guidance(tab))
+  expect advice_in(tab) == advice
 }
 
 test "the title's button shows in every window, however the daily stands" {

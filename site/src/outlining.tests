@@ -1,7 +1,8 @@
 // A letter that's typed while it isn't in reach waits at the mouth as an outline.
 import test_tabs { BrowserTab, becomes_true, css, wait }
 import ./player {
-  advice_in, build, fish_out, letters_in, open_title, score_in, start_game, start_without, type_letters,
+  advice_in, build, fish_out, letters_in, open_title, score_in, start_game, start_without,
+  type_letters,
 }
 import ./reading { read_case, read_stream, settle, stage_of, swelling_time, touch }
 import ./scene/masonry { Masonry, Row }
@@ -178,4 +179,10 @@ test "on a small phone, SCARECROW and eight outlines are all on screen" {
   expect read_case(tab, 17) == "SCARECROWZMHOWBAN"
   row = row_in(tab, 17)
   expect 0.0 <= row.along(0.0).x and row.along(17.0).x <= 320.0
+}
+
+test "the help explains the outlines" {
+  tab = start_game()
+  tab.press("escape")
+  expect tab.has_text(css("dialog"), "waits as a square outline")
 }

@@ -1,6 +1,6 @@
 import ../rules/course { Course }
 import ../rules/floods { Water }
-import ../rules/playing { roam, roam_from }
+import ../rules/playing { roam, roam_from, type_letters }
 import ../words/english { built_in_words }
 
 const all_words = built_in_words()
@@ -61,5 +61,23 @@ test "the advice says that a word scores double just when it does" {
     _ = bound.bind()
     is_doubled = bound.course.points > game.course.points and game.loose().has('E')
     expect advise(game).text.contains("The gem makes it score double.") == is_doubled
+  })
+}
+
+test "the advice says the same of outlines as of stones, and then names the awaited letter" {
+  set_time_limit(120s)
+  roam(:pool, each(0..10), game => {
+    if game.loose().is_empty() { return }
+    var typed = copy game
+    typed.keep_loose(0)
+    type_letters(edit typed, game.loose())
+    (text, awaited) = advise(typed).text.cut_text(" Waiting for ")
+    expect awaited is some(it) and it.ends_with(" {game.loose()[..1]}.")
+    expect text
+      == advise(game).text
+        .trim_suffix(" Bind it, or keep catching.")
+        .replace("Keep catching", "Keep typing")
+        .replace("Catch the glowing", "Type")
+        .replace("Let a stone go", "Let a letter go")
   })
 }

@@ -27,6 +27,13 @@ pub view Help() {
       "as it must be. Tap a stone in the case to trim more, or a loose one to let it go."
     </p>
     <p>
+      <b>"Outlines. "</b>
+      "A letter that you type while it's out of reach waits as a square outline, and so do the ones "
+      "after it. The larva fills them in order as their stones come. Press Enter early, and the word "
+      "is bound once they're filled. Tap an outline to remove it. Tapping a drifting stone, or asking "
+      "for a hint, clears them all."
+    </p>
+    <p>
       <b>"Growing. "</b>
       "Each stone that you bind into a new word brings hatching nearer. Each molt calls for a "
       "longer word. {length_limit}"
