@@ -2,6 +2,8 @@
 // for every game, whatever has happened in it so far, and the page never runs them.
 import ./game { Game }
 import ./joining { Move }
+import ./stream { Slot }
+import ./tube { Letter }
 
 spec fn is_legal_in(game: Game, move: Move) -> Bool {
   move.is_legal(game.word(), game.larva.length(), game.larva.vocabulary.words)
@@ -17,6 +19,50 @@ pub fn binds_caught_word(take game: Game, move: Move) -> Bool {
   if game.draft != :ready(move) { return false }
   _ = game.bind()
   game.word() == move.word
+}
+
+// A key, and the stones that come within reach before the next.
+pub data Keystroke { letter: Letter, stones: List<Slot> }
+
+// The harm to rule out is typing one word and getting another. However the keys and the stones are
+// interleaved, the word that was typed is the one that's offered, and it's that or nothing that
+// binds.
+pub fn binds_typed_word(take game: Game, move: Move, keys: [Keystroke], later: [Slot]) -> Bool {
+  proved require not game.is_over() and game.mouth.is_empty() and is_legal_in(game, move)
+  proved require move.word.bytes == game.word().bytes[move.shed..] + keys.map(key => key.letter)
+  claim result
+
+  before = copy game.word()
+  game.set_trim(move.shed)
+  spec start = game
+  for at, key in keys {
+    invariant is_same_case(game, start) and game.mouth.bytes == keys[..at].map(it => it.letter)
+
+    if not game.type_letter(key.letter) { return false }
+    offer_stones(edit game, key.stones)
+  }
+
+  game.wait_to_bind()
+  offer_stones(edit game, later)
+  if game.waiting != move { return false }
+  expected = if game.has_outlines() { before } else { move.word }
+  _ = game.bind()
+  game.word() == expected
+}
+
+fn offer_stones(edit game: Game, stones: [Slot]) {
+  claim is_same_case(game, old game) and game.mouth == old game.mouth
+  claim game.waiting == old game.waiting
+
+  for slot in stones { _ = game.fill_outline(slot) }
+}
+
+spec fn is_same_case(a: Game, b: Game) -> Bool {
+  a.word() == b.word()
+    and a.trim == b.trim
+    and a.ending() == b.ending()
+    and a.larva.growth == b.larva.growth
+    and identical(a.larva.vocabulary, b.larva.vocabulary)
 }
 
 // While there's a legal word, a larva that hasn't hatched, been swept away or given up can drop

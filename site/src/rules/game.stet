@@ -155,8 +155,8 @@ pub fn Game.would_be_swept_away(self) -> Bool {
   is_continued(@larva.vocabulary, move.word, instar_at(@larva.growth_after(move)).length)
 }
 
-// Whether letters have been typed behind a word that was entered but never bound. They may have been
-// meant for the word after it.
+// Whether letters have been typed behind a word that was entered but never bound. They may have
+// been meant for the word after it.
 pub fn Game.has_run_on(self) -> Bool { @entered_count is some(count) and count < @mouth.size }
 
 // How many letters would fall off the tail, as the draft stands.
