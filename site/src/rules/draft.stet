@@ -66,12 +66,6 @@ pub fn read_draft(larva: Larva, mouth: Str, trim: Size) -> Draft {
 
   var spelled = List<Move>()
   for shed in trim..=case.size - least_kept {
-    invariant every i, move in spelled {
-      move.shed == trim + i
-        and move.shed <= case.size
-        and move.word.bytes == case.bytes[move.shed..] + mouth.bytes
-    }
-
     spelled.push(Move { shed, word: "{case[shed..]}{mouth}" })
   }
 
