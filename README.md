@@ -17,7 +17,7 @@ It's written in Stet, and draws on a 2D canvas. Stet's pages are experimental, a
 | Let a loose stone or an outline go | Tap it, or Let go for the last | Backspace, for the last |
 | Trim more or less of the tail | Tap the case, or Trim and Untrim | → and ← |
 | Bind the new word | Bind | Enter |
-| See a legal word, and drop the stones that don't begin it | Hint | ? |
+| See a legal word, and drop the outlines and the stones that don't begin it | Hint | ? |
 | Pause, and read the rules | The pause button | Escape |
 
 - **Building.** The game reads the longest word that your stones finish, and trims the tail to suit. SCAR and an E make SCARE, and you trim once more for CARE. Words have ten letters at most, and when none fits, the advice names the case and the loose stones apart. It warns you if no words lead from yours to hatching, and asks before binding it. A case that nothing continues ends the game.
@@ -61,12 +61,12 @@ A move is *legal* if it keeps an ending of two letters or more, adds at least on
 These are proved in site/src/rules, up to the `Game` that the page plays through:
 
 1. **Every new case begins with an unchanged ending of the old one, at least two letters long.** It's also a word of the vocabulary, and long enough for the larva. (tube.stet, larva.stet)
-2. **Added letters come only from gravel that was caught.** A catch puts just that stone's letter at the mouth, and trimming, letting go, hints and time add none. Letting one stone go leaves the others in order. Binding adds exactly the stones that are there, and uses them up. (larva.stet, game.stet)
+2. **Added letters come only from gravel that was caught.** A catch, or filling an outline, puts just that stone's letter at the mouth, and typing, trimming, letting go, hints and time add no stone. Letting one stone go leaves the others in order. Binding adds exactly the stones that are there, and uses them up. (larva.stet, game.stet)
 3. **The stream supplies a legal continuation whenever the vocabulary contains one.** The stream's stones always include all the letters of one such word. Whatever you've caught or wasted, a larva that hasn't hatched, been swept away or given up can drop it, catch those stones and bind them. You're never told that you're walled in while there's a legal word. (larva.stet, game.stet, fairness.stet)
-4. **Any legal word whose letters you've caught is offered once you trim to it, and binds,** unless the game is over. With less trimmed, the longest word that they finish is offered. The game finds that no word fits your stones only if, with that much trimmed, they begin no legal word. The quick search behind this finds every legal word, and no others. (draft.stet, planner.stet, game.stet, fairness.stet)
+4. **Any legal word whose letters you've caught is offered once you trim to it, and binds,** unless the game is over or outlines follow them. With less trimmed, the longest word that they finish is offered. Outlines count as letters in what's offered. The game finds that no word fits your letters only if, with that much trimmed, they begin no legal word. The quick search behind this finds every legal word, and no others. (draft.stet, planner.stet, game.stet, fairness.stet)
 5. **A flood takes an anchor exactly when the bound case's stones weigh less than it demands,** and the next flood demands one more. What each letter weighs, and when floods come, are only tested. (floods.stet, game.stet)
 6. **Binding grows the larva by just the stones that it adds to a word that it hasn't worn,** and never changes the vocabulary. (game.stet)
-7. **A hint names the promised word,** and leaves the trim and the loose stones so that the letters that it asks for finish that. Asking changes the promise only if it's too light for the next flood, and only to a heavier word, whose letters the stream then carries. A flood changes neither. (game.stet, larva.stet)
+7. **A hint names the promised word,** clears the outlines, and leaves the trim and the loose stones so that the letters that it asks for finish that. Asking changes the promise only if it's too light for the next flood, and only to a heavier word, whose letters the stream then carries. A flood changes neither. (game.stet, larva.stet)
 8. **The planner passes over no word that's nearer the weight that it's asked for,** among the new ones that its search finds to lead on. That a hint asks it for the right weight, and takes its answer, is only tested. (planner.stet)
 9. **The game foresees exactly the bindings that would have the larva swept away.** (game.stet)
 10. **A new word scores its weight times the letters that it kept, and double if it adds the gem.** Hinted and worn words score nothing. (course.stet, game.stet)
@@ -74,14 +74,17 @@ These are proved in site/src/rules, up to the `Game` that the page plays through
 12. **A game never differs from its course,** which is the record that a daily is saved from, and that par is worked out on. They have the same cases and growth, and in the pool the same floods, score and ending. A game that's taken up from a course has that course, and its hint if that's legal. So rules 1 to 10 hold for a continued game, though the words that it had already bound come from what was saved. (game.stet, fairness.stet)
 13. **No step of a game takes back a binding, a hint or giving up,** and nor does any run of steps. Choosing between a tab's unsaved game and the saved one never takes back the saved one. Playing a saved game through again gives it just the bindings that were saved. That it gives the same points, anchors and ending, and that a real game is never dropped, are only tested. (progress.stet, game.stet)
 14. **The gem is never J, Q, X, Z or yesterday's,** and no two dates within 365 days take the same place in the list of words. That the list has no word twice is tested. (day.stet)
+15. **Typed letters stay in order.** Each goes behind whatever is at the mouth, unless that's eight letters already or the game is over. Only the first outline can be filled, only by a stone of its letter, and that leaves the spelling as it was. Letting one letter go leaves the others in order. (game.stet)
+16. **Typing a legal word never binds a different one.** Start with an empty mouth, trim to the word and type its letters, with any stones coming between the keys. That word is offered. Nothing is bound while it has an outline, and once it has none, that word is. A Bind that's waiting is always for the word on offer. That the page fills the outlines, and then binds for a waiting Enter, is only tested. (game.stet, fairness.stet)
 
-These cover the whole page (app.stet). It's proved that nothing is bound without a yes from the player, unless the game has found that it's no dead end and wouldn't have the larva swept away. It's also proved that no game is given up without a yes. That they're asked the right question, about the right word, is only tested. It's proved that a tab looks for another's moves before it binds, hints or gives up, and calls for a save afterward. That it looks again after a question, and what it then reads and writes, are only tested. The compiler checks that only giving up, the title, the results, Leave for now and catching up set up another game, and the last two are proved to leave the three waters alone. It also checks that one function catches a stone, one action binds, only a hint drops several stones at once, and only the function that moves the stream passes time for the floods.
+These cover the whole page (app.stet). It's proved that nothing is bound without a yes from the player, unless the game has found that it's no dead end, wouldn't have the larva swept away, and wasn't typed on behind a waiting Enter. Finding that last is only tested. It's also proved that no game is given up without a yes. That they're asked the right question, about the right word, is only tested. It's proved that a tab looks for another's moves before it binds, hints or gives up, and calls for a save afterward. That it looks again after a question, and what it then reads and writes, are only tested. The compiler checks that only giving up, the title, the results, Leave for now and catching up set up another game, and the last two are proved to leave the three waters alone. It also checks that one function catches a stone, one action binds, only a hint drops several stones at once, and only the function that moves the stream passes time for the floods.
 
 The proofs are about calls that return, so they don't rule out a panic or a search that never ends. The rules' code expects words in capitals, and a test checks that of every built-in word. They say nothing of what the page shows, or which call a key or a touch makes. That a binding is legal, whether it's new or saved, and that a caught stone is in view, are checked at run time, each time.
 
 These are only tested:
 
 - **The letters on the canvas.** Tests read them back from its pixels: all 26 on drifting stones, a few cases with their loose stones and the faded ones that are about to be shed, a hint with its glow, and which stones are gems. A touch catches the letter that's shown. After every event of every page test, the case's stones have to spell the game's word. Stones that have left the case, and are tumbling away, aren't read.
+- **Outlines.** Tests read their letters and frames back from the canvas, and remove them by touch. They cover pauses, hints, reloads and other tabs, and what calls off a waiting Enter. The stream fills the outlines of every word that continues SCAR. The advice says the same of outlines as of stones, in some careless games.
 - **The stones' drift.** They come into view. They keep apart, in the water and clear of the resting case, on canvases from 240 by 220 to 3840 by 2160 and through resizing. That takes them as circles, so two pebbles' rough edges may touch.
 - **The layout,** in 132 windows from 320 by 320 to 1280 by 800. No gauge, text or button lies over the gravel or the case, the advice isn't cut off, and Begin is in sight. The daily's results are checked at 320 by 568.
 - **Touches and keys.** A touch picks the stone of the case that's painted there, even in a flood. Holding Enter, Escape or a letter does what one press does.
@@ -100,7 +103,7 @@ The scenery and the animations were checked only by eye, and nobody has listened
 
 - A legal continuation adds at least one letter and fits the larva. Trimming alone doesn't make a new case.
 - The outlines' ticket doesn't say what Enter does before they're filled, but wants you to get your word without watching the water. So Enter waits for them. Any question about a dead end or the last anchor comes when they're filled.
-- You can't type the next word ahead. Letters that follow a waiting Enter join the word at the mouth, so VE, Enter, S would turn CARVE and then CARVES into SCARVES. Bind therefore asks before it binds such a word.
+- You can't type the next word ahead. Letters that follow a waiting Enter join the word at the mouth, so VE, Enter, S would turn CARVE and then CARVES into SCARVES. Bind therefore asks before it binds such a word, unless it has a dead end or the last anchor to ask about.
 - The stream deals the same stones whatever outlines there are. So one that no word calls for may never be filled.
 - While there's an outline, no stone glows for a hint, since tapping it would clear the outline. The advice says which letter to type.
 - A word may be worn again, but gives no growth or points. A hint goes back to one only if no new word leads to hatching, and then by the shortest way.
