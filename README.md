@@ -62,22 +62,30 @@ These are proved in site/src/rules, up to the `Game` that the page plays through
 
 1. **Every new case begins with an unchanged ending of the old one, at least two letters long.** It's also a word of the vocabulary, and long enough for the larva. (tube.stet, larva.stet)
 2. **Added letters come only from gravel that was caught.** A catch, or filling an outline, puts just that stone's letter at the mouth, and typing, trimming, letting go, hints and time add no stone. Letting one stone go leaves the others in order. Binding adds exactly the stones that are there, and uses them up. (larva.stet, game.stet)
-3. **The stream supplies a legal continuation whenever the vocabulary contains one.** The stream's stones always include all the letters of one such word. Whatever you've caught or wasted, a larva that hasn't hatched, been swept away or given up can drop it, catch those stones and bind them. You're never told that you're walled in while there's a legal word. (larva.stet, game.stet, fairness.stet)
+3. **The stream supplies a legal continuation whenever the vocabulary contains one.** The stream's stones always include all the letters of one such word, which is called the *promised* word. Whatever you've caught or wasted, a larva that hasn't hatched, been swept away or given up can drop it, catch those stones and bind them. You're never told that you're walled in while there's a legal word. (larva.stet, game.stet, fairness.stet)
 4. **Any legal word whose letters you've caught is offered once you trim to it, and binds,** unless the game is over or outlines follow them. With less trimmed, the longest word that they finish is offered. Outlines count as letters in what's offered. The game finds that no word fits your letters only if, with that much trimmed, they begin no legal word. The quick search behind this finds every legal word, and no others. (draft.stet, planner.stet, game.stet, fairness.stet)
-5. **A flood takes an anchor exactly when the bound case's stones weigh less than it demands,** and the next flood demands one more. What each letter weighs, and when floods come, are only tested. (floods.stet, game.stet)
+5. **A flood takes an anchor exactly when the bound case's stones weigh less than it demands,** and the next flood demands one more. When floods come is only tested. (floods.stet, game.stet)
 6. **Binding grows the larva by just the stones that it adds to a word that it hasn't worn,** and never changes the vocabulary. (game.stet)
-7. **A hint names the promised word,** clears the outlines, and leaves the trim and the loose stones so that the letters that it asks for finish that. Asking changes the promise only if it's too light for the next flood, and only to a heavier word, whose letters the stream then carries. A flood changes neither. (game.stet, larva.stet)
-8. **The planner passes over no word that's nearer the weight that it's asked for,** among the new ones that its search finds to lead on. That a hint asks it for the right weight, and takes its answer, is only tested. (planner.stet)
-9. **The game foresees exactly the bindings that would have the larva swept away.** (game.stet)
-10. **A new word scores its weight times the letters that it kept, and double if it adds the gem.** Hinted and worn words score nothing. (course.stet, game.stet)
-11. **No word outranks the top word,** among the new ones that the planner's search finds to lead on. The top word is one of those, and there's none only if there are none. That the search is right, and which bindings would cost an anchor, are only tested. (top_words.stet)
-12. **A game never differs from its course,** which is the record that a daily is saved from, and that par is worked out on. They have the same cases and growth, and in the pool the same floods, score and ending. A game that's taken up from a course has that course, and its hint if that's legal. So rules 1 to 10 hold for a continued game, though the words that it had already bound come from what was saved. (game.stet, fairness.stet)
+7. **A hint names the promised word,** and clears the outlines. Catching the letters that it asks for finishes that word. Asking changes the promised word only if it's too light for the next flood, and only to a heavier one, whose letters the stream then carries. A flood changes neither the promised word nor the hint. (game.stet, larva.stet)
+8. **The search for a hint gives a new word that's heavy enough,** if one leads on to hatching. Otherwise its word is as heavy as any new one that does. That the hint itself leads on to hatching, and that the game asks for the right weight and takes the answer, are only tested. (planner.stet)
+9. **The game foresees exactly the bindings that would bring the flood that takes the last anchor.** That's in the pool and the daily. In the brook and the torrent, the clock brings the floods, and Bind doesn't ask about them. (game.stet)
+10. **A new word scores its weight times the letters that it kept, and double if it adds the gem.** Hinted and worn words score nothing. What the anchors add at hatching is only tested. (course.stet, game.stet)
+11. **No word outranks the top word,** among the new ones that lead on to hatching. The top word is one of those, and there's none only if there are none. Which bindings would cost an anchor is only tested. (top_words.stet)
+12. **A game never differs from its record,** which is what a daily is saved from, and what par is worked out on. They have the same cases and growth, and in the pool and the daily the same floods, score and ending. A game that's continued from a record starts with just that record, and with its hint if that's legal. So rules 1 to 10 hold for a continued game, though the words that it had already bound come from what was saved. (game.stet, fairness.stet)
 13. **No step of a game takes back a binding, a hint or giving up,** and nor does any run of steps. Choosing between a tab's unsaved game and the saved one never takes back the saved one. Playing a saved game through again gives it just the bindings that were saved. That it gives the same points, anchors and ending, and that a real game is never dropped, are only tested. (progress.stet, game.stet)
 14. **The gem is never J, Q, X, Z or yesterday's,** and no two dates within 365 days take the same place in the list of words. That the list has no word twice is tested. (day.stet)
 15. **Typed letters stay in order.** Each goes behind whatever is at the mouth, unless that's eight letters already or the game is over. Only the first outline can be filled, only by a stone of its letter, and that leaves the spelling as it was. Letting one letter go leaves the others in order. (game.stet)
-16. **Typing a legal word never binds a different one.** Start with an empty mouth, trim to the word and type its letters, with any stones coming between the keys. That word is offered. Nothing is bound while it has an outline, and once it has none, that word is. A Bind that's waiting is always for the word on offer. That the page fills the outlines, and then binds for a waiting Enter, is only tested. (game.stet, fairness.stet)
+16. **Typing a legal word never binds a different one.** That's proved for one word at a time: start with an empty mouth, trim to the word and type its letters. Whenever the stones come, that word is offered. Nothing is bound while it has an outline, and once it has none, that word is. A Bind that's waiting is always for the word on offer. That the outlines do get filled, and that the page then binds for a waiting Enter, are only tested. Typing the next word before the last is bound isn't covered, and can bind a word that you didn't mean (see REVIEWS.md). (game.stet, fairness.stet)
 
-These cover the whole page (app.stet). It's proved that nothing is bound without a yes from the player, unless the game has found that it's no dead end, wouldn't have the larva swept away, and wasn't typed on behind a waiting Enter. Finding that last is only tested. It's also proved that no game is given up without a yes. That they're asked the right question, about the right word, is only tested. It's proved that a tab looks for another's moves before it binds, hints or gives up, and calls for a save afterward. That it looks again after a question, and what it then reads and writes, are only tested. The compiler checks that only giving up, the title, the results, Leave for now and catching up set up another game, and the last two are proved to leave the three waters alone. It also checks that one function catches a stone, one action binds, only a hint drops several stones at once, and only the function that moves the stream passes time for the floods.
+These are proved of the whole page (app.stet):
+
+- **Bind needs a yes from you** if the game finds that the word is a dead end, would have the larva swept away, or was typed on behind a waiting Enter. Noticing that you typed on is only tested.
+- **Giving up needs a yes too.** For both, that the question is the right one, about the right word, is only tested.
+- **A tab looks for another's moves** before it binds, hints or gives up, and calls for a save afterward. That it looks again after a question, and what it then reads and writes, are only tested.
+- **A game is replaced only** from the title or the results, or by giving up, Leave for now or catching up with another tab. The last two leave the three waters alone.
+- **There's just one way in the code** to catch a stone, to bind, to drop several stones at once (a hint), and to run the floods' clock (with the stream's).
+
+Several of these rules rest on two things that are only tested: what each letter weighs, and the search that tells a dead end from a word that leads on to hatching.
 
 The proofs are about calls that return, so they don't rule out a panic or a search that never ends. The rules' code expects words in capitals, and a test checks that of every built-in word. They say nothing of what the page shows, or which call a key or a touch makes. That a binding is legal, whether it's new or saved, and that a caught stone is in view, are checked at run time, each time.
 
