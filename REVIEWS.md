@@ -9,7 +9,7 @@ One bug was found, and it's a narrow one. Daily games below are those of 1 March
 - **Input.** In the daily, play ARTICULATE, LATEST and STARS. With no T in reach, type `TICULATE` and Enter, and then `ST` and Enter while the outlines are still waiting. Once they're filled, type `ARS` and Enter.
 - **The right answer.** Those three words are bound, for 78 points, as they are when the stones come in time. Or else the game stops or asks, as it does after a shorter first word. The ticket says that typing a legal word's letters and pressing Enter never binds a different word, however fast you type.
 - **What it did.** S and T were refused, and the Enter after them cleared that message and bound ARTICULATE. The last Enter bound **TEARS** with no question, and the flood took an anchor. After a reload the case was still TEARS, with 54 points.
-- **How often.** With the water left as it came, four keys a second and two seconds between words, 4 of 40 games bound TEARS, and 35 bound the three words. With no wait between words, none of 40 did. It takes a word that adds eight letters, and a player who types the next one before that's bound.
+- **How often.** With the water left as it came, four keys a second and two seconds between words, 4 of 40 games bound TEARS, and 35 bound the three words. With no wait between words, none of 40 bound TEARS. It takes a word that adds eight letters, and a player who types the next one before that's bound.
 
 ### For the owner to decide
 
