@@ -135,3 +135,72 @@ test "there's no question once the entered word has been bound, or a letter of i
   wait_for_stones(tab)
   expect score_in(tab) == score and tab.count(css("dialog")) == 0
 }
+
+fn is_asking_about_overflow(tab: BrowserTab) -> Bool {
+  tab.is_visible("Bind ARTICULATE?") and tab.has_text(css("dialog"), "didn't fit")
+}
+
+fn enter_letters(tab: BrowserTab, letters: Str) {
+  type_letters(tab, letters)
+  tab.press("enter")
+}
+
+test "words that are typed on behind a full mouth bind nothing without asking" {
+  set_time_limit(120s)
+  tab = start_without("T", water: "Daily")
+  enter_letters(tab, "TICULATE")
+  enter_letters(tab, "ST")
+  wait_for_stones(tab)
+  expect is_asking_about_overflow(tab)
+  enter_letters(tab, "ARS")
+  expect score_in(tab) == "0 points" and tab.name_of(css(".anchors")) == "3 anchors"
+  expect tab.is_visible("Weighs 5, needs 6") and tab.count(css("dialog")) == 0
+
+  tab.press("enter")
+  tab.click("Bind it anyway")
+  expect score_in(tab) == "44 points"
+  for letters in ["ST", "ARS"] {
+    enter_letters(tab, letters)
+    wait(4s)
+    wait_for_stones(tab)
+    expect tab.count(css("dialog")) == 0
+  }
+
+  expect advice_in(tab).contains("turn STARS into")
+  expect score_in(tab) == "78 points" and tab.name_of(css(".anchors")) == "3 anchors"
+}
+
+test "after a letter is refused, Bind asks until one of the eight is let go" {
+  set_time_limit(120s)
+  tab = start_without("T", water: "Daily")
+  enter_letters(tab, "TICULATE")
+  type_letters(tab, "S")
+  expect advice_in(tab) == "The larva can't hold any more. Let a letter go."
+  wait(2500ms)
+  wait_for_stones(tab)
+  expect score_in(tab) == "0 points" and tab.count(css("dialog")) == 0
+  tab.press("enter")
+  expect is_asking_about_overflow(tab)
+
+  tab.click("Keep building")
+  tab.press("backspace")
+  enter_letters(tab, "E")
+  wait_for_stones(tab)
+  expect score_in(tab) == "44 points" and tab.count(css("dialog")) == 0
+}
+
+test "a word of nine letters isn't bound as its first eight without asking" {
+  set_time_limit(120s)
+  (letters, is_asked) = each(("TICULATES", true), ("TICULATE", false))
+  tab = start_game(water: "Daily")
+  enter_letters(tab, letters)
+  wait_for_stones(tab)
+  expect is_asking_about_overflow(tab) == is_asked
+  expect score_in(tab) == if is_asked { "0 points" } else { "44 points" }
+}
+
+test "the help says that typing on calls off a waiting Enter" {
+  tab = start_game()
+  tab.press("escape")
+  expect tab.has_text(css("dialog"), "Typing on calls off a waiting Enter.")
+}
