@@ -65,6 +65,50 @@ spec fn is_same_case(a: Game, b: Game) -> Bool {
     and identical(a.larva.vocabulary, b.larva.vocabulary)
 }
 
+// Anything that can happen between a key and a binding.
+pub type Step =
+  | key(Letter)
+  | fill(Slot)
+  | tap(Slot)
+  | drift(Slot)
+  | let_go(Size)
+  | trim(Int)
+  | hint
+  | enter
+  | wait(u16)
+
+// The harm to rule out is binding, unasked, what's left of a word whose end was refused. Whatever
+// happens next, the game has its reason to ask for as long as the mouth spells what it did.
+pub fn remembers_refusal(take game: Game, letter: Letter, steps: [Step]) -> Bool {
+  proved require not game.is_over()
+  claim result
+
+  if game.type_letter(letter) { return true }
+  letters = copy game.mouth
+  for step in steps {
+    invariant game.mouth == letters and game.has_run_on()
+
+    take_step(edit game, step)
+    if game.mouth != letters { return true }
+  }
+
+  game.has_run_on()
+}
+
+fn take_step(edit game: Game, step: Step) {
+  match step {
+    :key(letter) => _ = game.type_letter(letter)
+    :fill(slot) => _ = game.fill_outline(slot)
+    :tap(slot) => _ = game.catch_stone(slot)
+    :drift(slot) => game.restock(slot)
+    :let_go(index) => if index < game.mouth.size { game.let_go(index) }
+    :trim(trim) => game.set_trim(trim)
+    :hint => game.take_hint()
+    :enter => game.wait_to_bind()
+    :wait(milliseconds) => _ = game.pass_time(milliseconds)
+  }
+}
+
 // While there's a legal word, a larva that hasn't hatched, been swept away or given up can drop
 // what it holds, catch stones that are in the stream now, and bind them.
 pub fn builds_from_stream(take game: Game) -> Bool {

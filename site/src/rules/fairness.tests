@@ -1,5 +1,6 @@
 // The proofs say nothing of a call that panics, so these make the same calls with the real words.
 import ../words/english { built_in_words }
+import ./course { Course }
 import ./floods { Water }
 import ./planner { moves_from }
 import ./playing { catch_letters, fill_next, type_letters }
@@ -43,4 +44,38 @@ test "the stream fills the outlines of every word that continues SCAR" {
     _ = game.bind()
     expect game.word() == move.word
   }
+}
+
+const articulate = Move { shed: 2, word: "ARTICULATE" }
+
+// ARTICULATE is hinted, so a hint keeps its stones, and the water has its letters.
+fn with_full_mouth(stones: Int) -> Game {
+  var game = Game.resume(Course(all_words, "SCAR", :brook), articulate, 1)
+  type_letters(edit game, "TICULATE")
+  for _ in 0..stones { fill_next(edit game) }
+  game
+}
+
+test "a refused letter is remembered, whatever happens around a full mouth" (
+  letter: Letter,
+  steps: List<Step>,
+) {
+  set_time_limit(120s)
+  for stones in [0, 7, 8] {
+    expect remembers_refusal(with_full_mouth(stones), letter, steps)
+  }
+}
+
+test "a tap or a hint forgets a refused letter only if it changes the mouth's letters" {
+  (stones, step, is_remembered) = each(
+    (7, Step.tap(7), true),
+    (7, Step.tap(0), false),
+    (8, Step.tap(0), true),
+    (7, Step.hint, false),
+    (8, Step.hint, true),
+  )
+  var game = with_full_mouth(stones)
+  expect not game.type_letter('S')
+  take_step(edit game, step)
+  expect game.has_run_on() == is_remembered
 }
