@@ -23,6 +23,7 @@ It's written in Stet, and draws on a 2D canvas. Stet's pages are experimental, a
 - **Building.** The game reads the longest word that your stones finish, and trims the tail to suit. SCAR and an E make SCARE, and you trim once more for CARE. Words have ten letters at most, and when none fits, the advice names the case and the loose stones apart. It warns you if no words lead from yours to hatching, and asks before binding it. A case that nothing continues ends the game.
 - **Outlines.** A letter that you type while it isn't in reach takes its place at the mouth as an outline, and so do the letters that you type after it. The larva fills them in order, each with the first stone of its letter that's in reach, but not during a pause. The advice and the trim count them as letters of the word, and the advice names the one that's awaited. The mouth holds eight letters, outlines included. Tapping a drifting stone, or asking for a hint, first clears the outlines.
 - **Binding early.** Press Enter or Bind on a word that still has outlines, and it's bound once they're filled. Typing on, trimming, letting go, tapping a stone or asking for a hint calls that off.
+- **A full mouth** refuses a typed letter, and that calls off a waiting Enter too. While those eight letters are all still there, Bind asks first, and says that a letter didn't fit. A question about a dead end or the last anchor takes that one's place.
 - **Growing.** The larva hatches once 48 stones have been bound into words that it hadn't worn before. Its four molts raise the shortest word from 3 letters to 7.
 - **Floods.** A stone weighs 1, 2 or 3, as its dots show. The first flood demands a case that weighs 6, and each later one demands one more. A lighter case loses one of its three anchors, and is swept away with the last. Floods come every 60 seconds in the brook and every 30 in the torrent. The pool has no clock, and floods after every second case. There, if binding a word would bring the flood that takes your last anchor, the advice says so, and Bind asks first.
 - **Hints.** A hint is a new word that leads on to hatching, and weighs what the flood gauge needs when you ask. If none weighs that much, it's the heaviest of them. Asking may change letters in the water, but a flood changes neither those nor the hint. Asking again gives the same word, unless that's now too light and there's a heavier one. While the hinted word is too light, the advice says so, unless it hatches the larva.
@@ -75,11 +76,12 @@ These are proved in site/src/rules, up to the `Game` that the page plays through
 13. **No step of a game takes back a binding, a hint or giving up,** and nor does any run of steps. Choosing between a tab's unsaved game and the saved one never takes back the saved one. Playing a saved game through again gives it just the bindings that were saved. That it gives the same points, anchors and ending, and that a real game is never dropped, are only tested. (progress.stet, game.stet)
 14. **The gem is never J, Q, X, Z or yesterday's,** and no two dates within 365 days take the same place in the list of words. That the list has no word twice is tested. (day.stet)
 15. **Typed letters stay in order.** Each goes behind whatever is at the mouth, unless that's eight letters already or the game is over. Only the first outline can be filled, only by a stone of its letter, and that leaves the spelling as it was. Letting one letter go leaves the others in order. (game.stet)
-16. **Typing a legal word never binds a different one.** That's proved for one word at a time: start with an empty mouth, trim to the word and type its letters. Whenever the stones come, that word is offered. Nothing is bound while it has an outline, and once it has none, that word is. A Bind that's waiting is always for the word on offer. That the outlines do get filled, and that the page then binds for a waiting Enter, are only tested. Typing the next word before the last is bound isn't covered, and can bind a word that you didn't mean (see REVIEWS.md). (game.stet, fairness.stet)
+16. **Typing a legal word never binds a different one.** That's proved for one word at a time: start with an empty mouth, trim to the word and type its letters. Whenever the stones come, that word is offered. Nothing is bound while it has an outline, and once it has none, that word is. A Bind that's waiting is always for the word on offer. That the outlines do get filled, and that the page then binds for a waiting Enter, are only tested. Typing the next word before the last is bound isn't covered by this rule. (game.stet, fairness.stet)
+17. **A letter that a full mouth refused is remembered** through any keys, taps, hints, trims and time, for as long as the mouth's letters stay the same. It's forgotten once there are fewer than eight. (game.stet, fairness.stet)
 
 These are proved of the whole page (app.stet):
 
-- **Bind needs a yes from you** if the game finds that the word is a dead end, would have the larva swept away, or was typed on behind a waiting Enter. Noticing that you typed on is only tested.
+- **Bind needs a yes from you** if the game finds that the word is a dead end, would have the larva swept away, had a letter refused behind it (rule 17), or was typed on behind a waiting Enter. Noticing that last one is only tested.
 - **Giving up needs a yes too.** For both, that the question is the right one, about the right word, is only tested.
 - **A tab looks for another's moves** before it binds, hints or gives up, and calls for a save afterward. That it looks again after a question, and what it then reads and writes, are only tested.
 - **A game is replaced only** from the title or the results, or by giving up, Leave for now or catching up with another tab. The last two leave the three waters alone.
@@ -112,6 +114,7 @@ The scenery and the animations were checked only by eye, and nobody has listened
 - A legal continuation adds at least one letter and fits the larva. Trimming alone doesn't make a new case.
 - The outlines' ticket doesn't say what Enter does before they're filled, but wants you to get your word without watching the water. So Enter waits for them. Any question about a dead end or the last anchor comes when they're filled.
 - You can't type the next word ahead. Letters that follow a waiting Enter join the word at the mouth, so VE, Enter, S would turn CARVE and then CARVES into SCARVES. Bind therefore asks before it binds such a word, unless it has a dead end or the last anchor to ask about.
+- A refused letter is still asked about after a tap or a hint that leaves the same eight letters at the mouth, such as a tap on the last outline's letter. A tapped stone that's refused brings no question, since it wasn't typed.
 - The stream deals the same stones whatever outlines there are. So one that no word calls for may never be filled.
 - While there's an outline, no stone glows for a hint, since tapping it would clear the outline. The advice says which letter to type.
 - A word may be worn again, but gives no growth or points. A hint goes back to one only if no new word leads to hatching, and then by the shortest way.

@@ -27,7 +27,7 @@ claim before Game.bind() {
   Game.would_be_swept_away returned false or dialog.confirm returned true
 }
 
-// And for one that may be two words run together.
+// And for one that may be two words run together, or a longer one cut short.
 claim before Game.bind() {
   Game.has_run_on returned false or dialog.confirm returned true
 }

@@ -204,3 +204,13 @@ test "the help says that typing on calls off a waiting Enter" {
   tab.press("escape")
   expect tab.has_text(css("dialog"), "Typing on calls off a waiting Enter.")
 }
+
+test "the question about a dead end takes the place of the one about a refused letter" {
+  set_time_limit(120s)
+  tab = start_game(water: "Daily")
+  enter_letters(tab, "BORETUMSS")
+  wait_for_stones(tab)
+  expect tab.is_visible("Bind a dead end?")
+  tab.click("Bind it anyway")
+  expect tab.count(css("dialog.confirm")) == 0 and score_in(tab) == "48 points"
+}

@@ -126,7 +126,7 @@ test "the mouth holds eight outlines, and touching a drifting stone clears them"
   type_letters(tab, "EEEEEEE")
   expect advice_in(tab).contains("SCAR + ZEEEEEEE.")
   type_letters(tab, "E")
-  expect advice_in(tab) == "The larva can't hold any more. Let a stone go."
+  expect advice_in(tab) == "The larva can't hold any more. Let a letter go."
   expect frames_in(tab, 12) == "----########"
 
   touch(tab, read_stream(tab).first_where(stone => stone.letter == "E") else panic("there's no E"))

@@ -86,7 +86,7 @@ pub fn remembers_refusal(take game: Game, letter: Letter, steps: [Step]) -> Bool
   if game.type_letter(letter) { return true }
   letters = copy game.mouth
   for step in steps {
-    invariant game.mouth == letters and game.has_run_on()
+    invariant game.mouth == letters and game.has_overflowed
 
     take_step(edit game, step)
     if game.mouth != letters { return true }
@@ -96,6 +96,8 @@ pub fn remembers_refusal(take game: Game, letter: Letter, steps: [Step]) -> Bool
 }
 
 fn take_step(edit game: Game, step: Step) {
+  claim if game.mouth == old game.mouth and old game.has_overflowed { game.has_overflowed }
+
   match step {
     :key(letter) => _ = game.type_letter(letter)
     :fill(slot) => _ = game.fill_outline(slot)

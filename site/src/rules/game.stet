@@ -30,6 +30,8 @@ pub type Game {
   // The word that the player has asked to bind once its outlines are filled. Their next step calls
   // that off.
   pub readonly waiting: Move? = none,
+  // Whether a typed letter was refused behind the letters that are at the mouth now.
+  pub readonly has_overflowed: Bool = false,
   pub readonly is_hinted: Bool = false,
   // How many letters the player has asked to shed.
   pub readonly trim: Size = 0,
@@ -48,6 +50,8 @@ pub type Game {
     @larva.vocabulary.words,
   )
   claim @mouth.bytes.starts_with(@larva.tube.loose.bytes) and @mouth.size <= most_loose
+  // A refused letter casts no doubt on a word that's built afterward.
+  claim if @has_overflowed { @mouth.size == most_loose }
   // A Bind that waits is never left to bind some other word.
   claim if @waiting is some(move) { @draft == :ready(move) }
   // The course is all that's saved, and all that par is worked out on, so it must never differ
@@ -155,9 +159,11 @@ pub fn Game.would_be_swept_away(self) -> Bool {
   is_continued(@larva.vocabulary, move.word, instar_at(@larva.growth_after(move)).length)
 }
 
-// Whether letters have been typed behind a word that was entered but never bound. They may have
-// been meant for the word after it.
-pub fn Game.has_run_on(self) -> Bool { @entered_count is some(count) and count < @mouth.size }
+// Whether letters have been typed behind a full mouth, or behind a word that was entered but never
+// bound. Either way, the word on offer may not be one that the player meant.
+pub fn Game.has_run_on(self) -> Bool {
+  @has_overflowed or @entered_count is some(count) and count < @mouth.size
+}
 
 // How many letters would fall off the tail, as the draft stands.
 pub fn Game.shed(self) -> Int {
@@ -181,11 +187,19 @@ pub fn Game.set_trim(edit self, trim: Int) {
 pub fn Game.type_letter(edit self, letter: Letter) -> Bool {
   claim result == (not old @is_over() and old @mouth.size < 8)
   claim @mouth.bytes == (old @mouth).bytes + if result { [letter] } else { [] }
-  claim identical(self, Game { ..old self, mouth: @mouth, draft: @draft, waiting: none })
+  claim @has_overflowed == (old @mouth.size == 8)
+  claim identical(self, Game {
+    ..old self,
+    mouth: @mouth,
+    draft: @draft,
+    waiting: none,
+    has_overflowed: @has_overflowed,
+  })
 
   // Even a letter that's refused does this, or the rest of its word would be taken without it.
   @waiting = none
-  if @is_over() or @mouth.size >= most_loose { return false }
+  @has_overflowed = @mouth.size >= most_loose
+  if @is_over() or @has_overflowed { return false }
   @mouth.push(letter)
   @draft = read_draft(@larva, @mouth, @trim)
   true
@@ -217,6 +231,7 @@ pub fn Game.catch_stone(edit self, slot: Slot) -> Bool {
   if @is_over() or not @larva.catch_stone(slot) { return false }
   @waiting = none
   @entered_count = none
+  if @mouth != @larva.tube.loose { @has_overflowed = false }
   @mouth = @larva.tube.loose
   @draft = read_draft(@larva, @mouth, @trim)
   @restock(slot)
@@ -239,6 +254,7 @@ pub fn Game.let_go(edit self, index: Size) {
   if index < @loose().size { @larva.let_go(index) }
   if @entered_count is some(count) and index < count { @entered_count = none }
   @waiting = none
+  @has_overflowed = false
   @mouth = mouth
   @draft = read_draft(@larva, @mouth, @trim)
 }
@@ -251,6 +267,7 @@ pub fn Game.keep_loose(edit self, count: Size) {
   @larva.keep_loose(count)
   @waiting = none
   @entered_count = none
+  if @mouth != @larva.tube.loose { @has_overflowed = false }
   @mouth = @larva.tube.loose
   @draft = read_draft(@larva, @mouth, @trim)
 }
@@ -360,6 +377,7 @@ pub fn Game.bind(edit self) -> Verdict? {
   @trim = 0
   @waiting = none
   @entered_count = none
+  @has_overflowed = false
   @mouth = ""
   @draft = :bare
   @stir()

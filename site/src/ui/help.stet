@@ -30,8 +30,8 @@ pub view Help() {
       <b>"Outlines. "</b>
       "A letter that you type while it's out of reach waits as a square outline, and so do the ones "
       "after it. The larva fills them in order as their stones come. Press Enter early, and the word "
-      "is bound once they're filled. Tap an outline to remove it. Tapping a drifting stone, or asking "
-      "for a hint, clears them all."
+      "is bound once they're filled. Typing on calls off a waiting Enter. Tap an outline to remove it. "
+      "Tapping a drifting stone, or asking for a hint, clears them all."
     </p>
     <p>
       <b>"Growing. "</b>

@@ -314,10 +314,13 @@ fn question_about(move: Move) -> (Text, Text)? {
   }
 
   if not @game.has_run_on() { return none }
-  (
-    "Bind {move.word}?",
-    "You typed on before your last word was bound, so two words may have run together.",
-  )
+  reason = if @game.has_overflowed {
+    "A letter that you typed didn't fit at the mouth, so this may not be the word that you meant."
+  } else {
+    "You typed on before your last word was bound, so two words may have run together."
+  }
+
+  ("Bind {move.word}?", reason)
 }
 
 fn cement(shed: Int) {
@@ -366,7 +369,7 @@ fn announce(flood: Verdict?, has_molted: Bool = false) {
 
 fn refuse_letter() {
   sounds.play(:refused)
-  show_notice(Advice(:bad, "The larva can't hold any more. Let a stone go."), 2s)
+  show_notice(Advice(:bad, "The larva can't hold any more. Let a letter go."), 2s)
 }
 
 action show_notice(advice: Advice, time: Duration) {
