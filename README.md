@@ -5,7 +5,7 @@ A word game in a stream. You're a caddisfly larva, and your tube of gravel is a 
 It's written in Stet, and draws on a 2D canvas. Stet's pages are experimental, and this one has been tried only in Chromium.
 
     stet run --watch    # serves the page, and prints its address
-    stet test           # needs Node 22.15 or later, and Chromium
+    stet test --scripts # needs Node 22.15 or later, and Chromium
     stet prove
     stet release        # writes the site to site/dist
 
@@ -94,6 +94,7 @@ The proofs are about calls that return, so they don't rule out a panic or a sear
 These are only tested:
 
 - **The letters on the canvas.** Tests read them back from its pixels: all 26 on drifting stones, a few cases with their loose stones and the faded ones that are about to be shed, a hint with its glow, and which stones are gems. A touch catches the letter that's shown. After every event of every page test, the case's stones have to spell the game's word. Stones that have left the case, and are tumbling away, aren't read.
+- **Graphics resets.** After the browser has restored its graphics, the picture is as it was, the game goes on, and a tap catches the letter that's painted there. One script has Chromium really lose them, at three pixel ratios. Another loses and restores each of the page's canvases in drawn orders.
 - **Outlines.** Tests read their letters and frames back from the canvas, and remove them by touch. They cover pauses, hints, reloads and other tabs, and what calls off a waiting Enter. The stream fills the outlines of every word that continues SCAR. The advice says the same of outlines as of stones, in some careless games.
 - **The stones' drift.** They come into view. They keep apart, in the water and clear of the resting case, on canvases from 240 by 220 to 3840 by 2160 and through resizing. That takes them as circles, so two pebbles' rough edges may touch.
 - **The layout,** in 132 windows from 320 by 320 to 1280 by 800. No gauge, text or button lies over the gravel or the case, the advice isn't cut off, and Begin is in sight. The daily's results are checked at 320 by 568.
@@ -141,5 +142,7 @@ The scenery and the animations were checked only by eye, and nobody has listened
 | paint/ | The drawing |
 | ui/ | The page's state, input, views and sounds |
 | *.tests | Page tests, which play the game in a browser |
+
+The scripts in test/ drive the built site in Chromium, for what a page test can't set up.
 
 The page uses Stet's look, icons, dialog, shortcuts and data table. It leaves out toasts, since a phone has no room for one that wouldn't cover the gravel or a control. It also leaves out tooltips, since the play buttons carry their own labels and a finger can't hover.

@@ -1,19 +1,17 @@
-// The scenery that never moves. It has thousands of shapes, so it's painted once for each size.
+// The scenery that never moves. It has thousands of shapes, so it isn't painted for each frame.
 import browser
 import ../scene/point { Point }
 import ../scene/stage { Stage }
 import ./brush { Pen, curve, fade, noise, oval, trace_ridge }
 
-pub fn paint_backdrop(stage: Stage, pixel_ratio: F64) -> HTMLCanvasElement {
-  canvas = document.create_element("canvas")
+pub fn paint_backdrop(canvas: HTMLCanvasElement, stage: Stage, pixel_ratio: F64) {
   canvas.width = (stage.width * pixel_ratio).ceil()
   canvas.height = (stage.height * pixel_ratio).ceil()
-  pen = canvas.get_context("2d") else panic("a new canvas has a 2D context")
+  pen = canvas.get_context("2d") else panic("this browser can't draw on a canvas")
   pen.scale(pixel_ratio, pixel_ratio)
   paint_bank(pen, stage)
   paint_depths(pen, stage)
   paint_bed(pen, stage)
-  canvas
 }
 
 fn paint_bank(pen: Pen, stage: Stage) {

@@ -12,6 +12,10 @@ const longest_frame = 0.25
 // Beyond this, more pixels cost a phone time and don't look any sharper.
 const highest_pixel_ratio = 2.0
 
+// A browser that resets its graphics restores each canvas in its own time, blank and with its pen
+// unscaled.
+var is_wiped = false
+
 // The gauges' height depends on the window and the size of its type. The title screen has none.
 fn gauge_depth(canvas: HTMLCanvasElement) -> F64 {
   gauges = document.get_element_by_id("gauges") else return 0.0
@@ -28,9 +32,10 @@ fn measure(canvas: HTMLCanvasElement) -> (Stage, F64) {
   (stage, min(window.device_pixel_ratio, highest_pixel_ratio))
 }
 
-fn paint_until_resized(canvas: HTMLCanvasElement) {
+fn paint_until_resized_or_wiped(canvas: HTMLCanvasElement, backdrop: HTMLCanvasElement) {
+  @is_wiped = false
   (stage, ratio) = measure(canvas)
-  backdrop = paint_backdrop(stage, ratio)
+  paint_backdrop(backdrop, stage, ratio)
   canvas.width = backdrop.width
   canvas.height = backdrop.height
   pen = canvas.get_context("2d") else panic("this browser can't draw on a canvas")
@@ -38,7 +43,7 @@ fn paint_until_resized(canvas: HTMLCanvasElement) {
   session.resize(stage)
 
   var last_frame: F64? = none
-  while measure(canvas) == (stage, ratio) {
+  while measure(canvas) == (stage, ratio) and not @is_wiped {
     pen.draw_image(backdrop, 0, 0, stage.width, stage.height)
     paint_picture(pen, session.scene, session.game)
     now = await Window.next_frame()
@@ -48,7 +53,9 @@ fn paint_until_resized(canvas: HTMLCanvasElement) {
 }
 
 fn animate(canvas: HTMLCanvasElement) {
-  loop { await paint_until_resized(canvas) }
+  backdrop = document.create_element("canvas")
+  for surface in [canvas, backdrop] { surface.on_contextrestored(_ => @is_wiped = true) }
+  loop { await paint_until_resized_or_wiped(canvas, backdrop) }
 }
 
 pub view StreamView() {
