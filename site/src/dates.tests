@@ -120,11 +120,85 @@ test "a streak runs on through months and years" {
   expect streak_in(tab) == "Streak: 70"
 }
 
+const leaving_question = "Leave this game for good?"
+
+// Binds SCARE in the last minute of 1 March, and pauses.
+fn pause_at_midnight() -> BrowserTab {
+  tab = open_title()
+  wait_until(tab, 1, time: 23h + 59m)
+  choose(tab, "Daily")
+  build(tab, "E")
+  tab.press("escape")
+  tab
+}
+
+test "Leave for now asks once midnight has passed, and the game that's kept counts for its date" {
+  set_time_limit(300s)
+  tab = pause_at_midnight()
+  wait_until(tab, 2, time: 0s)
+  for key in ["enter", "escape"] {
+    tab.click("Leave for now")
+    expect tab.is_visible(leaving_question)
+    expect tab.has_text(css("dialog.confirm"), "you can't come back to this game")
+    expect tab.has_text(css("dialog.confirm"), "can't be continued")
+    tab.press(key)
+    expect tab.texts(css("dialog h2")) == ["Paused"] and score_in(tab) == "48 points"
+    expect advice_in(tab).contains("turn SCARE into")
+    wait(1s)
+  }
+
+  tab.click("Resume")
+  build(tab, "CROW")
+  build_par(tab, done: 1)
+  wait(6s)
+  expect tab.has_text(css(".standing"), "Par is 880. Your streak is 1 day.")
+}
+
+test "Leave for now doesn't ask until the daily's own date is over" {
+  set_time_limit(120s)
+  tab = pause_at_midnight()
+  wait_until(tab, 1, time: 24h - 1s)
+  tab.click("Leave for now")
+  expect offer_in(tab).starts_with("1 March: SCAR, gem E | Continue from 48 points")
+}
+
+test "neither a double click nor a held Enter on Leave for now gives up yesterday's game" {
+  set_time_limit(120s)
+  tab = pause_at_midnight()
+  wait_until(tab, 2)
+  (width, height) = each((320, 568), (390, 700), (568, 320), (1280, 800))
+  tab.resize(width, height)
+  if each(true, false) {
+    tab.double_click("Leave for now")
+  } else {
+    tab.focus("Leave for now")
+    tab.key_down("enter")
+    for _ in 0..3 { tab.key_repeat("enter") }
+    tab.key_up("enter")
+  }
+
+  expect tab.is_visible(leaving_question) and score_in(tab) == "48 points"
+}
+
+test "the question about leaving goes away when another tab plays on" {
+  set_time_limit(120s)
+  (first, second) = (start_game(water: "Daily"), start_game(water: "Daily"))
+  first.hide()
+  wait_until(second, 2)
+  second.click("Leave for now")
+  expect second.is_visible(leaving_question)
+  first.show()
+  first.click("Resume")
+  build(first, "E")
+  expect second.texts(css("dialog h2")) == ["Paused"] and score_in(second) == "48 points"
+}
+
 test "a game that's left is there again when its date is" {
   tab = start_game(water: "Daily")
   build(tab, "E")
   wait_until(tab, 2)
   tab.click("Leave for now")
+  tab.click("Leave for good")
   expect offer_in(tab) == "2 March: DELTA, gem T | Streak: 0"
   tab.click("Begin")
   expect advice_in(tab).contains("turn DELTA into") and tab.texts(css(".daily span"))[0] == "Gem T"
