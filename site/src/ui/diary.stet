@@ -1,6 +1,7 @@
 // Each date's daily, which the browser keeps under a key of its own. So one that's damaged takes no
 // other with it, and tabs on different dates don't write over each other.
 import json
+import locale
 import time { Date }
 import ../rules/course { Course }
 import ../rules/day { daily_beginning }
@@ -15,6 +16,12 @@ var unsaved = Map<Date, Progress>()
 
 // A day's progress, and the course that it makes.
 pub data Entry { progress: Progress, course: Course }
+
+// A browser that can't tell its time zone goes by UTC.
+pub fn local_date() -> Date {
+  now = Clock.now()
+  locale.local_date(now) else time.date(now)
+}
 
 pub fn is_unsaved(date: Date) -> Bool { @unsaved.has(date) }
 

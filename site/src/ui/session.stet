@@ -91,6 +91,11 @@ fn take_up(entry: Entry, daily: Daily) {
 pub fn leave_for_now() {
   claim if old @daily is none { set_up never called }
 
+  // No game is dropped without a yes, unless the title will offer it again.
+  claim before set_up() {
+    dialog.confirm returned true or last diary.local_date returned date and @daily?.date == date
+  }
+
   if @daily is not none { show_title() }
 }
 

@@ -4,6 +4,7 @@ import ../rules/day { gem_of, word_of }
 import ../rules/floods { Water }
 import ../rules/joining { Move }
 import ../rules/progress { no_progress }
+import ./diary { local_date }
 import ./lineage { Lineage }
 import ./records { best_score }
 import ./session { Choice }
@@ -32,7 +33,7 @@ pub view Title() {
 
   fn begin() {
     match @chosen {
-      :daily => session.open_daily(today.local_date())
+      :daily => session.open_daily(local_date())
       :water(water) => session.start(water)
     }
   }

@@ -1,9 +1,7 @@
 // How today's daily stands, for the title and the results.
-import locale
 import storage
-import time { Date }
 import ../rules/day { par_of }
-import ./diary { Entry }
+import ./diary { Entry, local_date }
 import ./session
 
 // Nothing tells a page that its date has changed, so it has to look.
@@ -13,12 +11,6 @@ pub var date = local_date()
 pub var entry: Entry = diary.look_up(session.vocabulary, @date)
 pub var streak = 0
 pub live par = par_of(session.vocabulary, @date).score()
-
-// A browser that can't tell its time zone goes by UTC.
-pub fn local_date() -> Date {
-  now = Clock.now()
-  locale.local_date(now) else time.date(now)
-}
 
 fn look_again() {
   @date = local_date()
