@@ -41,13 +41,14 @@ The daily plays by the pool's rules, but never changes the pool's best.
 - **The gem.** A word scores double if any stone that it adds is the gem. Gems weigh as usual, and hinted and worn words still score nothing. Gem stones are cut as diamonds.
 - **Par** is the score for binding the top word every time, which hatches the larva with three anchors. The results show its words. It can be beaten, since the top word doesn't look ahead to later points.
 - **One try.** Each date keeps its own game, which is saved at every binding and hint. Leave for now, or a reload, drops only the loose stones, the outlines and the trim. Giving up ends the day with the points so far. Tabs share the game, and one that's behind catches up before it can bind or hint.
-- **Midnight.** A game that's on screen can be finished, and counts for its own date. The title always offers today's.
+- **Midnight.** A game that's on screen can be finished, and counts for its own date. The title always offers today's. So if the game's date is no longer today's, Leave for now asks first, and says that you can't come back. Enter or Escape keeps the game.
 - **The streak** is the days in a row on which the daily hatched, up to today, or up to yesterday while today's isn't over.
 - **The story** gives away no words. It has a mark for each binding: ⬜ if it scored nothing, 🟩 if it matched or beat the top word, and otherwise 🟨.
 - **Saving.** A saved game that's unreadable or breaks the rules is dropped, and that date starts afresh. If the browser won't save, the daily still plays, and says so.
 
 It has these limits:
 
+- A reload doesn't ask, and nor does closing the tab. After midnight, either one leaves the day before's game for good.
 - Clearing the browser's storage gives another try, and ends the streak. So does another browser or device.
 - Adding words to the vocabulary may change par and the top words, even for a day that's been played. It may also leave a date's par short of three anchors. A test then fails, and that date needs another word in site/src/words/daily-words.txt.
 - The words and gems start again after 374 days.
@@ -82,7 +83,7 @@ These are proved in site/src/rules, up to the `Game` that the page plays through
 These are proved of the whole page (app.stet):
 
 - **Bind needs a yes from you** if the game finds that the word is a dead end, would have the larva swept away, had a letter refused behind it (rule 17), or was typed on behind a waiting Enter. Noticing that last one is only tested.
-- **Giving up needs a yes too.** For both, that the question is the right one, about the right word, is only tested.
+- **Giving up needs a yes too,** and so does Leave for now, unless the page has just found that the game's date is today's. For all of these, that the question is the right one, about the right word, is only tested.
 - **A tab looks for another's moves** before it binds, hints or gives up, and calls for a save afterward. That it looks again after a question, and what it then reads and writes, are only tested.
 - **A game is replaced only** from the title or the results, or by giving up, Leave for now or catching up with another tab. The last two leave the three waters alone.
 - **There's just one way in the code** to catch a stone, to bind, to drop several stones at once (a hint), and to run the floods' clock (with the stream's).

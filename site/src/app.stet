@@ -4,6 +4,7 @@ import ./rules/game { Game }
 import ./rules/tube { Tube }
 import ./ui/commands
 import ./ui/controls { Controls }
+import ./ui/diary
 import ./ui/gauges { Gauges }
 import ./ui/help { Help }
 import ./ui/results { Results }
@@ -38,12 +39,17 @@ claim never uses session.set_up except [
   Title,
   Results,
   session.give_up,
-  session.leave_for_now,
+  session.leave_daily,
   session.catch_up,
 ]
 
 claim before session.give_up() { dialog.confirm returned true }
 claim before Game.give_up() { dialog.confirm returned true }
+
+// No daily is left without a yes, unless the title will offer it again.
+claim before session.leave_daily(date) {
+  diary.local_date returned date or dialog.confirm returned true
+}
 
 // A daily is taken up only from the title or from another tab, so no other way leads to a case.
 claim never uses Game.resume except [Game.new, session.open_daily, session.catch_up]

@@ -135,7 +135,9 @@ fn pause_at_midnight() -> BrowserTab {
 test "Leave for now asks once midnight has passed, and the game that's kept counts for its date" {
   set_time_limit(300s)
   tab = pause_at_midnight()
-  wait_until(tab, 2, time: 0s)
+
+  // A wait drops the part of a millisecond, so this comes to the first one of the day.
+  wait_until(tab, 2, time: 1ms)
   for key in ["enter", "escape"] {
     tab.click("Leave for now")
     expect tab.is_visible(leaving_question)

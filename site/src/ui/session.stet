@@ -87,16 +87,26 @@ fn take_up(entry: Entry, daily: Daily) {
   if @game.is_over() { @phase = :results }
 }
 
-// Only a daily can be left without asking, since it's all in the diary.
-pub fn leave_for_now() {
-  claim if old @daily is none { set_up never called }
+// Only a daily can be left, since it's all in the diary. But the title offers just today's.
+pub action leave_for_now() {
+  skip if running
 
-  // No game is dropped without a yes, unless the title will offer it again.
-  claim before set_up() {
-    dialog.confirm returned true or last diary.local_date returned date and @daily?.date == date
-  }
+  date = @daily?.date else return
+  if date == diary.local_date() { return leave_daily(date) }
+  is_sure = await dialog.confirm(
+    "Leave this game for good?",
+    detail: "Its day is over, so you can't come back to this game, and it can't be continued.",
+    accept: "Leave for good",
+    decline: "Keep this game",
+    is_destructive: true,
+  )
+  if is_sure { leave_daily(date) }
+}
 
-  if @daily is not none { show_title() }
+fn leave_daily(date: Date) {
+  claim if (old @daily)?.date != date { set_up never called }
+
+  if @daily?.date == date { show_title() }
 }
 
 fn save() {
@@ -120,6 +130,7 @@ fn hear_other_tab() {
   if not catch_up() { return }
   bind.stop()
   ask_to_give_up.stop()
+  leave_for_now.stop()
 }
 
 live other_tabs = storage.watch(diary.key_prefix, on.outside_change: hear_other_tab())
