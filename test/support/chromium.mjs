@@ -37,7 +37,8 @@ function takeOverTime() {
   }
 }
 
-// So does this. It keeps every canvas's pen, and where the last frame's letters were painted.
+// So does this. It keeps every canvas's pen, and where the last frame's letters were painted. A
+// stone is drawn with a radius of 30, and then scaled.
 function watchPens() {
   window.pens = new Set()
   const getContext = HTMLCanvasElement.prototype.getContext
@@ -54,9 +55,10 @@ function watchPens() {
   }
 
   methods.fillText = function (letter, ...args) {
-    const { e, f } = this.getTransform(), box = this.canvas.getBoundingClientRect()
+    const { a, b, e, f } = this.getTransform(), box = this.canvas.getBoundingClientRect()
     const scale = box.width / this.canvas.width
-    letters.push({ letter, x: box.x + e * scale, y: box.y + f * scale })
+    const radius = 30 * Math.hypot(a, b) * scale
+    letters.push({ letter, x: box.x + e * scale, y: box.y + f * scale, radius })
     fillText.call(this, letter, ...args)
   }
 }
@@ -91,6 +93,10 @@ class Tab {
     await this.send("Emulation.setDeviceMetricsOverride", metrics)
     await this.until((w, h) => innerWidth == w && innerHeight == h, width, height)
   }
+
+  setDefaultFont(size) { return this.send("Page.setFontSizes", { fontSizes: { standard: size } }) }
+
+  setTouchScreen(enabled) { return this.send("Emulation.setTouchEmulationEnabled", { enabled }) }
 
   text(selector) { return this.run(it => document.querySelector(it).innerText, selector) }
 
