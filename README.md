@@ -99,6 +99,7 @@ These are only tested:
 - **Outlines.** Tests read their letters and frames back from the canvas, and remove them by touch. They cover pauses, hints, reloads and other tabs, and what calls off a waiting Enter. The stream fills the outlines of every word that continues SCAR. The advice says the same of outlines as of stones, in some careless games.
 - **The stones' drift.** They come into view. They keep apart, in the water and clear of the resting case, on canvases from 240 by 220 to 3840 by 2160 and through resizing. That takes them as circles, so two pebbles' rough edges may touch.
 - **The layout,** in 132 windows from 320 by 320 to 1280 by 800. No gauge, text or button lies over the gravel or the case, the advice isn't cut off, and Begin is in sight. The daily's results are checked at 320 by 568.
+- **Large type.** With a default font of up to 24 pixels, in windows from 320 wide, the gauges and the buttons are whole within the window's width, and the gauges cover no stone. Scripts check that in four phones' windows and 120 drawn ones, with a mouse and with a touch screen.
 - **Touches and keys.** A touch picks the stone of the case that's painted there, even in a flood. Holding Enter, Escape or a letter does what one press does.
 - **The floods' clock** counts just the time that's played, however often that's interrupted.
 - **Dead ends and hints.** On drawn vocabularies, and lives that go back to worn words, the warning agrees with a plain search, and the hints lead to hatching wherever that search can, floods aside. Between floods, each hint is as heavy as that search says it should be.
@@ -129,6 +130,7 @@ The scenery and the animations were checked only by eye, and nobody has listened
 - A saved hint breaks the rules if it's illegal, or if it's a dead end while another word isn't.
 - The page uses the device's font. So the tests that read letters pass only where that comes out as DejaVu Serif, as on most Linux machines. site/src/capitals.txt was traced from that.
 - The gravel drifts in five lanes, or in as few as two in a short window. A resize that changes their number spreads the same stones out afresh. A window that's both narrow and short, such as 480 by 320, has to be scrolled to reach the buttons.
+- With a large default font, the layout changes at wider windows, and on a phone the gauges go one above the other. The page may then have to be scrolled down, and long advice may run over its place.
 - The floods go by the stream's clock, so both slow down on a device that paints under four frames a second.
 - News of a molt or a flood takes the advice's place for a few seconds, or until your next step.
 - The vocabulary has about 31,300 words of 3 to 10 letters, mostly in American spelling. They come from lists of stems that were written for this game, with no dictionary to check against, so some real words are missing. The game refuses those, and may call a case a dead end though English would continue it. To add one, put it in the list in site/src/words that gives it the right endings.

@@ -43,7 +43,8 @@ b { color: #fbf1d8; font: bold 1.2em var(--font-heading); letter-spacing: 0.04em
 button { min-height: 44px; padding-inline: 16px; font-size: 0.95rem; touch-action: manipulation }
 button.primary { padding-inline: 34px; font-weight: 700 }
 
-@media (max-width: 620px) {
+/* These widths grow with the browser's default font, as the buttons do. */
+@media (width <= max(620px, 38.75em)) {
   footer { padding-bottom: 10px }
   .guidance { height: 5rem; gap: 3px }
   p { font-size: 0.95rem }
@@ -61,7 +62,7 @@ button.primary { padding-inline: 34px; font-weight: 700 }
   }
 }
 
-@media (max-height: 480px) and (min-width: 440px) {
+@media (max-height: 480px) and (width >= max(440px, 27.5em)) {
   footer { gap: 2px; padding-bottom: 4px }
   .guidance { height: 2.5rem; gap: 0 }
   p { font-size: 0.9rem }

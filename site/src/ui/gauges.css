@@ -1,12 +1,16 @@
-/* The margin below keeps room on the canvas for two lanes of gravel and the case. */
+/* The margin below keeps room on the canvas for two lanes of gravel and the case. Large type makes
+   the canvas taller, and so what's drawn on it larger. */
 header {
   position: relative;
-  margin: 14px 16px 160px;
+  margin: 14px 16px max(160px, 10rem);
   display: grid;
   grid-template-columns: minmax(0, 17rem) auto minmax(0, 17rem);
   gap: 5px;
   align-items: start;
   justify-content: space-between;
+
+  /* A touch screen's text is larger, and this is the most that three columns have room for. */
+  font-size: min(1em, 3.5vw - 0.48rem);
 }
 
 .panel {
@@ -54,23 +58,34 @@ header:has(.daily) .flood { grid-column: -2 }
 .daily b { color: #f5d283; font: bold 1.2em var(--font-heading) }
 .panel.unsaved { grid-column: 1 / -1; justify-self: center; padding-block: 2px; color: #ffa596 }
 
-@media (max-width: 620px), (max-height: 480px) {
-  header { margin: 5px 5px 160px; font-size: 0.72rem }
+/* Each of these widths grows with the browser's default font, as the gauges do. */
+@media (width <= max(620px, 38.75em)), (max-height: 480px) {
+  header { margin-top: 5px; margin-inline: 5px; font-size: 0.72rem }
   .panel { padding: 5px 8px }
   section { gap: 2px 0 }
 }
 
 /* A phone on its side has no height to spare, so the two rows fit beside the gauges. */
-@media (max-height: 480px) and (min-width: 501px) {
+@media (max-height: 480px) and (width > max(500px, 31.25em)) {
   header:has(.daily) { row-gap: 2px }
   header:has(.daily) .middle button { min-height: 32px }
   .daily { padding-block: 1px }
 }
 
-@media (max-width: 620px) and (min-height: 481px), (max-width: 500px) {
+@media (width <= max(620px, 38.75em)) and (min-height: 481px), (width <= max(500px, 31.25em)) {
   header { grid-template-columns: minmax(0, 1fr) minmax(0, 1fr) }
   .middle { grid-area: 2 / 1 / 3 / 3 }
   .score { margin-right: auto }
   header:has(.daily) section { grid-row: 1 }
   .daily { grid-area: 3 / 1 / 4 / 3; padding-block: 2px }
+}
+
+/* With large type, a phone has no room for the gauges side by side. The canvas makes up for the
+   height that they take, or the gravel would shrink to fit two lanes. */
+@media (320px <= width < 20em) {
+  header { margin-bottom: 13rem }
+  .growth, header:has(.daily) .growth { grid-area: 1 / 1 / 2 / 3 }
+  .flood, header:has(.daily) .flood { grid-area: 2 / 1 / 3 / 3 }
+  .middle { grid-row: 3 }
+  .daily { grid-row: 4 }
 }
