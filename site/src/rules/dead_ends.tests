@@ -125,23 +125,31 @@ fn letters_in(game: Game) -> List<u8> {
 }
 
 // Lets floods pass until the larva is swept away, and asks for a hint after about half of them.
-fn check_hints(take game: Game, good: [Move], edit rng: Rng) {
+fn check_hints(take game: Game, position: Position, words: [Text], edit rng: Rng) {
+  good = good_moves(position, words)
   while not game.is_over() {
-    if rng.below(2) == 0 { check_hint(edit game, good) }
+    if rng.below(2) == 0 { check_hint(edit game, position, good) }
     (hint, letters) = (copy game.hint(), letters_in(game))
     expect game.pass_time(60_000) is not none
     expect game.hint() == hint and letters_in(game) == letters
   }
 }
 
-fn check_hint(edit game: Game, good: [Move]) {
+fn check_hint(edit game: Game, position: Position, good: [Move]) {
   before = copy game.larva.promise else panic("the game isn't over")
   game.take_hint()
   hint = copy game.hint() else panic("the game isn't over")
   if good.map(move => weight_of(move.word)).max() is some(heaviest) {
-    enough = min(game.floods.demand, heaviest)
-    expect good.has(hint) and weight_of(hint.word) >= enough
-    expect (hint == before) == (weight_of(before.word) >= enough)
+    enough = good.filter(
+      move => weight_of(move.word) >= game.floods.demand or after(position, move).growth >= 48
+    )
+    best = if enough.is_empty() {
+      good.filter(move => weight_of(move.word) == heaviest)
+    } else {
+      enough
+    }
+
+    expect best.has(hint) and (hint == before) == best.has(before)
   } else {
     expect hint == before
   }
@@ -152,10 +160,10 @@ fn check_hint(edit game: Game, good: [Move]) {
   expect letters_in(game).all(letter => letter is 'A'..='F' | 'X'..='Z')
 }
 
-test "a hint is as heavy as the flood needs, or else the heaviest that leads on" (seed: u32) {
+test "a hint is heavy enough or hatches, or else is the heaviest that leads on" (seed: u32) {
   set_time_limit(120s)
   var rng = random.new(seed)
-  wander(seed, (game, position, words) => check_hints(game, good_moves(position, words), edit rng))
+  wander(seed, (game, position, words) => check_hints(game, position, words, edit rng))
 }
 
 // `needed` is what a word has to weigh to keep the anchors, which is 0 if it brings no flood.

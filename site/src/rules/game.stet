@@ -280,6 +280,15 @@ pub fn Game.take_hint(edit self) {
   claim is_kept_or_bettered(old @larva.promise, @larva.promise, @floods.demand)
   claim old @is_over() or (old @progress()).leads_to(@progress())
 
+  // The harm to rule out is a hint that loses an anchor, when some word would win the game.
+  claim if @hint() is some(hint) and @is_too_light(hint) {
+    every move: Move {
+      if move.is_legal(@word(), @larva.length(), @larva.vocabulary.words) {
+        @larva.growth_after(move) < 48
+      }
+    }
+  }
+
   // Catching the letters that glow finishes the hinted word.
   claim if @hint() is some(move) {
     move.word.bytes == @word().bytes[@trim..] + @loose().bytes + @hinted_letters().bytes
