@@ -63,7 +63,7 @@ pub fn Course.score(self, anchors: Int? = none) -> Int {
 }
 
 pub fn Course.is_dead_end(self, move: Move) -> Bool {
-  not Life(@cases).can_hatch_after(move, @vocabulary)
+  not Life(@cases, @growth).can_hatch_after(move, @vocabulary)
 }
 
 pub fn Course.adds_gem(self, move: Move) -> Bool {

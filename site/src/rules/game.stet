@@ -80,7 +80,7 @@ pub fn Game.resume(course: Course, hint: Move?, seed: Int) -> Game {
   proposed = if hint is not none {
     hint
   } else {
-    Life(course.cases).propose(course.vocabulary, course.floods.demand, edit rng)
+    Life(course.cases, course.growth).propose(course.vocabulary, course.floods.demand, edit rng)
   }
 
   larva = Larva(course, proposed)
@@ -308,7 +308,9 @@ fn Game.weigh_promise(edit self) {
 
   weight = weight_of((@larva.promise else return).word)
   if weight >= @floods.demand { return }
-  move = Life(@larva.tube.cases).propose(@larva.vocabulary, @floods.demand, edit @rng) else return
+  move = Life(@larva.tube.cases, @larva.growth)
+      .propose(@larva.vocabulary, @floods.demand, edit @rng)
+    else return
   if @larva.tube.has_been(move.word) or weight_of(move.word) <= weight { return }
 
   // If the new word adds fewer letters, the slots that it frees need some of their own.
@@ -374,8 +376,8 @@ pub fn Game.bind(edit self) -> Verdict? {
   :ready(move) = copy @draft else return none
 
   // A flood may pass before the next case is built, so that's planned for the one after it.
-  proposed =
-    Life(@larva.tube.cases + [move]).propose(@larva.vocabulary, @floods.demand + 1, edit @rng)
+  life = Life(@larva.tube.cases + [move], @larva.growth_after(move))
+  proposed = life.propose(@larva.vocabulary, @floods.demand + 1, edit @rng)
   verdict = @course.follow(Binding { move, is_hinted: @is_hinted })
   if not @floods.water.is_timed { @floods = @course.floods }
 

@@ -42,25 +42,24 @@ pub fn is_continued(vocabulary: Vocabulary, case: Str, length: Int) -> Bool {
 data Stage { word: Text, growth: Int }
 
 // A life so far, which may go on past the real larva's into moves that are only imagined.
-pub type Life { stages: List<Stage> }
+pub type Life { worn: List<Text>, now: Stage }
 
-pub fn Life.new(cases: [Move]) -> Life {
-  var life = Life { stages: [Stage { word: cases[0].word, growth: 0 }] }
-  for move in cases[1..] { life.stages.push(life.stage_after(move)) }
-  life
+pub fn Life.new(cases: [Move], growth: Int) -> Life {
+  Life {
+    worn: cases.map(case => case.word),
+    now: Stage { word: cases[cases.size - 1].word, growth },
+  }
 }
 
-fn Life.now(self) -> read Stage { @stages[@stages.size - 1] }
-
-fn Life.has_worn(self, word: Str) -> Bool { @stages.any(stage => stage.word == word) }
+fn Life.has_worn(self, word: Str) -> Bool { @worn.has(word) }
 
 fn Life.stage_after(self, move: Move) -> Stage {
-  food = if @has_worn(move.word) { 0 } else { move.added_to(@now().word).size }
-  Stage { word: move.word, growth: @now().growth + food }
+  food = if @has_worn(move.word) { 0 } else { move.added_to(@now.word).size }
+  Stage { word: move.word, growth: @now.growth + food }
 }
 
 fn Life.moves(self, vocabulary: Vocabulary) -> List<Move> {
-  moves_from(vocabulary, @now().word, "", instar_at(@now().growth).length)
+  moves_from(vocabulary, @now.word, "", instar_at(@now.growth).length)
 }
 
 // Whether some run of legal moves that begins with this one ends in hatching, floods aside.
@@ -76,10 +75,10 @@ fn Life.detour_after(self, move: Move, vocabulary: Vocabulary) -> Int? {
 
   // A worn word doesn't feed the larva, so each is worth reaching only once, by the shortest way.
   var reached: List<(Text, Int)> = [(stage.word, 0)], done = 0
-  var there = Life { stages: @stages + [stage] }
+  var there = Life { worn: @worn + [stage.word], now: stage }
   while done < reached.size {
     (word, detour) = copy reached[done]
-    there.stages.push(Stage { ..stage, word })
+    there.now.word = word
     for next in there.moves(vocabulary) {
       if not there.has_worn(next.word) {
         if there.can_hatch_after(next, vocabulary) { return detour }
@@ -99,7 +98,7 @@ fn Life.detour_after(self, move: Move, vocabulary: Vocabulary) -> Int? {
 pub fn Life.propose(self, vocabulary: Vocabulary, weight: Int, edit rng: Rng) -> Move? {
   // No new word that leads on to hatching comes nearer to `weight`.
   claim every other: Move {
-    if other.is_legal(@now().word, instar_at(@now().growth).length, vocabulary.words)
+    if other.is_legal(@now.word, instar_at(@now.growth).length, vocabulary.words)
         and not @has_worn(other.word) {
       if @can_hatch_after(other, vocabulary) returns leads_on {
         not leads_on
@@ -110,7 +109,7 @@ pub fn Life.propose(self, vocabulary: Vocabulary, weight: Int, edit rng: Rng) ->
     }
   }
 
-  roomy = instar_at(@now().growth).length + 2
+  roomy = instar_at(@now.growth).length + 2
   var moves = @moves(vocabulary)
   rng.shuffle(edit moves)
   moves.sort_by(move => (max(0, weight - weight_of(move.word)), max(roomy, move.word.size)))
@@ -123,7 +122,7 @@ pub fn Life.propose(self, vocabulary: Vocabulary, weight: Int, edit rng: Rng) ->
   }
 
   prove every other: Move {
-    if other.is_legal(@now().word, instar_at(@now().growth).length, vocabulary.words) {
+    if other.is_legal(@now.word, instar_at(@now.growth).length, vocabulary.words) {
       moves.has(other)
     }
   }

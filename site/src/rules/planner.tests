@@ -3,7 +3,7 @@ import ../words/english { built_in_words }
 
 const all_words = built_in_words()
 
-fn born_in(word: Str) -> Life { Life([Move { shed: 0, word }]) }
+fn born_in(word: Str) -> Life { Life([Move { shed: 0, word }], 0) }
 
 fn every_legal_move(case: Str, length: Int) -> List<Move> {
   var moves = List<Move>()
@@ -35,7 +35,7 @@ test "words that only lead round in a circle are a dead end" {
 }
 
 test "the way to hatching may pass through a worn word, and may end in any word" {
-  life = Life { stages: [Stage { word: "AREA", growth: 44 }, Stage { word: "REAR", growth: 46 }] }
+  life = Life { worn: ["AREA", "REAR"], now: Stage { word: "REAR", growth: 46 } }
   area = Move { shed: 2, word: "AREA" }
   expect life.can_hatch_after(area, Vocabulary(["AREA", "EARTHLY"]))
   expect not life.can_hatch_after(area, Vocabulary(["AREA", "EARTH"]))
