@@ -26,7 +26,7 @@ It's written in Stet, and draws on a 2D canvas. Stet's pages are experimental, a
 - **A full mouth** refuses a typed letter, and that calls off a waiting Enter too. While those eight letters are all still there, Bind asks first, and says that a letter didn't fit. A question about a dead end or the last anchor takes that one's place.
 - **Growing.** The larva hatches once 48 stones have been bound into words that it hadn't worn before. Its four molts raise the shortest word from 3 letters to 7.
 - **Floods.** A stone weighs 1, 2 or 3, as its dots show. The first flood demands a case that weighs 6, and each later one demands one more. A lighter case loses one of its three anchors, and is swept away with the last. Floods come every 60 seconds in the brook and every 30 in the torrent. The pool has no clock, and floods after every second case. There, if binding a word would bring the flood that takes your last anchor, the advice says so, and Bind asks first.
-- **Hints.** A hint is a new word that leads on to hatching, and weighs what the flood gauge needs when you ask. If none weighs that much, it's the heaviest of them. Asking may change letters in the water, but a flood changes neither those nor the hint. Asking again gives the same word, unless that's now too light and there's a heavier one. While the hinted word is too light, the advice says so, unless it hatches the larva.
+- **Hints.** A hint is a new word that leads on to hatching, and either weighs what the flood gauge needs when you ask or hatches the larva at once. If none does, it's the heaviest of them. It doesn't look ahead to later floods. Asking may change letters in the water, but a flood changes neither those nor the hint. Asking again gives the same word, unless that's now too light and another is heavier or hatches. While the hinted word is too light, the advice says so. A word that hatches is never too light.
 - **Points.** A new word scores its weight times the letters that it kept, or nothing after a hint. So adding letters grows the larva, and keeping them scores. Each anchor adds 50 at hatching.
 - **Giving up** asks first. Your points so far then count toward that water's best, with nothing for anchors.
 - **Top words.** At any case, the top word is the new word that leads on to hatching and scores most, hints aside. One whose binding would cost an anchor ranks below all that wouldn't, and ties go to the first in the alphabet. There may be none. The results show each word that you bound beside the top word that you could have bound, and nothing shows one before then.
@@ -68,8 +68,8 @@ These are proved in site/src/rules, up to the `Game` that the page plays through
 4. **Any legal word whose letters you've caught is offered once you trim to it, and binds,** unless the game is over or outlines follow them. With less trimmed, the longest word that they finish is offered. Outlines count as letters in what's offered. The game finds that no word fits your letters only if, with that much trimmed, they begin no legal word. The quick search behind this finds every legal word, and no others. (draft.stet, planner.stet, game.stet, fairness.stet)
 5. **A flood takes an anchor exactly when the bound case's stones weigh less than it demands,** and the next flood demands one more. When floods come is only tested. (floods.stet, game.stet)
 6. **Binding grows the larva by just the stones that it adds to a word that it hasn't worn,** and never changes the vocabulary. (game.stet)
-7. **A hint names the promised word,** and clears the outlines. Catching the letters that it asks for finishes that word. Asking changes the promised word only if it's too light for the next flood, and only to a heavier one, whose letters the stream then carries. A flood changes neither the promised word nor the hint. (game.stet, larva.stet)
-8. **The search for a hint gives a new word that's heavy enough,** if one leads on to hatching. Otherwise its word is as heavy as any new one that does. That the hint itself leads on to hatching, and that the game asks for the right weight and takes the answer, are only tested. (planner.stet)
+7. **A hint names the promised word,** and clears the outlines. Catching the letters that it asks for finishes that word. Asking changes the promised word only if it's too light for the next flood, and only to one that's heavier or hatches, whose letters the stream then carries. When you ask, the hint is never too light if any legal word would hatch the larva. A flood changes neither the promised word nor the hint. (game.stet, larva.stet)
+8. **The search for a hint gives a new word that's heavy enough or hatches,** if such a word leads on to hatching. Otherwise its word is as heavy as any new one that does. That the hint itself leads on to hatching is only tested. So is that the game asks for the right weight and takes the answer, where no word hatches. (planner.stet)
 9. **The game foresees exactly the bindings that would bring the flood that takes the last anchor.** That's in the pool and the daily. In the brook and the torrent, the clock brings the floods, and Bind doesn't ask about them. (game.stet)
 10. **A new word scores its weight times the letters that it kept, and double if it adds the gem.** Hinted and worn words score nothing. What the anchors add at hatching is only tested. (course.stet, game.stet)
 11. **No word outranks the top word,** among the new ones that lead on to hatching. The top word is one of those, and there's none only if there are none. Which bindings would cost an anchor is only tested. (top_words.stet)
@@ -102,7 +102,7 @@ These are only tested:
 - **Large type.** With a default font of up to 24 pixels, in windows from 320 wide, the gauges and the buttons are whole within the window's width, and the gauges cover no stone. Scripts check that in four phones' windows and 120 drawn ones, with a mouse and with a touch screen.
 - **Touches and keys.** A touch picks the stone of the case that's painted there, even in a flood. Holding Enter, Escape or a letter does what one press does.
 - **The floods' clock** counts just the time that's played, however often that's interrupted.
-- **Dead ends and hints.** On drawn vocabularies, and lives that go back to worn words, the warning agrees with a plain search, and the hints lead to hatching wherever that search can, floods aside. Between floods, each hint is as heavy as that search says it should be.
+- **Dead ends and hints.** On drawn vocabularies, and lives that go back to worn words, the warning agrees with a plain search, and the hints lead to hatching wherever that search can, floods aside. Between floods, each hint hatches or is as heavy as that search says it should be.
 - **The advice,** at each step of some careless games. It warns of a light hint, and of being swept away, just when it should.
 - **Every date's daily.** All 374 words are checked for their length and continuations. Each par is played with stones from the stream, and hatches with three anchors. That the words are everyday ones was judged by eye.
 - **Top words** agree with a plain search, on drawn vocabularies.
@@ -123,6 +123,7 @@ The scenery and the animations were checked only by eye, and nobody has listened
 - A word may be worn again, but gives no growth or points. A hint goes back to one only if no new word leads to hatching, and then by the shortest way.
 - A word that nothing continues walls the larva in at once, and so brings no flood. Bind asks about it as a dead end, even on the last anchor. Any other dead end that would take that anchor gets just the question about being swept away.
 - The warning about a light hint stays while your stones stray from the hint. Long advice is set smaller in a small window, and in a short one it takes the place of the list of endings.
+- A hint changes only when you ask. So one that a flood has made too light stands until then, with its warning, even if another word would hatch. So does a light one that an earlier version saved.
 - A hint trims the case for its word, so a continued daily keeps that trim along with the hint. It drops any that you made.
 - A tab that's behind catches up in place of the Bind or Hint that was pressed, and any question that it was asking goes away. Giving up ends the game as the other tab left it.
 - Where there was no top word, a binding that scored gets 🟨, since it matched nothing.

@@ -6,11 +6,14 @@ import ./player {
   advice_in, build, catch_letters, choose, give_up, miss_scare, offer_in, open_title, score_in,
   start_game,
 }
+import ./rules/course { Course }
 import ./rules/progress { Progress, no_progress }
+import ./words/english { built_in_words }
 
 with test_tabs
 
 const key = "daily/2027-03-01"
+const scar = Course(built_in_words(), "SCAR", :pool, gem: 'E')
 
 test "a tab that's behind binds nothing, and the day ends in both" {
   set_time_limit(180s)
@@ -135,7 +138,7 @@ test "however three tabs take turns, what's saved only moves on" {
     tab = tabs[rng.below(tabs.size)]
     act_at_random(tab, edit rng)
     after = saved_progress(tab)
-    expect before.leads_to(after)
+    expect before.leads_to(after, before.replay(scar) else panic("a real game was dropped"))
     expect after.bindings.all(binding => binding.is_hinted)
     before = after
   }

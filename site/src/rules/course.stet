@@ -92,13 +92,21 @@ fn Course.growth_after(self, move: Move) -> Int {
   if @has_worn(move.word) { @growth } else { @growth + move.added_to(@word()).size }
 }
 
+pub fn Course.hatches_with(self, move: Move) -> Bool { @growth_after(move) >= full_growth }
+
+// Whether `move` would come through more floods than `other`. A word that hatches the larva meets
+// none, and so can't be bettered.
+pub fn Course.is_safer(self, move: Move, other: Move) -> Bool {
+  not @hatches_with(other) and (@hatches_with(move) or weight_of(move.word) > weight_of(other.word))
+}
+
 // Whether binding this move would itself bring a flood that it's too light for. One that hatches
 // the larva meets no flood.
 pub fn Course.would_lose_anchor(self, move: Move) -> Bool {
   not @floods.water.is_timed
     and @floods.wait <= 1
     and weight_of(move.word) < @floods.demand
-    and @growth_after(move) < full_growth
+    and not @hatches_with(move)
 }
 
 // In untimed water a binding may bring a flood, whose verdict this returns.

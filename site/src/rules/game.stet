@@ -272,13 +272,13 @@ pub fn Game.keep_loose(edit self, count: Size) {
   @draft = read_draft(@larva, @mouth, @trim)
 }
 
-// Reveals the promised word, or a heavier one if the next flood calls for that, and lets go of the
+// Reveals the promised word, or a safer one if the next flood calls for that, and lets go of the
 // outlines and any stones that aren't part of it.
 pub fn Game.take_hint(edit self) {
   claim @loose().bytes.is_prefix_of((old @loose()).bytes) and is_same_progress(self, old self)
   claim @hint() == @larva.promise and (@is_over() or not @has_outlines())
-  claim is_kept_or_bettered(old @larva.promise, @larva.promise, @floods.demand)
-  claim old @is_over() or (old @progress()).leads_to(@progress())
+  claim is_kept_or_bettered(old @larva.promise, @larva.promise, self)
+  claim old @is_over() or (old @progress()).leads_to(@progress(), old @course)
 
   // The harm to rule out is a hint that loses an anchor, when some word would win the game.
   claim if @hint() is some(hint) and @is_too_light(hint) {
@@ -304,14 +304,14 @@ pub fn Game.take_hint(edit self) {
 // The promise was made when the case was built, and floods may have passed since then.
 fn Game.weigh_promise(edit self) {
   claim @larva.tube == old @larva.tube and is_same_progress(self, old self)
-  claim is_kept_or_bettered(old @larva.promise, @larva.promise, @floods.demand)
+  claim is_kept_or_bettered(old @larva.promise, @larva.promise, self)
 
-  weight = weight_of((@larva.promise else return).word)
-  if weight >= @floods.demand { return }
+  promise = copy @larva.promise else return
+  if not @is_too_light(promise) { return }
   move = Life(@larva.tube.cases, @larva.growth)
       .propose(@larva.vocabulary, @floods.demand, edit @rng)
     else return
-  if @larva.tube.has_been(move.word) or weight_of(move.word) <= weight { return }
+  if @larva.tube.has_been(move.word) or not @course.is_safer(move, promise) { return }
 
   // If the new word adds fewer letters, the slots that it frees need some of their own.
   slots = @larva.stream.promised.size
@@ -359,7 +359,7 @@ pub fn Game.bind(edit self) -> Verdict? {
     @larva.growth == old @larva.growth + (if is_worn { 0 } else { (old @loose()).size })
   }
 
-  claim (old @progress()).leads_to(@progress())
+  claim (old @progress()).leads_to(@progress(), old @course)
   claim if old @draft is :ready(move) and can_bind {
     @course.points == old @course.points + (old self).points_for(move)
   }
@@ -396,7 +396,9 @@ pub fn Game.bind(edit self) -> Verdict? {
 }
 
 pub fn Game.give_up(edit self) {
-  claim @is_over() and @score() == old @score() and (old @progress()).leads_to(@progress())
+  claim @is_over()
+    and @score() == old @score()
+    and (old @progress()).leads_to(@progress(), old @course)
   claim if old @is_over() { identical(self, old self) }
 
   if not @is_over() { @course.give_up() }
@@ -420,12 +422,14 @@ spec fn is_judged(verdict: Verdict?, case: Str, before: Floods, after: Floods) -
     and after.demand == before.demand + (if verdict is none { 0 } else { 1 })
 }
 
-// A promise gives way only if it's too light, and then only to a heavier one.
-spec fn is_kept_or_bettered(before: Move?, after: Move?, demand: Int) -> Bool {
+// A promise gives way only if it's too light, and then only to one that's heavier or hatches.
+spec fn is_kept_or_bettered(before: Move?, after: Move?, game: Game) -> Bool {
   after == before
     or before is some(light)
-      and after is some(heavy)
-      and weight_of(light.word) < min(demand, weight_of(heavy.word))
+      and weight_of(light.word) < game.floods.demand
+      and game.larva.growth_after(light) < 48
+      and after is some(better)
+      and (weight_of(better.word) > weight_of(light.word) or game.larva.growth_after(better) >= 48)
 }
 
 // Whether two games differ at most in their mouths, trim and unpromised gravel.

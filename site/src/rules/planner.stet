@@ -58,18 +58,29 @@ fn Life.stage_after(self, move: Move) -> Stage {
   Stage { word: move.word, growth: @now.growth + food }
 }
 
+fn Life.hatches_with(self, move: Move) -> Bool { @stage_after(move).growth >= full_growth }
+
+// How much a move lacks of `weight`. One that hatches the larva meets no flood, and lacks nothing.
+fn Life.shortfall(self, move: Move, weight: Int) -> Int {
+  if @hatches_with(move) { 0 } else { max(0, weight - weight_of(move.word)) }
+}
+
 fn Life.moves(self, vocabulary: Vocabulary) -> List<Move> {
   moves_from(vocabulary, @now.word, "", instar_at(@now.growth).length)
 }
 
 // Whether some run of legal moves that begins with this one ends in hatching, floods aside.
 pub fn Life.can_hatch_after(self, move: Move, vocabulary: Vocabulary) -> Bool {
+  claim result or not @hatches_with(move)
+
   @detour_after(move, vocabulary) is not none
 }
 
 // The fewest worn words that the larva has to go back through after this move, before it takes a
 // new one that leads on to hatching. It's none if there's no way to hatch.
 fn Life.detour_after(self, move: Move, vocabulary: Vocabulary) -> Int? {
+  claim result is not none or not @hatches_with(move)
+
   stage = @stage_after(move)
   if stage.growth >= full_growth { return 0 }
 
@@ -94,9 +105,9 @@ fn Life.detour_after(self, move: Move, vocabulary: Vocabulary) -> Int? {
 }
 
 // Picks a move that leads on to hatching. It prefers a new word, then one that weighs at least
-// `weight`, and then one that's not much longer than it has to be.
+// `weight` or hatches at once, and then one that's not much longer than it has to be.
 pub fn Life.propose(self, vocabulary: Vocabulary, weight: Int, edit rng: Rng) -> Move? {
-  // No new word that leads on to hatching comes nearer to `weight`.
+  // Unless it hatches the larva, no new word that leads on to hatching comes nearer to `weight`.
   claim every other: Move {
     if other.is_legal(@now.word, instar_at(@now.growth).length, vocabulary.words)
         and not @has_worn(other.word) {
@@ -104,20 +115,31 @@ pub fn Life.propose(self, vocabulary: Vocabulary, weight: Int, edit rng: Rng) ->
         not leads_on
           or result is some(move)
             and not @has_worn(move.word)
-            and weight_of(move.word) >= min(weight, weight_of(other.word))
+            and (@hatches_with(move) or weight_of(move.word) >= min(weight, weight_of(other.word)))
       }
+    }
+  }
+
+  // A word that hatches the larva is never passed over for one that's too light.
+  claim every other: Move {
+    if other.is_legal(@now.word, instar_at(@now.growth).length, vocabulary.words)
+        and not @has_worn(other.word)
+        and @hatches_with(other) {
+      result is some(move)
+        and not @has_worn(move.word)
+        and (weight_of(move.word) >= weight or @hatches_with(move))
     }
   }
 
   roomy = instar_at(@now.growth).length + 2
   var moves = @moves(vocabulary)
   rng.shuffle(edit moves)
-  moves.sort_by(move => (max(0, weight - weight_of(move.word)), max(roomy, move.word.size)))
+  moves.sort_by(move => (@shortfall(move, weight), max(roomy, move.word.size)))
 
   // Every legal move is here, and none comes after one that falls further short.
   prove every later in 0..moves.size {
     every earlier in 0..=later {
-      weight_of(moves[earlier].word) >= min(weight, weight_of(moves[later].word))
+      @shortfall(moves[earlier], weight) <= @shortfall(moves[later], weight)
     }
   }
 

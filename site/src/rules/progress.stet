@@ -2,7 +2,6 @@
 import json { Json }
 import ./course { Binding, Course }
 import ./joining { Move }
-import ./mineral { weight_of }
 import ./planner { moves_from }
 
 pub data Progress { bindings: List<Binding>, hint: Move?, has_given_up: Bool }
@@ -42,8 +41,9 @@ fn could_be_hint(course: Course, hint: Move) -> Bool {
       .all(move => course.is_dead_end(move))
 }
 
-// Whether playing on from here could come to `later`, so that it takes back nothing.
-pub fn Progress.leads_to(self, later: Progress) -> Bool {
+// Whether playing on from here could come to `later`, so that it takes back nothing. `course`
+// is where these bindings lead.
+pub fn Progress.leads_to(self, later: Progress, course: Course) -> Bool {
   // Every binding stands, and so does giving up.
   claim if result {
     later.bindings.size >= @bindings.size
@@ -64,20 +64,29 @@ pub fn Progress.leads_to(self, later: Progress) -> Bool {
   if not later.bindings.starts_with(@bindings) { return false }
   hint = @hint else return true
   if later.bindings.get(@bindings.size) is some(next) { return next.is_hinted }
-  later.hint is some(other) and (other == hint or weight_of(other.word) > weight_of(hint.word))
+  later.hint is some(other) and (other == hint or course.is_safer(other, hint))
 }
 
 // What a tab should go on from. It's ahead of what's saved only if the browser wouldn't save, and
-// if the two have parted ways, the one that every tab can see wins.
-pub fn furthest(saved: Progress, own: Progress) -> Progress {
-  claim saved.leads_to(result)
-  claim if own.leads_to(saved) or saved.leads_to(own) { own.leads_to(result) }
+// if the two have parted ways, the one that every tab can see wins. `course` is the saved game's.
+pub fn furthest(saved: Progress, own: Progress, course: Course) -> Progress {
+  claim saved.leads_to(result, course)
+  claim if own.leads_to(saved, course) or saved.leads_to(own, course) {
+    own.leads_to(result, course)
+  }
 
-  if saved.leads_to(own) { own } else { saved }
+  if saved.leads_to(own, course) { own } else { saved }
 }
 
 // What no single step takes back, no run of steps does.
-pub proof fn leads_on(first: Progress, second: Progress, third: Progress) {
-  require first.leads_to(second) and second.leads_to(third)
-  claim first.leads_to(third)
+pub proof fn leads_on(
+  first: Progress,
+  second: Progress,
+  third: Progress,
+  first_course: Course,
+  second_course: Course,
+) {
+  require first.leads_to(second, first_course) and second.leads_to(third, second_course)
+  require first.bindings != second.bindings or identical(first_course, second_course)
+  claim first.leads_to(third, first_course)
 }

@@ -54,11 +54,25 @@ test "each step of a game leads to the later ones, and to no earlier one" {
   })
 
   steps.push(Progress { ..steps[steps.size - 1], has_given_up: true })
+  expect_in_order(steps)
+}
+
+fn expect_in_order(steps: [Progress]) {
   for i, a in steps {
+    course = Progress { ..no_progress, bindings: a.bindings }.replay(scar)
+      else panic("a real game was dropped")
     for j, b in steps {
-      expect a.leads_to(b) == (i <= j) and furthest(a, b) == steps[max(i, j)]
+      expect a.leads_to(b, course) == (i <= j) and furthest(a, b, course) == steps[max(i, j)]
     }
   }
+}
+
+test "a hint moves on to a heavier one, and from any of those to a lighter one that hatches" {
+  ingress = through(
+    "AREAS EASELS ELSE SETUPS UPSIDE DEFINE INERT INERTIA TIARAS ASCRIBE BECKON BECKONING INGRESS"
+  )
+  hints = ["ESSENCE", "ESSAYISTS", "ESSENTIALS"].map(word => Move { shed: 4, word })
+  expect_in_order(hints.map(hint => Progress { ..ingress, hint }))
 }
 
 fn through(words: Str) -> Progress {
@@ -72,7 +86,10 @@ fn then(take progress: Progress, shed: Size, word: Str) -> Progress {
 
 test "where two tabs have parted ways, what's saved wins" {
   hinted = Progress { ..no_progress, hint: Move { shed: 0, word: "SCARE" } }
-  for saved in [through("ARM"), hinted] { expect furthest(saved, through("SCARE RENT")) == saved }
+  for saved in [through("ARM"), hinted] {
+    course = saved.replay(scar) else panic("a real game was dropped")
+    expect furthest(saved, through("SCARE RENT"), course) == saved
+  }
 }
 
 test "a saved game that breaks a rule isn't played" {

@@ -34,7 +34,7 @@ fn read_saved(beginning: Course, date: Date) -> Entry? {
 pub fn look_up(vocabulary: Vocabulary, date: Date) -> Entry {
   beginning = daily_beginning(vocabulary, date)
   saved = read_saved(beginning, date) else Entry { progress: no_progress, course: beginning }
-  progress = furthest(saved.progress, @unsaved.get(date) else return saved)
+  progress = furthest(saved.progress, @unsaved.get(date) else return saved, saved.course)
   Entry {
     progress,
     course: progress.replay(beginning) else panic("a game that was played keeps the rules"),

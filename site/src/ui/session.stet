@@ -119,7 +119,7 @@ fn catch_up() -> Bool {
 
   current = copy @daily else return false
   entry = diary.look_up(@vocabulary, current.date)
-  if @game.is_over() or entry.progress.leads_to(@game.progress()) { return false }
+  if @game.is_over() or entry.progress.leads_to(@game.progress(), entry.course) { return false }
   take_up(entry, current)
   show_notice(Advice(:calm, "Caught up with another tab. The case is {@game.word()}."), news_time)
   true
