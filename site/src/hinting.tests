@@ -11,6 +11,13 @@ import ./words/english { built_in_words }
 
 with test_tabs
 
+const scar = Course(built_in_words(), "SCAR", :pool, gem: 'E')
+
+const to_beckoning =
+  "AREAS EASELS ELSE SETUPS UPSIDE DEFINE INERT INERTIA TIARAS ASCRIBE BECKON BECKONING"
+
+const hatching_hint = "Try ESSENTIALS. Catch the glowing E next."
+
 fn hinted_word(tab: BrowserTab) -> Text { advice_in(tab).trim_prefix("Try ").cut('.').0 }
 
 // Each reload deals a different game.
@@ -61,13 +68,6 @@ test "the only word that follows SCARY is hinted, with a warning that it's too l
   tab.press("enter")
   expect tab.name_of(css(".anchors")) == "2 anchors" and tab.count(css("dialog")) == 0
 }
-
-const scar = Course(built_in_words(), "SCAR", :pool, gem: 'E')
-
-const to_beckoning =
-  "AREAS EASELS ELSE SETUPS UPSIDE DEFINE INERT INERTIA TIARAS ASCRIBE BECKON BECKONING"
-
-const hatching_hint = "Try ESSENTIALS. Catch the glowing E next."
 
 fn continue_daily(words: Str, hint: Move? = none) -> BrowserTab {
   tab = open_title()

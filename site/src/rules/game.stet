@@ -281,7 +281,9 @@ pub fn Game.take_hint(edit self) {
   claim old @is_over() or (old @progress()).leads_to(@progress(), old @course)
 
   // The harm to rule out is a hint that loses an anchor, when some word would win the game.
-  claim if @hint() is some(hint) and @is_too_light(hint) {
+  claim if @hint() is some(hint)
+      and weight_of(hint.word) < @floods.demand
+      and @larva.growth_after(hint) < 48 {
     every move: Move {
       if move.is_legal(@word(), @larva.length(), @larva.vocabulary.words) {
         @larva.growth_after(move) < 48
