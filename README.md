@@ -132,6 +132,9 @@ The scenery and the animations were checked only by eye, and nobody has listened
 - The page uses the device's font. So the tests that read letters pass only where that comes out as DejaVu Serif, as on most Linux machines. site/src/capitals.txt was traced from that.
 - The gravel drifts in five lanes, or in as few as two in a short window. A resize that changes their number spreads the same stones out afresh. A window that's both narrow and short, such as 480 by 320, has to be scrolled to reach the buttons.
 - With a large default font, the layout changes at wider windows, and on a phone the gauges go one above the other. The page may then have to be scrolled down, and long advice may run over its place.
+- Enter, Backspace and the arrows do nothing while Shift is held.
+- In a window that has to be scrolled, a swipe catches the stone that it starts on.
+- With forced colors, the title doesn't show which water is chosen, and the gauges' bars vanish.
 - The floods go by the stream's clock, so both slow down on a device that paints under four frames a second.
 - News of a molt or a flood takes the advice's place for a few seconds, or until your next step.
 - The vocabulary has about 31,300 words of 3 to 10 letters, mostly in American spelling. They come from lists of stems that were written for this game, with no dictionary to check against, so some real words are missing. The game refuses those, and may call a case a dead end though English would continue it. To add one, put it in the list in site/src/words that gives it the right endings.
