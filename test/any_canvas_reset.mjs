@@ -4,9 +4,7 @@
 // browser's part, so that it can choose the order.
 import { withTab } from "./support/chromium.mjs"
 import { expectSamePicture, pictureIn } from "./support/picture.mjs"
-
-let seed = 1
-const below = limit => (seed = (seed * 48271) % 2147483647) % limit
+import { below } from "./support/random.mjs"
 
 function lose(index) {
   const pen = [...pens][index]

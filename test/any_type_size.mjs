@@ -4,9 +4,7 @@
 import assert from "node:assert/strict"
 import { withTab } from "./support/chromium.mjs"
 import { expectAllInSight } from "./support/layout.mjs"
-
-let seed = 1
-const below = limit => (seed = (seed * 48271) % 2147483647) % limit
+import { below } from "./support/random.mjs"
 
 // Small windows are drawn most often, since they're the tightest.
 async function checkDrawnWindows(tab) {

@@ -1,6 +1,6 @@
 import test_tabs { css, open_tab, wait }
 import ./player { start_game }
-import ./reading { read_stream }
+import ./reading { read_stream, touch }
 
 with test_tabs
 
@@ -30,10 +30,6 @@ test "a stone in the highest lane can be touched on a small phone" {
   wait(500ms)
 
   // The touch fails the test if it lands on anything but the canvas.
-  for stone in read_stream(tab, left: 280.0) {
-    tab.finger_down(css("canvas"), stone.at.x, stone.at.y)
-    tab.finger_up()
-  }
-
+  for stone in read_stream(tab, left: 280.0) { touch(tab, stone.at) }
   expect tab.is_enabled("Let go")
 }

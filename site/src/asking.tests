@@ -1,12 +1,10 @@
 // Neither Bind nor Give up loses a game without asking first.
 import test_tabs { BrowserTab, css, role, wait }
-import ./player { advice_in, build, catch_letters, start_game }
+import ./player { advice_in, build, catch_letters, score_in, start_game }
 
 with test_tabs
 
-fn standing(tab: BrowserTab) -> Text {
-  "{tab.texts(css(".score")).join("")}, {tab.name_of(css(".anchors"))}"
-}
+fn standing(tab: BrowserTab) -> Text { "{score_in(tab)}, {tab.name_of(css(".anchors"))}" }
 
 // Builds SCARE, RENT, RENTS and TSAR, which leave one anchor, and then one word more.
 fn play_to_last_anchor(last: Str) -> BrowserTab {

@@ -1,5 +1,5 @@
 import test_tabs { css, wait }
-import ./player { advice_in, build, catch_letters, follow_hint, letters_in, start_game }
+import ./player { advice_in, build, catch_letters, follow_hint, letters_in, score_in, start_game }
 
 with test_tabs
 
@@ -99,5 +99,5 @@ test "a hint drops wrong stones, spells out a word, and scores nothing" {
   tab.press("?")
   word = follow_hint(tab)
   expect advice_in(tab).starts_with("Catch stones to turn {word} into")
-  expect tab.texts(css(".score")) == ["0 points"]
+  expect score_in(tab) == "0 points"
 }

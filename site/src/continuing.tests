@@ -1,13 +1,11 @@
 // A daily outlasts a reload, and nothing in it can be taken back that way.
 import test_tabs { BrowserTab, css, role, wait }
 import ./player {
-  advice_in, build, catch_letters, choose, follow_hint, give_up, letters_in, offer_in, score_in,
-  start_game,
+  advice_in, build, catch_letters, choose, daily_key, follow_hint, give_up, hinted_letter,
+  hinted_word, letters_in, offer_in, score_in, start_game,
 }
 
 with test_tabs
-
-const key = "daily/2027-03-01"
 
 fn play_to_rent(tab: BrowserTab) {
   build(tab, "E")
@@ -25,8 +23,8 @@ test "a daily is continued as it was, with its hint, after a reload or another g
   tab = start_game(water: "Daily")
   play_to_rent(tab)
   tab.click("Hint")
-  hint = advice_in(tab)
-  catch_letters(tab, hint.trim_suffix(" next.").last_bytes(1))
+  (hint, word) = (advice_in(tab), hinted_word(tab))
+  catch_letters(tab, hinted_letter(tab))
   tab.reload()
   expect offer_in(tab).contains("1 March: SCAR, gem E | Continue from 56 points")
   tab.click("Continue")
@@ -44,7 +42,6 @@ test "a daily is continued as it was, with its hint, after a reload or another g
   choose(tab, "Daily", button: "Continue")
   expect_hinted_at_rent(tab, hint)
 
-  word = hint.trim_prefix("Try ").cut('.').0
   added = word[if word.starts_with("RENT") { 4 } else if word.starts_with("ENT") { 3 } else { 2 }..]
   expect added.chars.all(letter => letters_in(tab).contains("{letter}"))
   catch_letters(tab, added)
@@ -68,7 +65,7 @@ test "a reload drops the loose stones and the trim, and ends a game in the three
   tab.click("Continue")
   expect advice_in(tab).contains("turn SCARE into")
   expect tab.is_disabled("Let go") and tab.is_disabled("Untrim")
-  expect tab.stored_keys(:local) == [key]
+  expect tab.stored_keys(:local) == [daily_key()]
 }
 
 test "a daily that's over shows its score on the title, and reopens the same results" {
@@ -94,7 +91,7 @@ test "a saved game that's unreadable or breaks the rules starts afresh, and the 
   give_up(tab)
   choose(tab, "Daily")
   play_to_rent(tab)
-  saved = tab.stored(:local, key) else panic("nothing was saved")
+  saved = tab.stored(:local, daily_key()) else panic("nothing was saved")
   for altered in [
     saved.replace("RENT", "TENT"),
     saved[..saved.size - 1],
@@ -102,7 +99,7 @@ test "a saved game that's unreadable or breaks the rules starts afresh, and the 
     "",
     "null",
   ] {
-    tab.store(:local, key, altered)
+    tab.store(:local, daily_key(), altered)
     tab.reload()
     expect tab.texts(css(".best")) == ["Best: 24"]
     choose(tab, "Daily")

@@ -4,7 +4,8 @@ import json
 import test_tabs { BrowserTab, css, open_blank_tab, wait }
 import time { Date }
 import ./player {
-  advice_in, build, build_par, choose, give_up, offer_in, open_title, score_in, start_game,
+  advice_in, build, build_par, choose, daily_key, give_up, offer_in, open_title, score_in,
+  start_game,
 }
 import ./rules/day { par_of }
 import ./rules/progress { Progress, no_progress }
@@ -40,7 +41,7 @@ fn hatched(date: Date) -> Text {
 }
 
 fn save_hatched(tab: BrowserTab, date: Date) {
-  tab.store(:local, "daily/{date}", hatched(date), is_heard: false)
+  tab.store(:local, daily_key(date: "{date}"), hatched(date), is_heard: false)
 }
 
 fn streak_in(tab: BrowserTab) -> Text { tab.texts(css(".streak")).join("") }
@@ -104,7 +105,10 @@ test "a day that's missed, unfinished, lost or damaged ends the streak" {
   }
 
   // This would hatch, but doesn't begin from 3 March's word.
-  if way == "damaged" { tab.store(:local, "daily/2027-03-03", hatched(march(2))) }
+  if way == "damaged" {
+    tab.store(:local, daily_key(date: "2027-03-03"), hatched(march(2)))
+  }
+
   wait_until(tab, 4)
   expect streak_in(tab) == "Streak: 0"
   save_hatched(tab, march(4))

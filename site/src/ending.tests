@@ -1,5 +1,5 @@
 import test_tabs { becomes_true, css, role, wait }
-import ./player { advice_in, build, follow_hint, start_game }
+import ./player { advice_in, build, follow_hint, score_in, start_game }
 
 with test_tabs
 
@@ -31,7 +31,7 @@ test "binding a dead end walls the larva in, and the next game starts afresh" {
   expect tab.is_visible(role(:heading, "Walled in")) and tab.texts(css(".total")) == ["32 points"]
   expect tab.texts(css(".kept")) == ["S", "C", "A", "R"]
   tab.click("Play again")
-  expect tab.texts(css(".score")) == ["0 points"] and tab.is_visible("48 stones to hatching")
+  expect score_in(tab) == "0 points" and tab.is_visible("48 stones to hatching")
 }
 
 test "a larva that never builds is swept away by the third flood" {

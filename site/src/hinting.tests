@@ -1,7 +1,10 @@
 // A hint is heavy enough for the next flood, or else says that it isn't.
 import json
 import test_tabs { BrowserTab, css, wait }
-import ./player { advice_in, build, catch_letters, follow_hint, open_title, score_in, start_game }
+import ./player {
+  advice_in, build, catch_letters, choose, daily_key, follow_hint, hinted_word, open_title,
+  score_in, start_game,
+}
 import ./rules/course { Course }
 import ./rules/joining { Move }
 import ./rules/mineral { weight_of }
@@ -18,15 +21,12 @@ const to_beckoning =
 
 const hatching_hint = "Try ESSENTIALS. Catch the glowing E next."
 
-fn hinted_word(tab: BrowserTab) -> Text { advice_in(tab).trim_prefix("Try ").cut('.').0 }
-
 // Each reload deals a different game.
 fn start_torrent(reloads: Int) -> BrowserTab {
   tab = start_game(water: "Torrent")
   for _ in 0..reloads {
     tab.reload()
-    tab.click(css("label", showing: "Torrent"))
-    tab.click("Begin")
+    choose(tab, "Torrent")
   }
 
   tab
@@ -40,7 +40,7 @@ test "after a flood, a hint is heavy enough for the next, and its letters come" 
   word = follow_hint(tab)
   expect weight_of(word) >= 7
   expect advice_in(tab).starts_with("Catch stones to turn {word} into")
-  expect tab.texts(css(".score")) == ["0 points"]
+  expect score_in(tab) == "0 points"
 }
 
 test "floods leave a hint as it is, and asking again changes it only if it's become too light" {
@@ -72,7 +72,7 @@ test "the only word that follows SCARY is hinted, with a warning that it's too l
 fn continue_daily(words: Str, hint: Move? = none) -> BrowserTab {
   tab = open_title()
   saved = Progress { bindings: course_through(scar, words).bindings, hint, has_given_up: false }
-  tab.store(:local, "daily/2027-03-01", json.encode(saved))
+  tab.store(:local, daily_key(), json.encode(saved))
   tab.reload()
   tab.click("Continue")
   tab

@@ -1,14 +1,11 @@
 // Enter may come before a word's stones do, and then binds that word or nothing.
-import test_tabs { BrowserTab, becomes_true, css, wait }
+import test_tabs { BrowserTab, css, wait }
 import ./player {
-  advice_in, miss_scare, par_letters, score_in, start_game, start_without, type_letters,
+  advice_in, daily_key, enter_letters, miss_scare, par_letters, score_in, start_game, start_without,
+  type_letters, wait_for_stones,
 }
 
 with test_tabs
-
-fn wait_for_stones(tab: BrowserTab) {
-  expect becomes_true(120s, () => not advice_in(tab).contains("Waiting for"))
-}
 
 test "an early Enter or Bind waits for the outlines, even through a pause, and binds the word" {
   set_time_limit(120s)
@@ -34,8 +31,7 @@ test "par's words, each typed at once and entered, score par" {
   set_time_limit(300s)
   tab = start_game(water: "Daily")
   for letters in par_letters {
-    type_letters(tab, letters)
-    tab.press("enter")
+    enter_letters(tab, letters)
     wait_for_stones(tab)
   }
 
@@ -45,8 +41,7 @@ test "par's words, each typed at once and entered, score par" {
 test "the player's next step calls off a waiting Enter" {
   set_time_limit(120s)
   tab = start_without("D")
-  type_letters(tab, "ED")
-  tab.press("enter")
+  enter_letters(tab, "ED")
   (keys, opening) = each(
     ("right", "CARED weighs"),
     ("backspace", "SCARE weighs"),
@@ -63,8 +58,7 @@ test "the player's next step calls off a waiting Enter" {
 test "a letter that's refused calls off a waiting Enter too" {
   set_time_limit(120s)
   tab = start_without("T")
-  type_letters(tab, "TICULATE")
-  tab.press("enter")
+  enter_letters(tab, "TICULATE")
   expect advice_in(tab).ends_with("to bind ARTICULATE.")
   type_letters(tab, "N")
   wait(2500ms)
@@ -75,8 +69,7 @@ test "a letter that's refused calls off a waiting Enter too" {
 test "an Enter that finds no word doesn't wait for one" {
   set_time_limit(120s)
   tab = start_without("L")
-  type_letters(tab, "LE")
-  tab.press("enter")
+  enter_letters(tab, "LE")
   type_letters(tab, "T")
   wait_for_stones(tab)
   expect advice_in(tab).starts_with("SCARLET weighs") and score_in(tab) == "0 points"
@@ -85,8 +78,7 @@ test "an Enter that finds no word doesn't wait for one" {
 test "a waiting Enter asks about a dead end when its stones have come, and just once" {
   set_time_limit(120s)
   tab = start_without("F")
-  type_letters(tab, "F")
-  tab.press("enter")
+  enter_letters(tab, "F")
   wait_for_stones(tab)
   expect tab.is_visible("Bind a dead end?")
   tab.click("Keep building")
@@ -97,12 +89,11 @@ test "a waiting Enter asks about a dead end when its stones have come, and just 
 test "a waiting Enter binds nothing in a tab that has fallen behind" {
   set_time_limit(120s)
   tab = start_without("M", water: "Daily")
-  type_letters(tab, "M")
-  tab.press("enter")
+  enter_letters(tab, "M")
   saved = miss_scare(tab)
   wait_for_stones(tab)
   expect advice_in(tab) == "Caught up with another tab. The case is SCARE."
-  expect tab.stored(:local, "daily/2027-03-01") == saved and tab.is_disabled("Let go")
+  expect tab.stored(:local, daily_key()) == saved and tab.is_disabled("Let go")
 }
 
 test "the next word, typed too soon, isn't run into the first without asking" {
@@ -126,23 +117,16 @@ test "the next word, typed too soon, isn't run into the first without asking" {
 test "there's no question once the entered word has been bound, or a letter of it taken back" {
   set_time_limit(120s)
   tab = start_without("T")
-  type_letters(tab, "T")
-  tab.press("enter")
+  enter_letters(tab, "T")
   (key, letters, score) = each(("", "ON", "43 points"), ("backspace", "ED", "32 points"))
   if key.is_empty() { wait_for_stones(tab) } else { tab.press(key) }
-  type_letters(tab, letters)
-  tab.press("enter")
+  enter_letters(tab, letters)
   wait_for_stones(tab)
   expect score_in(tab) == score and tab.count(css("dialog")) == 0
 }
 
 fn is_asking_about_overflow(tab: BrowserTab) -> Bool {
   tab.is_visible("Bind ARTICULATE?") and tab.has_text(css("dialog"), "didn't fit")
-}
-
-fn enter_letters(tab: BrowserTab, letters: Str) {
-  type_letters(tab, letters)
-  tab.press("enter")
 }
 
 test "words that are typed on behind a full mouth bind nothing without asking" {

@@ -1,8 +1,8 @@
 // Nothing that a player needs may be covered or cut off, whatever the size of the window.
 import test_tabs { BoundingBox, BrowserTab, css, open_tab, wait }
 import ./player {
-  advice_in, build, build_par, catch_letters, choose, fish_out, give_up, letters_in, start_game,
-  type_letters,
+  advice_in, build, build_par, catch_letters, choose, enter_letters, fish_out, give_up, letters_in,
+  start_game, type_letters,
 }
 import ./reading { stage_of }
 
@@ -182,8 +182,7 @@ test "the longest advice still fits when it also names the letter that's awaited
   } else {
     for letters in ["E", "NT", "S", "AR", "EA"] { build(tab, letters) }
     fish_out(tab, "T")
-    type_letters(tab, "TEN")
-    tab.press("enter")
+    enter_letters(tab, "TEN")
     expect advice_in(tab).contains("swept away. The gem makes it score double. Waiting for a T, to")
   }
 

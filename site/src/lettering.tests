@@ -3,8 +3,9 @@ import test_tabs { BrowserTab, becomes_true, css, wait }
 import ./player {
   advice_in, build, catch_letters, fish_out, letters_in, spelling_in, start_game, type_letters,
 }
-import ./reading { Sighting, read_case, read_stream, settle, stage_of, swelling_time, touch }
-import ./scene/masonry { Masonry }
+import ./reading {
+  Sighting, read_case, read_stream, row_in, settle, stage_of, swelling_time, touch,
+}
 import ./scene/point { Point }
 
 with test_tabs
@@ -29,7 +30,7 @@ test "the stones show the stream's letters, and a touch catches the letter that 
   expect stones.size == 18 and spelled(stones) == letters_in(tab)
 
   for stone in stones {
-    touch(tab, stone)
+    touch(tab, stone.at)
     expect spelling_in(tab).contains("AR{stone.letter}")
     tab.click("Let go")
   }
@@ -103,7 +104,7 @@ test "a hint shows its letters at the mouth, and just the stones with the next o
   for letter in ["N", "E", "W"] {
     glowing = stones.filter(stone => is_glowing(tab, stone))
     expect not glowing.is_empty() and glowing == stones.filter(stone => stone.letter == letter)
-    touch(tab, glowing[0])
+    touch(tab, glowing[0].at)
     stones.retain(stone => stone != glowing[0])
     settle(tab)
   }
@@ -157,7 +158,7 @@ test "in the daily just the gem's stones are cut as gems, and in the pool none i
   build(tab, "E")
   catch_letters(tab, "D")
   expect read_case(tab, 6) == "SCARED"
-  row = Masonry { span: 6.0, tube_length: 0.0 }.row(stage_of(tab))
+  row = row_in(tab, 6)
   for i, letter in "SCARED".char_list() {
     expect has_gems_rim(tab, row.place(i), row.stone_radius()) == ("{letter}" == gem)
   }

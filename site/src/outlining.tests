@@ -1,18 +1,13 @@
 // A letter that's typed while it isn't in reach waits at the mouth as an outline.
 import test_tabs { BrowserTab, becomes_true, css, wait }
 import ./player {
-  advice_in, build, fish_out, letters_in, open_title, score_in, start_game, start_without,
-  type_letters,
+  advice_in, build, fish_out, hinted_letter, letters_in, open_title, score_in, start_game,
+  start_without, type_letters,
 }
-import ./reading { read_case, read_stream, settle, stage_of, swelling_time, touch }
-import ./scene/masonry { Masonry, Row }
+import ./reading { read_case, row_in, settle, swelling_time, touch, touch_drifting_letter }
 import ./scene/point { Point }
 
 with test_tabs
-
-fn row_in(tab: BrowserTab, places: Int) -> Row {
-  Masonry { span: F64(places), tube_length: 0.0 }.row(stage_of(tab))
-}
 
 // An outline's white frame has corners where no stone reaches.
 fn is_framed(tab: BrowserTab, center: Point, radius: F64) -> Bool {
@@ -28,12 +23,6 @@ fn frames_in(tab: BrowserTab, places: Int) -> Text {
   row = row_in(tab, places)
   marks = List.filled_by(places, i => is_framed(tab, row.place(i), row.stone_radius()))
   marks.map(it => if it { "#" } else { "-" }).join("")
-}
-
-fn touch_place(tab: BrowserTab, index: Int, places: Int) {
-  at = row_in(tab, places).place(index)
-  tab.finger_down(css("canvas"), at.x, at.y)
-  tab.finger_up()
 }
 
 test "a letter that's in reach is caught at once, with no outline" {
@@ -71,7 +60,7 @@ test "a pause fills nothing, and outlines can be taken back by Backspace, Let go
   expect frames_in(tab, 7) == "----###"
   if each(true, false) { tab.press("backspace") } else { tab.click("Let go") }
   expect frames_in(tab, 6) == "----##" and advice_in(tab).starts_with("SCARLE… begins")
-  touch_place(tab, 4, 6)
+  touch(tab, row_in(tab, 6).place(4))
   wait(500ms)
   expect advice_in(tab) == "SCARE weighs 6 and scores 24. Bind it, or keep catching."
 }
@@ -81,7 +70,7 @@ test "even a stone that's in reach fills nothing until the pause is over" {
 
   // A hinted stone that's caught always has a twin upstream.
   tab.click("Hint")
-  letter = advice_in(tab).trim_suffix(" next.").last_bytes(1)
+  letter = hinted_letter(tab)
   fish_out(tab, letter)
   type_letters(tab, letter)
   tab.press("escape")
@@ -108,7 +97,7 @@ test "the trim counts an outline as a letter of the word" {
   edges = [0, 2].map(i => row.place(i) + Point(-0.7, -0.2) * row.stone_radius())
   expect edges.map(at => tab.color_at(css("canvas"), at.x, at.y).r > 215) == [false, true]
 
-  touch_place(tab, 4, 6)
+  touch(tab, row.place(4))
   expect advice_in(tab) == "CARD weighs 6 and scores 18. Waiting for a D."
 }
 
@@ -129,7 +118,7 @@ test "the mouth holds eight outlines, and touching a drifting stone clears them"
   expect advice_in(tab) == "The larva can't hold any more. Let a letter go."
   expect frames_in(tab, 12) == "----########"
 
-  touch(tab, read_stream(tab).first_where(stone => stone.letter == "E") else panic("there's no E"))
+  touch_drifting_letter(tab, "E")
   expect advice_in(tab) == "SCARE weighs 6 and scores 24. Bind it, or keep catching."
   expect frames_in(tab, 5) == "-----"
 }

@@ -1,5 +1,5 @@
 import test_tabs { BrowserTab, css, open_tab, wait }
-import ./player { advice_in, build, catch_letters, letters_in, start_game }
+import ./player { advice_in, build, catch_letters, give_up, letters_in, score_in, start_game }
 
 with test_tabs
 
@@ -91,11 +91,9 @@ test "giving up leaves nothing behind for the next game" {
   tab = start_game()
   build(tab, "E")
   catch_letters(tab, letters_in(tab)[..1])
-  tab.press("escape")
-  tab.click("Give up")
-  tab.click("End the game")
+  give_up(tab)
   tab.click("Begin")
-  expect tab.texts(css(".score")) == ["0 points"] and tab.is_disabled("Let go")
+  expect score_in(tab) == "0 points" and tab.is_disabled("Let go")
 }
 
 test "the pool counts cases in place of seconds" {

@@ -39,6 +39,9 @@ pub fn give_up(tab: BrowserTab) {
   tab.click("End the game")
 }
 
+// Where the browser keeps a date's daily. Every test begins on 1 March 2027.
+pub fn daily_key(date: Str = "2027-03-01") -> Text { "daily/{date}" }
+
 pub fn score_in(tab: BrowserTab) -> Text { tab.texts(css(".score")).join("") }
 
 pub fn advice_in(tab: BrowserTab) -> Text { tab.texts(css("footer [role=status]")).join("") }
@@ -63,6 +66,15 @@ pub fn type_letters(tab: BrowserTab, letters: Str) {
   for letter in letters.chars { tab.press("{letter}".lower_ascii()) }
 }
 
+pub fn enter_letters(tab: BrowserTab, letters: Str) {
+  type_letters(tab, letters)
+  tab.press("enter")
+}
+
+pub fn wait_for_stones(tab: BrowserTab) {
+  expect becomes_true(120s, () => not advice_in(tab).contains("Waiting for"))
+}
+
 // Starts a game in which an E is in reach, and this letter isn't.
 pub fn start_without(letter: Str, water: Str = "Pool") -> BrowserTab {
   tab = start_game(water: water)
@@ -84,21 +96,26 @@ pub fn build(tab: BrowserTab, letters: Str) {
   tab.press("enter")
 }
 
+// These two read advice such as "Try RENEW. Catch the glowing N next."
+pub fn hinted_word(tab: BrowserTab) -> Text { advice_in(tab).trim_prefix("Try ").cut('.').0 }
+pub fn hinted_letter(tab: BrowserTab) -> Text { advice_in(tab).trim_suffix(" next.").last_bytes(1) }
+
+pub fn catch_hinted_letters(tab: BrowserTab) {
+  while advice_in(tab).ends_with(" next.") { catch_letters(tab, hinted_letter(tab)) }
+}
+
 // Asks for a hint and does as it says. Returns the word that was hinted.
 pub fn follow_hint(tab: BrowserTab) -> Text {
   tab.click("Hint")
-  hint = advice_in(tab)
-  while advice_in(tab).ends_with(" next.") {
-    catch_letters(tab, advice_in(tab).trim_suffix(" next.").last_bytes(1))
-  }
-
+  word = hinted_word(tab)
+  catch_hinted_letters(tab)
   tab.click("Bind")
-  hint.trim_prefix("Try ").cut('.').0
+  word
 }
 
 // Has the tab miss another's binding of SCARE, as a frozen one would. Returns what was saved.
 pub fn miss_scare(tab: BrowserTab) -> Text {
   saved = `{"bindings":[{"move":{"shed":0,"word":"SCARE"},"is_hinted":false}],"has_given_up":false}`
-  tab.store(:local, "daily/2027-03-01", saved, is_heard: false)
+  tab.store(:local, daily_key(), saved, is_heard: false)
   saved
 }

@@ -1,7 +1,7 @@
 // Reads letters off the canvas by their pixels, as a player does. A pixel takes a few milliseconds
 // to fetch, so this looks at as few as it can.
 import test_tabs { BrowserTab, css, wait }
-import ./scene/masonry { Masonry }
+import ./scene/masonry { Masonry, Row }
 import ./scene/point { Point }
 import ./scene/stage { Stage }
 
@@ -140,6 +140,11 @@ pub fn settle(tab: BrowserTab) {
   tab.click("Resume")
 }
 
+// Where the case lies once it has come to rest, with this many places.
+pub fn row_in(tab: BrowserTab, places: Int) -> Row {
+  Masonry { span: F64(places), tube_length: 0.0 }.row(stage_of(tab))
+}
+
 // The letters in a row of `places`, from the place `from` on. An empty one reads as "?". The first
 // `faded` of them are about to be shed.
 pub fn read_case(
@@ -150,7 +155,7 @@ pub fn read_case(
   scale: F64 = 1.0,
 ) -> Text {
   settle(tab)
-  row = Masonry { span: F64(places), tube_length: 0.0 }.row(stage_of(tab))
+  row = row_in(tab, places)
   List
     .filled_by(
       places - from,
@@ -164,7 +169,12 @@ pub fn read_case(
     .join("")
 }
 
-pub fn touch(tab: BrowserTab, stone: Sighting) {
-  tab.finger_down(css("canvas"), stone.at.x, stone.at.y)
+pub fn touch(tab: BrowserTab, at: Point) {
+  tab.finger_down(css("canvas"), at.x, at.y)
   tab.finger_up()
+}
+
+pub fn touch_drifting_letter(tab: BrowserTab, letter: Str) {
+  stone = read_stream(tab).first_where(it => it.letter == letter) else panic("it isn't in view")
+  touch(tab, stone.at)
 }

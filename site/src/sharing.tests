@@ -3,8 +3,8 @@ import json
 import random { Rng }
 import test_tabs { BrowserTab, css, role, wait }
 import ./player {
-  advice_in, build, catch_letters, choose, give_up, miss_scare, offer_in, open_title, score_in,
-  start_game,
+  advice_in, build, catch_hinted_letters, catch_letters, choose, daily_key, give_up, miss_scare,
+  offer_in, open_title, score_in, start_game,
 }
 import ./rules/course { Course }
 import ./rules/progress { Progress, no_progress }
@@ -12,7 +12,6 @@ import ./words/english { built_in_words }
 
 with test_tabs
 
-const key = "daily/2027-03-01"
 const scar = Course(built_in_words(), "SCAR", :pool, gem: 'E')
 
 test "a tab that's behind binds nothing, and the day ends in both" {
@@ -54,7 +53,7 @@ test "a tab that hasn't heard of another's binding catches up in place of bindin
   saved = miss_scare(tab)
   tab.click(button)
   expect advice_in(tab) == "Caught up with another tab. The case is SCARE."
-  expect score_in(tab) == "48 points" and tab.stored(:local, key) == saved
+  expect score_in(tab) == "48 points" and tab.stored(:local, daily_key()) == saved
   expect tab.count(css("dialog")) == 0
 }
 
@@ -102,11 +101,12 @@ test "the title follows another tab's daily, and a game in the brook is left alo
 }
 
 fn saved_progress(tab: BrowserTab) -> Progress {
-  json.decode<Progress>(tab.stored(:local, key) else return no_progress)
+  json.decode<Progress>(tab.stored(:local, daily_key()) else return no_progress)
 }
 
 fn act_at_random(tab: BrowserTab, edit rng: Rng) {
   if tab.count(css(".title")) > 0 {
+    // The button's name depends on how the daily stands.
     tab.click(css("label", showing: "Daily"))
     return tab.click(css("form button"))
   }
@@ -121,10 +121,7 @@ fn act_at_random(tab: BrowserTab, edit rng: Rng) {
     }
     else => {
       tab.press("?")
-      while advice_in(tab).ends_with(" next.") {
-        catch_letters(tab, advice_in(tab).trim_suffix(" next.").last_bytes(1))
-      }
-
+      catch_hinted_letters(tab)
       if rng.below(3) > 0 { tab.press("enter") }
     }
   }

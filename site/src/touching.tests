@@ -1,7 +1,9 @@
 // These read the canvas itself, and play by touching it.
 import test_tabs { BrowserTab, becomes_true, css, wait }
 import ./player { advice_in, build, catch_letters, letters_in, spelling_in, start_game }
+import ./reading { touch }
 import ./rules/mineral { Mineral }
+import ./scene/point { Point }
 
 with test_tabs
 
@@ -28,11 +30,6 @@ fn row_of(tab: BrowserTab, places: Int) -> Text {
     .join(" ")
 }
 
-fn touch(tab: BrowserTab, x: F64, y: F64) {
-  tab.finger_down(css("canvas"), x, y)
-  tab.finger_up()
-}
-
 test "the painted case follows the word, as stones are added, trimmed and shed" {
   tab = start_game()
   expect row_of(tab, 5) == "quartz slate quartz quartz -"
@@ -46,11 +43,11 @@ test "touching the case trims it, restores it, and lets a loose stone go" {
   tab = start_game()
   catch_letters(tab, "E")
   wait(1s)
-  touch(tab, stone_x(0, 5), case_level)
+  touch(tab, Point(stone_x(0, 5), case_level))
   expect advice_in(tab).starts_with("CARE weighs")
-  touch(tab, stone_x(0, 5), case_level)
+  touch(tab, Point(stone_x(0, 5), case_level))
   expect advice_in(tab).starts_with("SCARE weighs")
-  touch(tab, stone_x(4, 5), case_level)
+  touch(tab, Point(stone_x(4, 5), case_level))
   expect tab.is_disabled("Let go")
 }
 
@@ -58,7 +55,7 @@ test "touching a wrong stone lets it go, and keeps the ones that were caught aft
   tab = start_game()
   catch_letters(tab, "KE")
   wait(1s)
-  touch(tab, stone_x(4, 6), case_level)
+  touch(tab, Point(stone_x(4, 6), case_level))
   expect advice_in(tab).starts_with("SCARE weighs")
 }
 
@@ -80,7 +77,7 @@ test "a touch lets go of just that loose stone, wherever it is in a mouth of any
       }
 
       wait(500ms)
-      touch(tab, stone_x(4 + index, 4 + count), case_level + 16.0)
+      touch(tab, Point(stone_x(4 + index, 4 + count), case_level + 16.0))
       expect not spelling_in(tab).contains("AR{loose}")
       loose = "{loose[..index]}{loose[index + 1..]}"
       expect spelling_in(tab).contains("AR{loose}")
@@ -111,7 +108,7 @@ test "touching a kept stone trims it, and touching a shed one never trims more" 
     for index in 0..4 {
       for _ in 0..trim { tab.press("right") }
       asked = if trim > 0 { max(trim, least_shed) } else { 0 }
-      touch(tab, stone_x(index, 4 + loose.size), case_level)
+      touch(tab, Point(stone_x(index, 4 + loose.size), case_level))
       is_shed = index < max(asked, least_shed)
       expect untrim(tab) == if is_shed { min(asked, index) } else { min(index + 1, 2) }
     }
@@ -127,14 +124,14 @@ test "a stone can be touched where it's painted while a flood lifts the case" {
   // RENT was too light, and its E is now half a stone downstream and most of one higher.
   (x, y) = (stone_x(1, 5) - 27.0, case_level - 48.0)
   expect mineral_at(tab, x, y) == :quartz
-  touch(tab, x, y)
+  touch(tab, Point(x, y))
   expect untrim(tab) == 2 and tab.is_disabled("Let go")
 }
 
 fn touch_drifting(tab: BrowserTab, mineral: Mineral) {
   for y in 150..400 by 20 {
     for x in 40..360 by 20 {
-      if mineral_at(tab, F64(x), F64(y)) == mineral { return touch(tab, F64(x), F64(y)) }
+      if mineral_at(tab, F64(x), F64(y)) == mineral { return touch(tab, Point(F64(x), F64(y))) }
     }
   }
 
@@ -145,7 +142,7 @@ test "the stone that's touched is the one that reaches the mouth" {
   set_time_limit(120s)
   tab = start_game()
   wait(1s)
-  touch(tab, 5.0, 540.0)
+  touch(tab, Point(5.0, 540.0))
   expect tab.is_disabled("Let go")
   touch_drifting(tab, :garnet)
   wait(1s)
