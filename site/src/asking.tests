@@ -29,6 +29,9 @@ test "Bind asks before it brings the flood that takes the last anchor" {
   expect advice_in(tab) == warning
   tab.press("enter")
   expect tab.is_visible("Bind and be swept away?")
+  expect tab.is_visible(
+    "REAL is too light for the flood that it brings, and this is your last anchor."
+  )
   tab.press("enter")
   expect tab.count(css("dialog")) == 0 and standing(tab) == "68 points, 1 anchor"
   expect advice_in(tab) == warning and tab.is_enabled("Let go")
@@ -37,6 +40,13 @@ test "Bind asks before it brings the flood that takes the last anchor" {
   tab.click("Bind it anyway")
   wait(3s)
   expect tab.is_visible(role(:heading, "Swept away")) and tab.texts(css(".total")) == ["80 points"]
+}
+
+test "the question about a dead end names the word" {
+  tab = start_game(water: "Pool")
+  build(tab, "F")
+  expect tab.is_visible("Bind a dead end?")
+    and tab.is_visible("No words lead from SCARF to hatching.")
 }
 
 test "a dead end that's also too light asks once, and names the ending that it brings" {
@@ -71,6 +81,7 @@ test "Give up asks, and then counts the points so far toward that water's best" 
   tab.press("escape")
   tab.click("Give up")
   expect tab.is_visible("Give up this game?")
+  expect tab.is_visible("Your 24 points will count toward your best in the brook.")
   wait(3s)
   match each("enter", "escape", "click") {
     "click" => tab.click("Keep this game")

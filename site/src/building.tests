@@ -81,6 +81,30 @@ test "the openings count the words that begin with each ending" {
   expect advice_in(tab) == "ENAB… begins 4 words. Keep catching."
 }
 
+test "a word that was worn before can be bound, but gives no growth or points" {
+  tab = start_game()
+  build(tab, "EA")
+  build(tab, "R")
+  expect score_in(tab) == "20 points"
+  catch_letters(tab, "EA")
+  expect advice_in(tab) == "AREA weighs 4. You've worn it before, so it gives no growth or points."
+  tab.press("enter")
+  expect advice_in(tab).contains("turn AREA into")
+  expect score_in(tab) == "20 points" and tab.is_visible("45 stones to hatching")
+}
+
+test "a word that's too short is named, and neither Bind nor Enter takes it" {
+  tab = start_game(water: "Pool")
+  build(tab, "CTIC")
+  expect score_in(tab) == "16 points"
+  catch_letters(tab, "Y")
+  too_short = "ICY is too short. The larva needs 4 letters."
+  expect advice_in(tab) == too_short and tab.is_disabled("Bind")
+  tab.press("enter")
+  expect advice_in(tab) == too_short and score_in(tab) == "16 points"
+  expect tab.count(css("dialog")) == 0
+}
+
 test "a dead end is named, and Enter pressed twice doesn't bind it" {
   tab = start_game()
   catch_letters(tab, "F")

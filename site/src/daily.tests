@@ -1,7 +1,7 @@
 // A daily that's played at one sitting. Every test begins on 1 March 2027.
 import test_tabs { css, role, wait }
 import ./player {
-  advice_in, build, build_par, catch_letters, follow_hint, offer_in, score_in, start_game,
+  advice_in, build, build_par, catch_letters, follow_hint, give_up, offer_in, score_in, start_game,
 }
 
 with test_tabs
@@ -39,6 +39,8 @@ test "par's words hatch the larva with par, and leave the pool without a best" {
   tab = start_game(water: "Daily")
   build_par(tab)
   wait(6s)
+  expect tab.texts(css(".results > p"))[0]
+    == "A caddisfly takes wing, and leaves DERIVATIVE on the stream bed."
   expect tab.texts(css(".total")) == ["880 points, with 150 for anchors"]
   expect tab.texts(css("tbody tr"))
     == [
@@ -75,4 +77,11 @@ test "giving up ends the day with the points so far, and shows par's words only 
   expect tab.texts(css("dialog .row button")) == ["Back to the title", "Copy the story"]
   tab.click("Copy the story")
   expect tab.copied() == "The Caddis Case (Daily 2027-03-01, 136 points, par 880): Gave up\n🟩🟨⬜"
+}
+
+test "the results of a daily that was given up name the case that the larva stays in" {
+  tab = start_game(water: "Daily")
+  build(tab, "E")
+  give_up(tab)
+  expect tab.texts(css(".results > p"))[0] == "The larva stays in SCARE, and won't hatch."
 }

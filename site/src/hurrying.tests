@@ -1,9 +1,10 @@
 // Enter may come before a word's stones do, and then binds that word or nothing.
 import test_tabs { BrowserTab, css, wait }
 import ./player {
-  advice_in, daily_key, enter_letters, miss_scare, par_letters, score_in, start_game, start_without,
-  type_letters, wait_for_stones,
+  advice_in, daily_key, enter_letters, fish_out, miss_scare, par_letters, score_in, start_game,
+  start_without, type_letters, wait_for_stones,
 }
+import ./reading { read_stream, swelling_time, touch, touch_drifting_letter }
 
 with test_tabs
 
@@ -53,6 +54,21 @@ test "the player's next step calls off a waiting Enter" {
   wait_for_stones(tab)
   wait(1s)
   expect advice_in(tab).starts_with(opening) and score_in(tab) == "0 points"
+}
+
+test "tapping a stone calls off a waiting Enter, and leaves nothing to ask about" {
+  set_time_limit(180s)
+  tab = start_without("L")
+  wait(swelling_time)
+  fish_out(tab, "L")
+  enter_letters(tab, "LET")
+  expect advice_in(tab).ends_with("Waiting for an L, to bind SCARLET.")
+  touch_drifting_letter(tab, "E")
+  expect advice_in(tab) == "SCARE weighs 6 and scores 24. Bind it, or keep catching."
+  wait(30s)
+  expect score_in(tab) == "0 points"
+  tab.press("enter")
+  expect score_in(tab) == "24 points" and tab.count(css("dialog")) == 0
 }
 
 test "a letter that's refused calls off a waiting Enter too" {
@@ -114,6 +130,21 @@ test "the next word, typed too soon, isn't run into the first without asking" {
   expect score_in(tab) == "24 points" and tab.count(css("dialog")) == 0
 }
 
+test "a letter that's typed behind a waiting Enter binds nothing, and the next Enter says why" {
+  set_time_limit(120s)
+  tab = start_without("V")
+  enter_letters(tab, "VE")
+  type_letters(tab, "S")
+  wait_for_stones(tab)
+  expect score_in(tab) == "0 points" and tab.count(css("dialog")) == 0
+  expect advice_in(tab) == "SCARVES weighs 10 and scores 40. Bind it, or keep catching."
+  tab.press("enter")
+  expect tab.is_visible("Bind SCARVES?")
+  expect tab.is_visible(
+    "You typed on before your last word was bound, so two words may have run together."
+  )
+}
+
 test "there's no question once the entered word has been bound, or a letter of it taken back" {
   set_time_limit(120s)
   tab = start_without("T")
@@ -171,6 +202,19 @@ test "after a letter is refused, Bind asks until one of the eight is let go" {
   enter_letters(tab, "E")
   wait_for_stones(tab)
   expect score_in(tab) == "44 points" and tab.count(css("dialog")) == 0
+}
+
+test "a tapped stone that a full mouth refuses brings no question" {
+  set_time_limit(180s)
+  tab = start_game(water: "Pool")
+  type_letters(tab, "TICULATE")
+  wait_for_stones(tab)
+  wait(swelling_time)
+  touch(tab, read_stream(tab)[0].at)
+  expect advice_in(tab) == "The larva can't hold any more. Let a letter go."
+  tab.press("enter")
+  expect score_in(tab) == "22 points" and tab.count(css("dialog")) == 0
+  expect tab.is_visible("Weighs 11, needs 6")
 }
 
 test "a word of nine letters isn't bound as its first eight without asking" {
