@@ -1,6 +1,7 @@
 // The Caddis Case: a word game in which the word is a larva's home.
 import widgets/dialog
 import ./rules/game { Game }
+import ./rules/mouth { Mouth }
 import ./rules/tube { Tube }
 import ./ui/commands
 import ./ui/controls { Controls }
@@ -12,7 +13,7 @@ import ./ui/session
 import ./ui/stream_view { StreamView }
 import ./ui/title { Title }
 
-// A letter reaches the mouth only by way of the function that checks that its stone is in view.
+// A stone reaches the mouth only by way of the function that checks that it's in view.
 claim never uses Tube.hold except [session.catch_stone]
 
 // The case changes only by way of the action that asks before a game is lost.
@@ -29,9 +30,7 @@ claim before Game.bind() {
 }
 
 // And for one that may be two words run together, or a longer one cut short.
-claim before Game.bind() {
-  Game.has_run_on returned false or dialog.confirm returned true
-}
+claim before Game.bind() { Mouth.doubt returned none or dialog.confirm returned true }
 
 // A game is thrown away only from the title, from its results, or once the player has said yes. A
 // daily can also be left for now, or give way to what another tab has played.

@@ -15,22 +15,22 @@ pub type Draft =
 pub spec fn is_true_draft(
   draft: Draft,
   case: Str,
-  mouth: Str,
+  letters: Str,
   trim: Int,
   length: Int,
   words: [Text],
 ) -> Bool {
   is_begun = any move: Move {
-    move.shed >= trim and is_open(move, case, mouth, length, words)
+    move.shed >= trim and is_open(move, case, letters, length, words)
   }
 
   match draft {
-    :ready(move) => is_finished(move, case, mouth, trim, length, words) and every other: Move {
-      if is_finished(other, case, mouth, trim, length, words) { other.shed >= move.shed }
+    :ready(move) => is_finished(move, case, letters, trim, length, words) and every other: Move {
+      if is_finished(other, case, letters, trim, length, words) { other.shed >= move.shed }
     }
-    :bare => mouth.is_empty()
+    :bare => letters.is_empty()
     :begun(_, _) => is_begun
-      and every move: Move { not is_finished(move, case, mouth, trim, length, words) }
+      and every move: Move { not is_finished(move, case, letters, trim, length, words) }
     :too_short(_) | :nonsense => not is_begun
   }
 }
@@ -38,39 +38,39 @@ pub spec fn is_true_draft(
 spec fn is_finished(
   move: Move,
   case: Str,
-  mouth: Str,
+  letters: Str,
   trim: Int,
   length: Int,
   words: [Text],
 ) -> Bool {
   move.shed >= trim
     and move.is_legal(case, length, words)
-    and move.word.bytes == case.bytes[move.shed..] + mouth.bytes
+    and move.word.bytes == case.bytes[move.shed..] + letters.bytes
 }
 
 // Reads the longest word that's left once at least `trim` letters have been shed. So the tail comes
 // off by itself where it has to, and the player only trims it to choose a shorter word.
-pub fn read_draft(larva: Larva, mouth: Str, trim: Size) -> Draft {
+pub fn read_draft(larva: Larva, letters: Str, trim: Size) -> Draft {
   claim is_true_draft(
     result,
     larva.tube.word(),
-    mouth,
+    letters,
     trim,
     larva.length(),
     larva.vocabulary.words,
   )
-  claim (result == :bare) == mouth.is_empty()
+  claim (result == :bare) == letters.is_empty()
 
   case = larva.tube.word()
-  if mouth.is_empty() { return :bare }
+  if letters.is_empty() { return :bare }
 
   var spelled = List<Move>()
   for shed in trim..=case.size - least_kept {
-    spelled.push(Move { shed, word: "{case[shed..]}{mouth}" })
+    spelled.push(Move { shed, word: "{case[shed..]}{letters}" })
   }
 
   prove every move: Move {
-    if is_finished(move, case, mouth, trim, larva.length(), larva.vocabulary.words) {
+    if is_finished(move, case, letters, trim, larva.length(), larva.vocabulary.words) {
       move.shed - trim < spelled.size and spelled[move.shed - trim] == move
     }
   }
@@ -80,7 +80,7 @@ pub fn read_draft(larva: Larva, mouth: Str, trim: Size) -> Draft {
   if finished is some(move) { return :ready(move) }
 
   possible =
-    moves_from(larva.vocabulary, case, mouth, larva.length()).filter(move => move.shed >= trim)
+    moves_from(larva.vocabulary, case, letters, larva.length()).filter(move => move.shed >= trim)
   if possible.first() is some(first) {
     return :begun(first.shed, possible.count(move => move.shed == first.shed))
   }

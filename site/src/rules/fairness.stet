@@ -16,7 +16,7 @@ pub fn binds_caught_word(take game: Game, move: Move) -> Bool {
   claim result
 
   game.set_trim(move.shed)
-  if game.draft != :ready(move) { return false }
+  if game.mouth.draft != :ready(move) { return false }
   _ = game.bind()
   game.word() == move.word
 }
@@ -28,7 +28,7 @@ pub data Keystroke { letter: Letter, stones: List<Slot> }
 // interleaved, the word that was typed is the one that's offered, and it's that or nothing that
 // binds.
 pub fn binds_typed_word(take game: Game, move: Move, keys: [Keystroke], later: [Slot]) -> Bool {
-  proved require not game.is_over() and game.mouth.is_empty() and is_legal_in(game, move)
+  proved require not game.is_over() and game.mouth.letters.is_empty() and is_legal_in(game, move)
   proved require move.word.bytes == game.word().bytes[move.shed..] + keys.map(key => key.letter)
   claim result
 
@@ -36,7 +36,8 @@ pub fn binds_typed_word(take game: Game, move: Move, keys: [Keystroke], later: [
   game.set_trim(move.shed)
   spec start = game
   for at, key in keys {
-    invariant is_same_case(game, start) and game.mouth.bytes == keys[..at].map(it => it.letter)
+    invariant is_same_case(game, start)
+      and game.mouth.letters.bytes == keys[..at].map(it => it.letter)
 
     if not game.type_letter(key.letter) { return false }
     offer_stones(edit game, key.stones)
@@ -44,22 +45,22 @@ pub fn binds_typed_word(take game: Game, move: Move, keys: [Keystroke], later: [
 
   game.wait_to_bind()
   offer_stones(edit game, later)
-  if game.waiting != move { return false }
+  if game.mouth.waiting != move { return false }
   expected = if game.has_outlines() { before } else { move.word }
   _ = game.bind()
   game.word() == expected
 }
 
 fn offer_stones(edit game: Game, stones: [Slot]) {
-  claim is_same_case(game, old game) and game.mouth == old game.mouth
-  claim game.waiting == old game.waiting
+  claim is_same_case(game, old game) and game.mouth.letters == old game.mouth.letters
+  claim game.mouth.waiting == old game.mouth.waiting
 
   for slot in stones { _ = game.fill_outline(slot) }
 }
 
 spec fn is_same_case(a: Game, b: Game) -> Bool {
   a.word() == b.word()
-    and a.trim == b.trim
+    and a.mouth.trim == b.mouth.trim
     and a.ending() == b.ending()
     and a.larva.growth == b.larva.growth
     and identical(a.larva.vocabulary, b.larva.vocabulary)
@@ -84,26 +85,28 @@ pub fn remembers_refusal(take game: Game, letter: Letter, steps: [Step]) -> Bool
   claim result
 
   if game.type_letter(letter) { return true }
-  letters = copy game.mouth
+  letters = copy game.mouth.letters
   for step in steps {
-    invariant game.mouth == letters and game.has_overflowed
+    invariant game.mouth.letters == letters and game.mouth.has_overflowed
 
     take_step(edit game, step)
-    if game.mouth != letters { return true }
+    if game.mouth.letters != letters { return true }
   }
 
-  game.has_run_on()
+  game.mouth.doubt() == :refused_letter
 }
 
 fn take_step(edit game: Game, step: Step) {
-  claim if game.mouth == old game.mouth and old game.has_overflowed { game.has_overflowed }
+  claim if game.mouth.letters == old game.mouth.letters and old game.mouth.has_overflowed {
+    game.mouth.has_overflowed
+  }
 
   match step {
     :key(letter) => _ = game.type_letter(letter)
     :fill(slot) => _ = game.fill_outline(slot)
     :tap(slot) => _ = game.catch_stone(slot)
     :drift(slot) => game.restock(slot)
-    :let_go(index) => if index < game.mouth.size { game.let_go(index) }
+    :let_go(index) => if index < game.mouth.letters.size { game.let_go(index) }
     :trim(trim) => game.set_trim(trim)
     :hint => game.take_hint()
     :enter => game.wait_to_bind()

@@ -77,5 +77,5 @@ test "a tap or a hint forgets a refused letter only if it changes the mouth's le
   var game = with_full_mouth(stones)
   expect not game.type_letter('S')
   take_step(edit game, step)
-  expect game.has_run_on() == is_remembered
+  expect game.mouth.doubt() == if is_remembered { some(:refused_letter) } else { none }
 }

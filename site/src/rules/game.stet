@@ -3,12 +3,12 @@ import random { Rng }
 import ../words/vocabulary { Vocabulary }
 import ./course { Binding, Course }
 import ./dealer { Dealer }
-import ./draft { Draft, is_true_draft, read_draft }
 import ./floods { Floods, Verdict, Water }
 import ./growth { full_growth, instar_at }
-import ./joining { Move, least_kept }
-import ./larva { Larva, most_loose }
+import ./joining { Move }
+import ./larva { Larva, mouth_capacity }
 import ./mineral { mineral_of, weight_of }
+import ./mouth { Mouth }
 import ./planner { Life, is_continued }
 import ./progress { Progress }
 import ./stream { Slot, stone_count }
@@ -22,38 +22,14 @@ pub type Game {
   pub readonly larva: Larva,
   pub readonly floods: Floods,
   pub readonly course: Course,
-  // The loose stones' letters, and then the outlines: letters that were typed, and have no stone
-  // yet.
-  pub readonly mouth: Text = "",
-  // Reading the draft searches the vocabulary, so it's done once for each change.
-  pub readonly draft: Draft = :bare,
-  // The word that the player has asked to bind once its outlines are filled. Their next step calls
-  // that off.
-  pub readonly waiting: Move? = none,
-  // Whether a typed letter was refused behind the letters that are at the mouth now.
-  pub readonly has_overflowed: Bool = false,
+  pub readonly mouth: Mouth = Mouth(),
   pub readonly is_hinted: Bool = false,
-  // How many letters the player has asked to shed.
-  pub readonly trim: Size = 0,
-  // How many letters the mouth had when Bind first had to wait, so long as they're all still there.
-  entered_count: Size? = none,
   dealer: Dealer,
   rng: Rng,
 }
   // The page offers Bind by the draft, so that must never be out of date.
-  claim is_true_draft(
-    @draft,
-    @larva.tube.word(),
-    @mouth,
-    @trim,
-    @larva.length(),
-    @larva.vocabulary.words,
-  )
-  claim @mouth.bytes.starts_with(@larva.tube.loose.bytes) and @mouth.size <= most_loose
-  // A refused letter casts no doubt on a word that's built afterward.
-  claim if @has_overflowed { @mouth.size == most_loose }
-  // A Bind that waits is never left to bind some other word.
-  claim if @waiting is some(move) { @draft == :ready(move) }
+  claim @mouth.is_up_to_date(@larva)
+  claim @mouth.letters.bytes.starts_with(@larva.tube.loose.bytes)
   // The course is all that's saved, and all that par is worked out on, so it must never differ
   // from the game.
   claim @course.cases == @larva.tube.cases and @course.growth == @larva.growth
@@ -61,7 +37,7 @@ pub type Game {
   claim @floods.water.is_timed or @course.floods == @floods
 
 pub fn Game.new(vocabulary: Vocabulary, word: Str, water: Water, seed: Int) -> Game {
-  claim result.word() == word and result.mouth.is_empty()
+  claim result.word() == word and result.mouth.letters.is_empty()
   claim identical(result.larva.vocabulary, vocabulary)
 
   Game.resume(Course(vocabulary, word, water), none, seed)
@@ -70,10 +46,10 @@ pub fn Game.new(vocabulary: Vocabulary, word: Str, water: Water, seed: Int) -> G
 // Takes up a course where it left off, with fresh gravel. A hint brings its own trim with it.
 pub fn Game.resume(course: Course, hint: Move?, seed: Int) -> Game {
   claim identical(result.course, course) and result.floods == course.floods
-  claim result.mouth.is_empty() and result.is_hinted == (hint is not none)
+  claim result.mouth.letters.is_empty() and result.is_hinted == (hint is not none)
   claim if hint is some(move)
       and move.is_legal(course.word(), course.length(), course.vocabulary.words) {
-    result.hint() == hint and result.trim == move.shed
+    result.hint() == hint and result.mouth.trim == move.shed
   }
 
   var rng = random.new(seed)
@@ -104,11 +80,11 @@ pub fn Game.progress(self) -> Progress {
 
 pub fn Game.word(self) -> Str { @larva.tube.word() }
 pub fn Game.loose(self) -> Str { @larva.tube.loose }
-pub fn Game.outlines(self) -> Str { @mouth[@loose().size..] }
-pub fn Game.has_outlines(self) -> Bool { @mouth != @loose() }
+pub fn Game.outlines(self) -> Str { @mouth.letters[@loose().size..] }
+pub fn Game.has_outlines(self) -> Bool { @mouth.letters != @loose() }
 
 // The letter of the outline that's to be filled next.
-pub fn Game.awaited(self) -> u8? { @mouth.bytes.get(@loose().size) }
+pub fn Game.awaited(self) -> u8? { @mouth.letters.bytes.get(@loose().size) }
 
 pub fn Game.weight(self) -> Int { weight_of(@word()) }
 
@@ -118,7 +94,7 @@ pub fn Game.hint(self) -> Move? {
 
 // The letters that the hint still needs. There are none if the mouth's have strayed from it.
 pub fn Game.hinted_letters(self) -> Str {
-  if @is_hinted { @larva.stream.promised.strip_prefix(@mouth) else "" } else { "" }
+  if @is_hinted { @larva.stream.promised.strip_prefix(@mouth.letters) else "" } else { "" }
 }
 
 pub fn Game.ending(self) -> Ending? {
@@ -152,57 +128,41 @@ pub fn Game.is_too_light(self, move: Move) -> Bool {
 
 // Whether binding the draft would itself bring the flood that takes the last anchor.
 pub fn Game.would_be_swept_away(self) -> Bool {
-  :ready(move) = @draft else return false
+  :ready(move) = @mouth.draft else return false
   if @floods.anchors != 1 or not @course.would_lose_anchor(move) { return false }
 
   // A word that nothing continues walls the larva in before the flood can come.
   is_continued(@larva.vocabulary, move.word, instar_at(@larva.growth_after(move)).length)
 }
 
-// Whether letters have been typed behind a full mouth, or behind a word that was entered but never
-// bound. Either way, the word on offer may not be one that the player meant.
-pub fn Game.has_run_on(self) -> Bool {
-  @has_overflowed or @entered_count is some(count) and count < @mouth.size
-}
-
 // How many letters would fall off the tail, as the draft stands.
 pub fn Game.shed(self) -> Int {
-  match @draft {
+  match @mouth.draft {
     :ready(move) | :too_short(move) => move.shed
     :begun(shed, _) => shed
-    :bare | :nonsense => @trim
+    :bare | :nonsense => @mouth.trim
   }
 }
 
 pub fn Game.set_trim(edit self, trim: Int) {
-  claim if 0 <= trim <= @word().size - 2 { @trim == trim }
-  claim identical(self, Game { ..old self, trim: @trim, draft: @draft, waiting: none })
+  claim if 0 <= trim <= @word().size - 2 { @mouth.trim == trim }
+  claim @mouth.letters == old @mouth.letters and @mouth.waiting is none
+  claim identical(self, Game { ..old self, mouth: @mouth })
 
-  @waiting = none
-  @trim = trim.clamp(0, @word().size - least_kept)
-  @draft = read_draft(@larva, @mouth, @trim)
+  @mouth.set_trim(@larva, trim)
 }
 
 // Puts an outline behind whatever is at the mouth. It returns false if there's no room.
 pub fn Game.type_letter(edit self, letter: Letter) -> Bool {
-  claim result == (not old @is_over() and old @mouth.size < 8)
-  claim @mouth.bytes == (old @mouth).bytes + if result { [letter] } else { [] }
-  claim @has_overflowed == (old @mouth.size == 8)
-  claim identical(self, Game {
-    ..old self,
-    mouth: @mouth,
-    draft: @draft,
-    waiting: none,
-    has_overflowed: @has_overflowed,
-  })
+  claim result == (not old @is_over() and old @mouth.letters.size < 8)
+  claim @mouth.letters.bytes == (old @mouth.letters).bytes + if result { [letter] } else { [] }
+  claim @mouth.has_overflowed == (old @mouth.letters.size == 8)
+  claim @mouth.trim == old @mouth.trim and @mouth.waiting is none
+  claim identical(self, Game { ..old self, mouth: @mouth })
 
-  // Even a letter that's refused does this, or the rest of its word would be taken without it.
-  @waiting = none
-  @has_overflowed = @mouth.size >= most_loose
-  if @is_over() or @has_overflowed { return false }
-  @mouth.push(letter)
-  @draft = read_draft(@larva, @mouth, @trim)
-  true
+  is_taken = not @is_over() and @mouth.letters.size < mouth_capacity
+  if is_taken { @mouth.add_outline(@larva, letter) } else { @mouth.refuse_letter() }
+  is_taken
 }
 
 // Fills the first outline, if the stone has its letter. That never changes what's being spelled.
@@ -210,8 +170,7 @@ pub fn Game.fill_outline(edit self, slot: Slot) -> Bool {
   claim result == (not old @is_over() and old @awaited() == old @larva.stream.letter(slot))
   claim @loose().bytes
     == (old @loose()).bytes + if result { [old @larva.stream.letter(slot)] } else { [] }
-  claim @mouth == old @mouth and @draft == old @draft and @waiting == old @waiting
-  claim is_same_life(self, old self)
+  claim identical(@mouth, old @mouth) and is_same_life(self, old self)
 
   if @is_over() or @awaited() != @larva.stream.letter(slot) { return false }
   if not @larva.catch_stone(slot) { panic("an outline keeps room for its stone") }
@@ -222,26 +181,23 @@ pub fn Game.fill_outline(edit self, slot: Slot) -> Bool {
 // Returns false if the stone can't be taken. Otherwise the outlines go, and its slot gets a new
 // stone.
 pub fn Game.catch_stone(edit self, slot: Slot) -> Bool {
-  claim result == (not old @is_over() and (old @loose()).size < most_loose)
+  claim result == (not old @is_over() and (old @loose()).size < mouth_capacity)
   claim @loose().bytes
     == (old @loose()).bytes + if result { [old @larva.stream.letter(slot)] } else { [] }
-  claim if result { not @has_outlines() } else { @mouth == old @mouth }
+  claim if result { not @has_outlines() } else { @mouth.letters == old @mouth.letters }
   claim is_same_life(self, old self)
 
   if @is_over() or not @larva.catch_stone(slot) { return false }
-  @waiting = none
-  @entered_count = none
-  if @mouth != @larva.tube.loose { @has_overflowed = false }
-  @mouth = @larva.tube.loose
-  @draft = read_draft(@larva, @mouth, @trim)
+  @mouth.clear_outlines(@larva)
   @restock(slot)
   true
 }
 
 // Lets go of one loose stone or outline, and the others close up.
 pub fn Game.let_go(edit self, index: Size) {
-  require index < @mouth.size
-  claim @mouth.bytes == (old @mouth).bytes[..index] + (old @mouth).bytes[index + 1..]
+  require index < @mouth.letters.size
+  claim @mouth.letters.bytes
+    == (old @mouth.letters).bytes[..index] + (old @mouth.letters).bytes[index + 1..]
   claim if index < (old @loose()).size {
     @loose().bytes == (old @loose()).bytes[..index] + (old @loose()).bytes[index + 1..]
   } else {
@@ -250,13 +206,8 @@ pub fn Game.let_go(edit self, index: Size) {
 
   claim is_same_life(self, old self)
 
-  mouth = "{@mouth[..index]}{@mouth[index + 1..]}"
   if index < @loose().size { @larva.let_go(index) }
-  if @entered_count is some(count) and index < count { @entered_count = none }
-  @waiting = none
-  @has_overflowed = false
-  @mouth = mouth
-  @draft = read_draft(@larva, @mouth, @trim)
+  @mouth.let_go(@larva, index)
 }
 
 // Lets go of the outlines, and of all the loose stones but the first `count`.
@@ -265,11 +216,7 @@ pub fn Game.keep_loose(edit self, count: Size) {
   claim not @has_outlines() and is_same_life(self, old self)
 
   @larva.keep_loose(count)
-  @waiting = none
-  @entered_count = none
-  if @mouth != @larva.tube.loose { @has_overflowed = false }
-  @mouth = @larva.tube.loose
-  @draft = read_draft(@larva, @mouth, @trim)
+  @mouth.clear_outlines(@larva)
 }
 
 // Reveals the promised word, or a safer one if the next flood calls for that, and lets go of the
@@ -293,7 +240,7 @@ pub fn Game.take_hint(edit self) {
 
   // Catching the letters that glow finishes the hinted word.
   claim if @hint() is some(move) {
-    move.word.bytes == @word().bytes[@trim..] + @loose().bytes + @hinted_letters().bytes
+    move.word.bytes == @word().bytes[@mouth.trim..] + @loose().bytes + @hinted_letters().bytes
   }
 
   @weigh_promise()
@@ -334,12 +281,10 @@ pub fn Game.restock(edit self, slot: Slot) {
 }
 
 pub fn Game.wait_to_bind(edit self) {
-  claim identical(self, Game { ..old self, waiting: @waiting, entered_count: @entered_count })
-  claim if @draft is :ready(move) { @waiting == move }
+  claim identical(self, Game { ..old self, mouth: @mouth })
+  claim if @mouth.draft is :ready(move) { @mouth.waiting == move }
 
-  :ready(move) = copy @draft else return
-  @waiting = move
-  if @entered_count is none { @entered_count = @mouth.size }
+  @mouth.wait_to_bind()
 }
 
 // Binds the draft if it's ready and has no outlines. In untimed water that may bring a flood, whose
@@ -348,21 +293,21 @@ pub fn Game.bind(edit self) -> Verdict? {
   spec can_bind = not old @is_over() and not old @has_outlines()
 
   // What was offered is bound, and nothing else ever is.
-  claim match old @draft {
+  claim match old @mouth.draft {
     :ready(move) if can_bind =>
-      @larva.tube.cases == old @larva.tube.cases + [move] and @mouth.is_empty()
+      @larva.tube.cases == old @larva.tube.cases + [move] and @mouth.letters.is_empty()
     else => identical(self, old self)
   }
 
   // The other claims go by the game's own vocabulary and growth, so these mustn't slip either.
   claim identical(@larva.vocabulary, old @larva.vocabulary)
-  claim if old @draft is :ready(move) and can_bind {
+  claim if old @mouth.draft is :ready(move) and can_bind {
     is_worn = any case in old @larva.tube.cases { case.word == move.word }
     @larva.growth == old @larva.growth + (if is_worn { 0 } else { (old @loose()).size })
   }
 
   claim (old @progress()).leads_to(@progress(), old @course)
-  claim if old @draft is :ready(move) and can_bind {
+  claim if old @mouth.draft is :ready(move) and can_bind {
     @course.points == old @course.points + (old self).points_for(move)
   }
 
@@ -375,7 +320,7 @@ pub fn Game.bind(edit self) -> Verdict? {
   }
 
   if @is_over() or @has_outlines() { return none }
-  :ready(move) = copy @draft else return none
+  :ready(move) = copy @mouth.draft else return none
 
   // A flood may pass before the next case is built, so that's planned for the one after it.
   life = Life(@larva.tube.cases + [move], @larva.growth_after(move))
@@ -387,12 +332,7 @@ pub fn Game.bind(edit self) -> Verdict? {
   @larva.bind(move, proposed)
   prove @course.cases == @larva.tube.cases and @course.growth == @larva.growth
   @is_hinted = false
-  @trim = 0
-  @waiting = none
-  @entered_count = none
-  @has_overflowed = false
-  @mouth = ""
-  @draft = :bare
+  @mouth = Mouth()
   @stir()
   verdict
 }

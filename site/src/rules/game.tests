@@ -54,7 +54,7 @@ test "following the hints hatches the larva, and scores only for its anchors" (s
     game.take_hint()
     promised = copy game.larva.stream.promised
     catch_letters(edit game, promised)
-    expect game.draft is :ready(move) and move == game.hint()
+    expect game.mouth.draft is :ready(move) and move == game.hint()
     _ = game.bind()
   }
 
@@ -135,14 +135,15 @@ test "outlines are part of the word at once, but it can't be bound until they're
   catch_letters(edit game, "E")
   type_letters(edit game, "CROW")
   for outlines in ["CROW", "ROW", "OW", "W"] {
-    expect game.outlines() == outlines and game.draft == :ready(Move { shed: 0, word: "SCARECROW" })
+    expect game.outlines() == outlines
+      and game.mouth.draft == :ready(Move { shed: 0, word: "SCARECROW" })
     _ = game.bind()
     expect game.word() == "SCAR"
     fill_next(edit game)
   }
 
   _ = game.bind()
-  expect game.word() == "SCARECROW" and game.score() == 52 and game.mouth == ""
+  expect game.word() == "SCARECROW" and game.score() == 52 and game.mouth.letters == ""
 }
 
 type MouthStep = key(Letter) | fill(Slot) | fill_any | tap(Slot) | drop(u8) | hint
@@ -173,8 +174,8 @@ test "the mouth keeps its letters in order, whatever comes and goes" (
         expect game.catch_stone(slot) == (stones.size < 8)
         if stones.size < 8 { stones.push(stream.letter(slot)) }
       }
-      :drop(number) => if not game.mouth.is_empty() {
-        index = number % game.mouth.size
+      :drop(number) => if not game.mouth.letters.is_empty() {
+        index = number % game.mouth.letters.size
         game.let_go(index)
         _ = if index < stones.size {
           stones.remove(index)

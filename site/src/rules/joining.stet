@@ -39,10 +39,10 @@ pub fn Move.is_legal(self, case: Str, larva_length: Int, words: [Text]) -> Bool 
   @continues(case) and @word.size >= larva_length and words.has(@word)
 }
 
-// A legal move is open if the letters that it adds begin with the loose stones.
-pub spec fn is_open(move: Move, case: Str, loose: Str, length: Int, words: [Text]) -> Bool {
+// A legal move is open if the letters that it adds begin with `prefix`.
+pub spec fn is_open(move: Move, case: Str, prefix: Str, length: Int, words: [Text]) -> Bool {
   move.is_legal(case, length, words)
-    and move.word.bytes.starts_with(case.bytes[move.shed..] + loose.bytes)
+    and move.word.bytes.starts_with(case.bytes[move.shed..] + prefix.bytes)
 }
 
 // Tries every word at every cut, so it's slow but can't overlook anything.

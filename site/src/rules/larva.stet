@@ -7,7 +7,8 @@ import ./joining { Move, first_legal_move, least_kept }
 import ./stream { Slot, Stream }
 import ./tube { Letter, Tube }
 
-pub const most_loose = longest_word - least_kept
+// How many letters the mouth holds, whether they're stones or outlines.
+pub const mouth_capacity = longest_word - least_kept
 
 pub type Larva {
   pub readonly vocabulary: Vocabulary,
@@ -59,9 +60,9 @@ pub fn Larva.instar(self) -> Instar { instar_at(@growth) }
 // How many letters its next case has to have.
 pub fn Larva.length(self) -> Int { @instar().length }
 
-// This is the only way that a letter gets to the mouth. It returns false if the mouth is full.
+// This is the only way that a stone gets to the mouth. It returns false if the mouth is full.
 pub fn Larva.catch_stone(edit self, slot: Slot) -> Bool {
-  claim result == (old @tube.loose.size < most_loose)
+  claim result == (old @tube.loose.size < mouth_capacity)
   claim if result {
     @tube.loose.bytes == (old @tube.loose).bytes + [old @stream.letter(slot)]
   }
@@ -69,7 +70,7 @@ pub fn Larva.catch_stone(edit self, slot: Slot) -> Bool {
   claim if not result { @tube.loose == old @tube.loose }
   claim identical(self, Larva { ..old self, tube: @tube }) and @tube.cases == old @tube.cases
 
-  if @tube.loose.size >= most_loose { return false }
+  if @tube.loose.size >= mouth_capacity { return false }
   @tube.hold(@stream.letter(slot))
   true
 }

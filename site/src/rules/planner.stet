@@ -6,23 +6,23 @@ import ./growth { full_growth, instar_at }
 import ./joining { Move, is_open, least_kept }
 import ./mineral { weight_of }
 
-// Every legal move from `case` whose added letters begin with `loose`, from the least shed to the
+// Every legal move from `case` whose added letters begin with `prefix`, from the least shed to the
 // most.
-pub fn moves_from(vocabulary: Vocabulary, case: Str, loose: Str, length: Int) -> List<Move> {
-  claim every move in result { is_open(move, case, loose, length, vocabulary.words) }
+pub fn moves_from(vocabulary: Vocabulary, case: Str, prefix: Str, length: Int) -> List<Move> {
+  claim every move in result { is_open(move, case, prefix, length, vocabulary.words) }
   claim every move: Move {
-    if is_open(move, case, loose, length, vocabulary.words) { result.has(move) }
+    if is_open(move, case, prefix, length, vocabulary.words) { result.has(move) }
   }
 
   var moves = List<Move>()
   for shed in 0..=case.size - least_kept {
-    invariant every move in moves { is_open(move, case, loose, length, vocabulary.words) }
+    invariant every move in moves { is_open(move, case, prefix, length, vocabulary.words) }
 
-    found = vocabulary.starting_with("{case[shed..]}{loose}")
+    found = vocabulary.starting_with("{case[shed..]}{prefix}")
     for at, word in found {
       invariant every move: Move {
         is_tried = move.shed < shed or move.shed == shed and found[..at].has(move.word)
-        if is_tried and is_open(move, case, loose, length, vocabulary.words) { moves.has(move) }
+        if is_tried and is_open(move, case, prefix, length, vocabulary.words) { moves.has(move) }
       }
 
       if word.size >= length and word.size > case.size - shed { moves.push(Move { shed, word }) }

@@ -29,11 +29,11 @@ test "a game that's saved at any step goes on as it would have" {
       hinted.take_hint()
       expect hinted.hint() == hint
       catch_letters(edit continued, copy continued.hinted_letters())
-      expect continued.draft == :ready(hint) and continued.points_for(hint) == 0
+      expect continued.mouth.draft == :ready(hint) and continued.points_for(hint) == 0
       continued.keep_loose(0)
     }
 
-    if game.draft is :ready(move) {
+    if game.mouth.draft is :ready(move) {
       expect build(edit continued, move.shed, game.loose()) == unbroken.bind()
     } else {
       continued.give_up()

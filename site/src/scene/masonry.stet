@@ -31,7 +31,7 @@ pub data Masonry {
 // The stones and outlines that are there, and the empty places that the next case still has to
 // fill.
 pub fn place_count(game: Game) -> Int {
-  filled = game.word().size + game.mouth.size
+  filled = game.word().size + game.mouth.letters.size
   if game.is_over() { return filled }
   wanted = max(filled + game.hinted_letters().size, game.word().size + 1)
   max(wanted, game.shed() + game.larva.length())

@@ -22,7 +22,7 @@ pub fn advise(game: Game) -> Advice {
   advice = advise_building(game)
   letter = game.awaited() else return advice
   article = if "AEFHILMNORSX".bytes.has(letter) { "an" } else { "a" }
-  purpose = if game.waiting is some(move) { ", to bind {move.word}" } else { "" }
+  purpose = if game.mouth.waiting is some(move) { ", to bind {move.word}" } else { "" }
   Advice(advice.mood, "{advice.text} Waiting for {article} {Char(letter)}{purpose}.")
 }
 
@@ -31,7 +31,7 @@ fn advise_building(game: Game) -> Advice {
   if not game.hinted_letters().is_empty() { return advise_hint(game, hint) }
   advice = advise_draft(game)
   if not game.is_too_light(hint) { return advice }
-  if game.draft == :ready(hint) { return Advice(:bad, advice.text) }
+  if game.mouth.draft == :ready(hint) { return Advice(:bad, advice.text) }
 
   // The hint stands, and so does its warning, while the stones stray from it.
   Advice(advice.mood, "{advice.text} The hint, {hint.word}, is {too_light(game, hint)}")
@@ -48,7 +48,7 @@ fn advise_hint(game: Game, hint: Move) -> Advice {
   }
 
   // The stones may finish a shorter word on the way to the hinted one.
-  if game.draft is :ready(move) and game.would_be_swept_away() {
+  if game.mouth.draft is :ready(move) and game.would_be_swept_away() {
     advice = Advice(:bad, "If you bind {move.word}, {swept_away} {advice.text}")
   }
 
@@ -57,20 +57,20 @@ fn advise_hint(game: Game, hint: Move) -> Advice {
 }
 
 fn advise_draft(game: Game) -> Advice {
-  (kept, mouth) = (game.word()[game.shed()..], game.mouth)
+  (kept, letters) = (game.word()[game.shed()..], game.mouth.letters)
   length = game.larva.length()
-  match game.draft {
+  match game.mouth.draft {
     :bare => Advice(:calm, "Catch stones to turn {game.word()} into a word of {length}+ letters.")
     :ready(move) => advise_binding(game, move)
     :begun(_, count) => {
       prompt = if game.has_outlines() { "Keep typing." } else { "Keep catching." }
-      Advice(:calm, "{kept}{mouth}… begins {count.with_noun("word", "words")}. {prompt}")
+      Advice(:calm, "{kept}{letters}… begins {count.with_noun("word", "words")}. {prompt}")
     }
     :too_short(move) => Advice(:bad, "{move.word} is too short. The larva needs {length} letters.")
     :nonsense => {
       let_go = if game.has_outlines() { "Let a letter go" } else { "Let a stone go" }
-      remedy = if game.trim > 0 { "{let_go}, or trim less." } else { "{let_go}." }
-      Advice(:bad, "No known word fits {kept} + {mouth}. {length_limit} {remedy}")
+      remedy = if game.mouth.trim > 0 { "{let_go}, or trim less." } else { "{let_go}." }
+      Advice(:bad, "No known word fits {kept} + {letters}. {length_limit} {remedy}")
     }
   }
 }

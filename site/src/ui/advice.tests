@@ -44,7 +44,7 @@ test "the advice runs the case and its stones together only as a word, or the st
     if game.loose().is_empty() { return }
     (kept, text) = (game.word()[game.shed()..], advise(game).text)
     spelled = "{kept}{game.loose()}"
-    if game.draft == :nonsense {
+    if game.mouth.draft == :nonsense {
       expect text.contains(" {kept} + {game.loose()}. Words have ten letters at most.")
       expect not text.contains(spelled)
     } else {

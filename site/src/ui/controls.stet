@@ -17,7 +17,7 @@ pub view Controls() {
     advise(session.game)
   }
 
-  live has_openings = session.game.draft == :bare and not session.game.is_over()
+  live has_openings = session.game.mouth.draft == :bare and not session.game.is_over()
   live is_long = @shown.text.size > (if @has_openings { room_above_openings } else { room })
 
   <footer>
@@ -48,7 +48,7 @@ view Buttons() {
     on.mousedown={event.prevent_default()}
     on.keydown={leave_enter_to_button(event)}
   >
-    <button disabled={@game.trim == 0} on.click={session.trim_less()}>
+    <button disabled={@game.mouth.trim == 0} on.click={session.trim_less()}>
       <Icon name={icons.undo_2}/>"Untrim"
     </button>
     <button
@@ -57,11 +57,11 @@ view Buttons() {
     >
       <Icon name={icons.scissors}/>"Trim"
     </button>
-    <button disabled={@game.mouth.is_empty()} on.click={session.let_go()}>
+    <button disabled={@game.mouth.letters.is_empty()} on.click={session.let_go()}>
       <Icon name={icons.delete}/>"Let go"
     </button>
     <button on.click={session.take_hint()}><Icon name={icons.lightbulb}/>"Hint"</button>
-    <button class="primary" disabled={@game.draft is not :ready(_)} on.click={session.bind()}>
+    <button class="primary" disabled={@game.mouth.draft is not :ready(_)} on.click={session.bind()}>
       <Icon name={icons.corner_down_left}/>"Bind"
     </button>
   </div>

@@ -241,7 +241,7 @@ fn fill_outlines() {
     slot =
       @scene.drift.in_view().first_where(it => @game.larva.stream.letter(it) == letter) else return
     catch_stone(slot, is_tapped: false)
-    if @game.waiting is not none and not @game.has_outlines() { bind() }
+    if @game.mouth.waiting is not none and not @game.has_outlines() { bind() }
   }
 }
 
@@ -257,16 +257,16 @@ pub fn touch(point: Point) {
   if index >= @game.word().size {
     let_go_of(index - @game.word().size)
   } else {
-    set_trim(if index < @game.shed() { min(index, @game.trim) } else { index + 1 })
+    set_trim(if index < @game.shed() { min(index, @game.mouth.trim) } else { index + 1 })
   }
 }
 
 pub fn let_go() {
-  if not @game.mouth.is_empty() { let_go_of(@game.mouth.size - 1) }
+  if not @game.mouth.letters.is_empty() { let_go_of(@game.mouth.letters.size - 1) }
 }
 
 pub fn trim_more() { set_trim(@game.shed() + 1) }
-pub fn trim_less() { set_trim(@game.trim - 1) }
+pub fn trim_less() { set_trim(@game.mouth.trim - 1) }
 
 pub fn take_hint() {
   claim after Game.take_hint() returned _ { save called }
@@ -295,7 +295,7 @@ pub action bind() {
   skip if running
 
   if catch_up() { return }
-  :ready(move) = copy @game.draft else return
+  :ready(move) = copy @game.mouth.draft else return
   if @game.has_outlines() {
     @game.wait_to_bind()
     @notice = none
@@ -329,11 +329,10 @@ fn question_about(move: Move) -> (Text, Text)? {
     return ("Bind a dead end?", "No words lead from {move.word} to hatching.")
   }
 
-  if not @game.has_run_on() { return none }
-  reason = if @game.has_overflowed {
-    "A letter that you typed didn't fit at the mouth, so this may not be the word that you meant."
-  } else {
-    "You typed on before your last word was bound, so two words may have run together."
+  reason = match try @game.mouth.doubt() {
+    :refused_letter =>
+      "A letter that you typed didn't fit at the mouth, so this may not be the word that you meant."
+    :typed_on => "You typed on before your last word was bound, so two words may have run together."
   }
 
   ("Bind {move.word}?", reason)
