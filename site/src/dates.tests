@@ -65,9 +65,9 @@ test "a game that's on screen at midnight counts for its own date, and the strea
 
   tab.click("Begin")
   par = par_of(all_words, march(2))
-  for i in 1..par.cases.size {
-    for _ in 0..par.cases[i].shed { tab.press("right") }
-    build(tab, par.cases[i].added_to(par.cases[i - 1].word))
+  for i in 1..par.life.cases.size {
+    for _ in 0..par.life.cases[i].shed { tab.press("right") }
+    build(tab, par.life.cases[i].added_to(par.life.cases[i - 1].word))
   }
 
   wait(6s)

@@ -3,10 +3,11 @@
 import json { Json }
 import ../words/vocabulary { Vocabulary }
 import ./floods { Floods, Verdict, Water }
-import ./growth { full_growth, instar_at }
+import ./growth { full_growth }
 import ./joining { Move }
+import ./life { Life }
 import ./mineral { weight_of }
-import ./planner { Life, is_continued }
+import ./planner { can_hatch_after, is_continued }
 import ./tube { Letter }
 
 pub const points_per_anchor = 50
@@ -17,32 +18,28 @@ pub Binding is Json
 pub type Course {
   pub readonly vocabulary: Vocabulary,
   pub readonly gem: Letter?,
-  pub readonly cases: List<Move>,
+  pub readonly life: Life,
   // There's one for each case but the first.
   pub readonly bindings: List<Binding> = [],
-  pub readonly growth: Int = 0,
   // These are the floods that bindings bring, so in timed water they never come nearer.
   pub readonly floods: Floods,
   pub readonly points: Int = 0,
   pub readonly has_given_up: Bool = false,
 }
-  claim @cases.size >= 1
-  claim every i in 1..@cases.size { @cases[i].continues(@cases[i - 1].word) }
-  claim @bindings.size == @cases.size - 1
-  claim every i, binding in @bindings { binding.move == @cases[i + 1] }
+  claim @bindings.size == @life.cases.size - 1
+  claim every i, binding in @bindings { binding.move == @life.cases[i + 1] }
 
 pub fn Course.new(vocabulary: Vocabulary, word: Str, water: Water, gem: Letter? = none) -> Course {
-  Course { vocabulary, gem, cases: [Move { shed: 0, word }], floods: Floods(water) }
+  Course { vocabulary, gem, life: Life(word), floods: Floods(water) }
 }
 
 pub fn Course.beginning(self) -> Course {
-  Course(@vocabulary, @cases[0].word, @floods.water, gem: @gem)
+  Course(@vocabulary, @life.cases[0].word, @floods.water, gem: @gem)
 }
 
-pub fn Course.word(self) -> Str { @cases[@cases.size - 1].word }
-pub fn Course.length(self) -> Int { instar_at(@growth).length }
-pub fn Course.has_hatched(self) -> Bool { @growth >= full_growth }
-pub fn Course.has_worn(self, word: Str) -> Bool { @cases.any(case => case.word == word) }
+pub fn Course.word(self) -> Str { @life.word() }
+pub fn Course.length(self) -> Int { @life.length() }
+pub fn Course.has_hatched(self) -> Bool { @life.growth >= full_growth }
 
 pub fn Course.is_over(self) -> Bool {
   @has_hatched()
@@ -63,7 +60,7 @@ pub fn Course.score(self, anchors: Int? = none) -> Int {
 }
 
 pub fn Course.is_dead_end(self, move: Move) -> Bool {
-  not Life(@cases, @growth).can_hatch_after(move, @vocabulary)
+  not can_hatch_after(@life, move, @vocabulary)
 }
 
 pub fn Course.adds_gem(self, move: Move) -> Bool {
@@ -77,44 +74,28 @@ pub fn Course.points_for(self, move: Move, is_hinted: Bool = false) -> Int {
   // Only a stone that's added can double the word, and several gems double it just once.
   spec kept = @word().size - move.shed
   spec is_doubled = any i in kept..move.word.size { @gem is some(gem) and move.word[i] == gem }
-  spec is_new = every case in @cases { case.word != move.word }
+  spec is_new = every case in @life.cases { case.word != move.word }
   claim if is_hinted or not is_new {
     result == 0
   } else {
     result == weight_of(move.word) * kept * (if is_doubled { 2 } else { 1 })
   }
 
-  if is_hinted or @has_worn(move.word) { return 0 }
+  if is_hinted or @life.has_worn(move.word) { return 0 }
   weight_of(move.word) * (@word().size - move.shed) * (if @adds_gem(move) { 2 } else { 1 })
 }
 
-fn Course.growth_after(self, move: Move) -> Int {
-  if @has_worn(move.word) { @growth } else { @growth + move.added_to(@word()).size }
-}
-
-pub fn Course.hatches_with(self, move: Move) -> Bool { @growth_after(move) >= full_growth }
-
-// Whether `move` would come through more floods than `other`. A word that hatches the larva meets
-// none, and so can't be bettered.
-pub fn Course.is_safer(self, move: Move, other: Move) -> Bool {
-  not @hatches_with(other) and (@hatches_with(move) or weight_of(move.word) > weight_of(other.word))
-}
-
-// Whether binding this move would itself bring a flood that it's too light for. One that hatches
-// the larva meets no flood.
+// Whether binding this move would itself bring a flood that it's too light for.
 pub fn Course.would_lose_anchor(self, move: Move) -> Bool {
-  not @floods.water.is_timed
-    and @floods.wait <= 1
-    and weight_of(move.word) < @floods.demand
-    and not @hatches_with(move)
+  not @floods.water.is_timed and @floods.wait <= 1 and @life.is_too_light(move, @floods.demand)
 }
 
 // In untimed water a binding may bring a flood, whose verdict this returns.
 pub fn Course.follow(edit self, binding: Binding) -> ignorable Verdict? {
   require @allows(binding.move)
-  claim @bindings == old @bindings + [binding] and @cases == old @cases + [binding.move]
+  claim @bindings == old @bindings + [binding] and @life.cases == old @life.cases + [binding.move]
   claim @points == old @points + (old self).points_for(binding.move, is_hinted: binding.is_hinted)
-  claim @growth == (old self).growth_after(binding.move)
+  claim @life.growth == (old @life).growth_after(binding.move)
   claim identical(@vocabulary, old @vocabulary) and @gem == old @gem and not @has_given_up
 
   // A flood comes if it's due, unless the word has ended the life first.
@@ -130,8 +111,7 @@ pub fn Course.follow(edit self, binding: Binding) -> ignorable Verdict? {
 
   move = binding.move
   @points += @points_for(move, is_hinted: binding.is_hinted)
-  @growth = @growth_after(move)
-  @cases.push(move)
+  @life.wear(move)
   @bindings.push(binding)
   if @floods.water.is_timed or @is_over() {
     none

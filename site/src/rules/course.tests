@@ -32,7 +32,8 @@ test "a hinted or worn word scores nothing, even with the gem" {
 test "a game's course has its cases, its growth and the pool's floods" {
   set_time_limit(120s)
   roam(:pool, each(0..10), game => {
-    expect game.course.cases == game.larva.tube.cases and game.course.growth == game.larva.growth
+    expect game.course.life.cases == game.larva.tube.cases
+      and game.course.life.growth == game.larva.growth
     expect game.course.floods == game.floods and game.course.is_over() == game.is_over()
   })
 }

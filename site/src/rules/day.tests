@@ -50,7 +50,7 @@ test "on every date, par can be scored with stones from the stream" {
   for seed, date in one_round() {
     par = par_of(all_words, date)
     var game = Game.resume(daily_beginning(all_words, date), none, seed)
-    for move in par.cases[1..] {
+    for move in par.life.cases[1..] {
       _ = build(edit game, move.shed, copy move.added_to(game.word()))
     }
 

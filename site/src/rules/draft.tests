@@ -30,7 +30,7 @@ test "trimming chooses among the words that the same stones spell" {
 test "a word that the larva has outgrown is too short" {
   var larva = scar()
   catch_letters(edit larva, "ENA")
-  larva.bind(Move { shed: 2, word: "ARENA" }, none)
+  larva.bind(Move { shed: 2, word: "ARENA" }, 3, none)
   expect read_draft(larva, "P", 0) == :too_short(Move { shed: 3, word: "NAP" })
 }
 

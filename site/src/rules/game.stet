@@ -9,7 +9,7 @@ import ./joining { Move }
 import ./larva { Larva, mouth_capacity }
 import ./mineral { mineral_of, weight_of }
 import ./mouth { Mouth }
-import ./planner { Life, is_continued }
+import ./planner { is_continued, propose }
 import ./progress { Progress }
 import ./stream { Slot, stone_count }
 import ./tube { Letter }
@@ -30,9 +30,9 @@ pub type Game {
   // The page offers Bind by the draft, so that must never be out of date.
   claim @mouth.is_up_to_date(@larva)
   claim @mouth.letters.bytes.starts_with(@larva.tube.loose.bytes)
-  // The course is all that's saved, and all that par is worked out on, so it must never differ
-  // from the game.
-  claim @course.cases == @larva.tube.cases and @course.growth == @larva.growth
+  // The course is all that's saved, and all that par is worked out on, so the larva's copies must
+  // never differ from it.
+  claim @course.life.cases == @larva.tube.cases and @course.life.growth == @larva.growth
   claim identical(@course.vocabulary, @larva.vocabulary) and @course.floods.water == @floods.water
   claim @floods.water.is_timed or @course.floods == @floods
 
@@ -56,7 +56,7 @@ pub fn Game.resume(course: Course, hint: Move?, seed: Int) -> Game {
   proposed = if hint is not none {
     hint
   } else {
-    Life(course.cases, course.growth).propose(course.vocabulary, course.floods.demand, edit rng)
+    propose(course.life, course.vocabulary, course.floods.demand, edit rng)
   }
 
   larva = Larva(course, proposed)
@@ -121,9 +121,9 @@ pub fn Game.score(self) -> Int { @course.score(anchors: @floods.anchors) }
 pub fn Game.points_for(self, move: Move) -> Int { @course.points_for(move, is_hinted: @is_hinted) }
 pub fn Game.is_dead_end(self, move: Move) -> Bool { @course.is_dead_end(move) }
 
-// Whether the next flood would tear this word loose. One that hatches the larva meets no flood.
+// Whether the next flood would tear this word loose.
 pub fn Game.is_too_light(self, move: Move) -> Bool {
-  weight_of(move.word) < @floods.demand and @larva.growth_after(move) < full_growth
+  @course.life.is_too_light(move, @floods.demand)
 }
 
 // Whether binding the draft would itself bring the flood that takes the last anchor.
@@ -132,7 +132,7 @@ pub fn Game.would_be_swept_away(self) -> Bool {
   if @floods.anchors != 1 or not @course.would_lose_anchor(move) { return false }
 
   // A word that nothing continues walls the larva in before the flood can come.
-  is_continued(@larva.vocabulary, move.word, instar_at(@larva.growth_after(move)).length)
+  is_continued(@larva.vocabulary, move.word, instar_at(@course.life.growth_after(move)).length)
 }
 
 // How many letters would fall off the tail, as the draft stands.
@@ -230,10 +230,10 @@ pub fn Game.take_hint(edit self) {
   // The harm to rule out is a hint that loses an anchor, when some word would win the game.
   claim if @hint() is some(hint)
       and weight_of(hint.word) < @floods.demand
-      and @larva.growth_after(hint) < 48 {
+      and @course.life.growth_after(hint) < 48 {
     every move: Move {
       if move.is_legal(@word(), @larva.length(), @larva.vocabulary.words) {
-        @larva.growth_after(move) < 48
+        @course.life.growth_after(move) < 48
       }
     }
   }
@@ -257,10 +257,8 @@ fn Game.weigh_promise(edit self) {
 
   promise = copy @larva.promise else return
   if not @is_too_light(promise) { return }
-  move = Life(@larva.tube.cases, @larva.growth)
-      .propose(@larva.vocabulary, @floods.demand, edit @rng)
-    else return
-  if @larva.tube.has_been(move.word) or not @course.is_safer(move, promise) { return }
+  move = propose(@course.life, @course.vocabulary, @floods.demand, edit @rng) else return
+  if @course.life.has_worn(move.word) or not @course.life.is_safer(move, promise) { return }
 
   // If the new word adds fewer letters, the slots that it frees need some of their own.
   slots = @larva.stream.promised.size
@@ -321,16 +319,15 @@ pub fn Game.bind(edit self) -> Verdict? {
 
   if @is_over() or @has_outlines() { return none }
   :ready(move) = copy @mouth.draft else return none
+  verdict = @course.follow(Binding { move, is_hinted: @is_hinted })
 
   // A flood may pass before the next case is built, so that's planned for the one after it.
-  life = Life(@larva.tube.cases + [move], @larva.growth_after(move))
-  proposed = life.propose(@larva.vocabulary, @floods.demand + 1, edit @rng)
-  verdict = @course.follow(Binding { move, is_hinted: @is_hinted })
+  proposed = propose(@course.life, @course.vocabulary, @floods.demand + 1, edit @rng)
   if not @floods.water.is_timed { @floods = @course.floods }
 
   // allow(slow-guard): It's only one scan of the vocabulary for each case.
-  @larva.bind(move, proposed)
-  prove @course.cases == @larva.tube.cases and @course.growth == @larva.growth
+  @larva.bind(move, @course.life.growth, proposed)
+  prove @course.life.cases == @larva.tube.cases and @course.life.growth == @larva.growth
   @is_hinted = false
   @mouth = Mouth()
   @stir()
@@ -369,9 +366,10 @@ spec fn is_kept_or_bettered(before: Move?, after: Move?, game: Game) -> Bool {
   after == before
     or before is some(light)
       and weight_of(light.word) < game.floods.demand
-      and game.larva.growth_after(light) < 48
+      and game.course.life.growth_after(light) < 48
       and after is some(better)
-      and (weight_of(better.word) > weight_of(light.word) or game.larva.growth_after(better) >= 48)
+      and (weight_of(better.word) > weight_of(light.word)
+        or game.course.life.growth_after(better) >= 48)
 }
 
 // Whether two games differ at most in their mouths, trim and unpromised gravel.

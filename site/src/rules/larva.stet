@@ -10,6 +10,8 @@ import ./tube { Letter, Tube }
 // How many letters the mouth holds, whether they're stones or outlines.
 pub const mouth_capacity = longest_word - least_kept
 
+// The course is the authority on the cases and the growth. A type's claims can speak only of its
+// own fields, so the larva and its tube keep copies, which Game proves to be the same.
 pub type Larva {
   pub readonly vocabulary: Vocabulary,
   pub readonly tube: Tube,
@@ -48,8 +50,8 @@ pub fn Larva.new(course: Course, proposed: Move?) -> Larva {
   promise = fair_promise(proposed, course.word(), course.length(), course.vocabulary.words)
   Larva {
     vocabulary: course.vocabulary,
-    tube: Tube(course.cases),
-    growth: course.growth,
+    tube: Tube(course.life.cases),
+    growth: course.life.growth,
     stream: Stream { promised: letters_for(promise, course.word()) },
     promise,
   }
@@ -111,24 +113,17 @@ pub fn Larva.can_bind(self, move: Move) -> Bool {
   move.is_legal(@tube.word(), @length(), @vocabulary.words) and @tube.is_ready_for(move)
 }
 
-// Wearing a word for a second time is allowed, but doesn't feed the larva.
-pub fn Larva.growth_after(self, move: Move) -> Int {
-  require move.continues(@tube.word())
-
-  if @tube.has_been(move.word) { @growth } else { @growth + move.added_to(@tube.word()).size }
-}
-
-// Cements the loose stones and sheds the tail. `proposed` is a suggestion for the next promise.
-pub fn Larva.bind(edit self, move: Move, proposed: Move?) {
+// Cements the loose stones and sheds the tail. `growth` is what the course makes it, and `proposed`
+// is a suggestion for the next promise.
+pub fn Larva.bind(edit self, move: Move, growth: Int, proposed: Move?) {
   require @can_bind(move)
 
   // Added letters come only from gravel that was caught, and each stone is used once.
   claim @tube.word().bytes == (old @tube.word()).bytes[move.shed..] + (old @tube.loose).bytes
   claim @tube.loose.is_empty()
-  claim @tube.cases == old @tube.cases + [move] and @growth == (old self).growth_after(move)
+  claim @tube.cases == old @tube.cases + [move] and @growth == growth
   claim @vocabulary.words.has(@tube.word()) and @tube.word().size >= old @length()
 
-  growth = @growth_after(move)
   promise = fair_promise(proposed, move.word, instar_at(growth).length, @vocabulary.words)
   @tube.rebuild(move)
   @growth = growth

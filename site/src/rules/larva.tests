@@ -8,13 +8,6 @@ fn letters_in_water(larva: Larva, count: Int) -> Text {
   letters
 }
 
-// Catches the promised letters and binds them.
-fn keep_promise(edit larva: Larva, next: Move?) {
-  move = copy larva.promise else panic("nothing is promised")
-  for slot in 0..larva.stream.promised.size { expect larva.catch_stone(slot) }
-  larva.bind(move, next)
-}
-
 test "the promised letters stay in the water, whatever is restocked" {
   var larva = Larva(Course(few_words(), "SCAR", :brook), Move { shed: 2, word: "AREA" })
   for slot in 0..3 { larva.restock(slot, 'Z') }
@@ -28,8 +21,10 @@ test "a legal word is promised even if the planner offers none, or a wrong one" 
 }
 
 test "nothing is promised at a dead end" {
-  var larva = Larva(Course(few_words(), "SCAR", :brook), Move { shed: 1, word: "CARRY" })
-  keep_promise(edit larva, none)
+  carry = Move { shed: 1, word: "CARRY" }
+  var larva = Larva(Course(few_words(), "SCAR", :brook), carry)
+  for slot in 0..2 { expect larva.catch_stone(slot) }
+  larva.bind(carry, 2, none)
   expect larva.tube.word() == "CARRY" and larva.promise is none
 }
 
@@ -46,13 +41,4 @@ test "the mouth holds eight stones" {
   for _ in 0..8 { expect larva.catch_stone(0) }
   expect not larva.catch_stone(0)
   expect can_build_from_water(larva)
-}
-
-test "new words feed the larva, and a word that it has worn doesn't" {
-  area = Move { shed: 2, word: "AREA" }
-  var larva = Larva(Course(few_words(), "REAR", :brook), area)
-  keep_promise(edit larva, Move { shed: 1, word: "REAR" })
-  expect larva.growth == 2
-  keep_promise(edit larva, area)
-  expect larva.tube.word() == "REAR" and larva.growth == 2
 }

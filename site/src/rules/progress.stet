@@ -64,7 +64,7 @@ pub fn Progress.leads_to(self, later: Progress, course: Course) -> Bool {
   if not later.bindings.starts_with(@bindings) { return false }
   hint = @hint else return true
   if later.bindings.get(@bindings.size) is some(next) { return next.is_hinted }
-  later.hint is some(other) and (other == hint or course.is_safer(other, hint))
+  later.hint is some(other) and (other == hint or course.life.is_safer(other, hint))
 }
 
 // What a tab should go on from. It's ahead of what's saved only if the browser wouldn't save, and

@@ -34,13 +34,14 @@ pub fn top_word(course: Course) -> Scored? {
     if is_new_and_legal(course, other) { moves.has(other) }
   }
 
-  move = try moves.first_where(it => not course.has_worn(it.word) and not course.is_dead_end(it))
+  move =
+    try moves.first_where(it => not course.life.has_worn(it.word) and not course.is_dead_end(it))
   Scored { move, points: course.points_for(move) }
 }
 
 spec fn is_new_and_legal(course: Course, move: Move) -> Bool {
   move.is_legal(course.word(), course.length(), course.vocabulary.words)
-    and not course.has_worn(move.word)
+    and not course.life.has_worn(move.word)
 }
 
 spec fn outranks(course: Course, a: Move, b: Move) -> Bool {

@@ -22,8 +22,6 @@ pub fn Tube.new(cases: [Move]) -> Tube {
 
 pub fn Tube.word(self) -> Str { @cases[@cases.size - 1].word }
 
-pub fn Tube.has_been(self, word: Str) -> Bool { @cases.any(case => case.word == word) }
-
 pub fn Tube.hold(edit self, letter: Letter) { @loose.push(letter) }
 
 pub fn Tube.let_go(edit self, index: Size) {

@@ -5,7 +5,6 @@ test "SCAR becomes CARE and then AREA" {
   tube.hold('A')
   tube.rebuild(Move { shed: 1, word: "AREA" })
   expect tube.word() == "AREA" and tube.loose == ""
-  expect tube.has_been("SCAR") and tube.has_been("CARE") and not tube.has_been("SCARE")
 }
 
 test "a move needs all of the loose stones, and no others" {

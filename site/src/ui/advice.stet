@@ -97,7 +97,7 @@ fn advise_binding(game: Game, move: Move) -> Advice {
 
   if game.course.would_lose_anchor(move) { return Advice(:bad, "{opening} {flood}.{gem}") }
 
-  if game.larva.tube.has_been(move.word) {
+  if game.course.life.has_worn(move.word) {
     return Advice(:calm, "{opening} You've worn it before, so it gives no growth or points.")
   }
 

@@ -10,7 +10,7 @@ test "the advice says that the hint is too light just when it is, unless it hatc
   roam(each(Water.pool, :torrent), each(0..30), game => {
     text = advise(game).text
     (weight, demand) = (weight_of(game.hint()?.word else ""), game.floods.demand)
-    if game.hint() is some(hint) and weight < demand and game.larva.growth_after(hint) < 48 {
+    if game.hint() is some(hint) and weight < demand and game.course.life.growth_after(hint) < 48 {
       expect text.contains(hint.word)
       expect text.contains("too light: it weighs {weight}, and {demand} is needed.")
     } else {

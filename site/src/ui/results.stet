@@ -68,7 +68,7 @@ pub view Results(ending: Ending) {
       if not @comparisons.is_empty() { <ComparisonTable comparisons={@comparisons}/> }
       if session.daily is some(daily) {
         <h3>"Par's words"</h3>
-        <div class="cases par"><Lineage cases={daily.par.cases}/></div>
+        <div class="cases par"><Lineage cases={daily.par.life.cases}/></div>
       }
     </div>
   </dialog.AlertDialog>
