@@ -4,6 +4,7 @@ import ../rules/draft { openings }
 import ../rules/joining { least_kept }
 import ./advice { advise }
 import ./commands { leave_enter_to_button }
+import ./notices
 import ./session
 
 // How many characters of advice fit in any window. Longer advice has a style of its own.
@@ -11,7 +12,7 @@ const room = 102
 const room_above_openings = 75
 
 pub view Controls() {
-  live shown = if session.notice is some(notice) and not session.game.is_over() {
+  live shown = if notices.current is some(notice) and not session.game.is_over() {
     notice
   } else {
     advise(session.game)

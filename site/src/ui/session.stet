@@ -14,15 +14,14 @@ import ../scene/point { Point }
 import ../scene/scene { Flood, Scene }
 import ../scene/stage { Stage }
 import ../words/english { built_in_words }
-import ./advice { Advice }
 import ./diary { Entry }
+import ./flood_clock { FloodClock, tick }
+import ./notices
 import ./records
 import ./sounds
 
 const first_word = "SCAR"
 const later_words = ["SCAR", "MIST", "SPIN", "FLOW", "LAKE", "MOTH", "WAVE", "STEM", "RAIN", "TIDE"]
-const clock_tick = 250ms
-const news_time = 3500ms
 
 pub type Phase = title | playing | paused | results
 
@@ -38,12 +37,8 @@ pub var scene = Scene(@game, Stage {}, new_seed())
 pub var daily: Daily? = none
 pub var last_choice: Choice? = none
 
-// News, or why the player's last step did nothing. It takes the advice's place for a few seconds,
-// or until their next step.
-pub var notice: Advice? = none
-
 var has_played = false
-var seconds_since_tick = 0.0
+var clock = FloodClock()
 
 // The stones that are painted in the case spell the word, and then the loose letters.
 tested claim @scene.masonry.pieces.map(piece => piece.letter)
@@ -63,7 +58,7 @@ pub fn advance(seconds: F64) {
   @scene.advance(seconds, @game)
   if not @is_running { return }
   for slot in @scene.drift.advance(seconds * @scene.current.speed()) { @game.restock(slot) }
-  bring_floods(seconds)
+  for _ in 0..@clock.advance(seconds) { meet(@game.pass_time(tick.ms())) }
   fill_outlines()
 }
 
@@ -121,7 +116,7 @@ fn catch_up() -> Bool {
   entry = diary.look_up(@vocabulary, current.date)
   if @game.is_over() or entry.progress.leads_to(@game.progress(), entry.course) { return false }
   take_up(entry, current)
-  show_notice(Advice(:calm, "Caught up with another tab. The case is {@game.word()}."), news_time)
+  notices.say_caught_up(@game.word())
   true
 }
 
@@ -178,8 +173,8 @@ fn set_up(take next: Game, take daily: Daily? = none) {
   @game = next
   @daily = daily
   @scene = Scene { ..Scene(@game, @scene.stage, new_seed()), current: @scene.current }
-  @seconds_since_tick = 0.0
-  @notice = none
+  @clock = FloodClock()
+  notices.clear()
 }
 
 pub fn pause() {
@@ -217,7 +212,7 @@ fn catch_stone(slot: Slot, is_tapped: Bool) {
   letter = @game.larva.stream.letter(slot)
   if is_tapped {
     if not @game.catch_stone(slot) { return refuse_letter() }
-    @notice = none
+    notices.clear()
   } else if not @game.fill_outline(slot) {
     panic("only the awaited letter can fill an outline")
   }
@@ -231,7 +226,7 @@ fn catch_stone(slot: Slot, is_tapped: Bool) {
 // none ahead of it, is filled before it's ever painted.
 pub fn type_letter(letter: Letter) {
   if not @game.type_letter(letter) { return refuse_letter() }
-  @notice = none
+  notices.clear()
   fill_outlines()
 }
 
@@ -275,19 +270,19 @@ pub fn take_hint() {
   @game.take_hint()
   save()
   @scene.masonry.release(@game.word().size + @game.loose().size, @scene.masonry.pieces.size)
-  @notice = none
+  notices.clear()
 }
 
 fn let_go_of(index: Size) {
   place = @game.word().size + index
   if index < @game.loose().size { @scene.masonry.release(place, place + 1) }
   @game.let_go(index)
-  @notice = none
+  notices.clear()
 }
 
 fn set_trim(trim: Int) {
   @game.set_trim(trim)
-  @notice = none
+  notices.clear()
 }
 
 // For a word with outlines, fill_outlines calls this again when the last is filled.
@@ -298,7 +293,7 @@ pub action bind() {
   :ready(move) = copy @game.mouth.draft else return
   if @game.has_outlines() {
     @game.wait_to_bind()
-    @notice = none
+    notices.clear()
     return
   }
 
@@ -347,50 +342,20 @@ fn cement(shed: Int) {
   @scene.masonry.shed(shed)
   @scene.drift.scatter()
   sounds.play(:bound)
-  @notice = none
-  announce(verdict, has_molted: @game.larva.length() > length)
+  notices.clear()
+  meet(verdict, has_molted: @game.larva.length() > length)
 }
 
-// The game changes only on a tick, since each change has its advice worked out afresh.
-fn bring_floods(seconds: F64) {
-  tick_seconds = F64(clock_tick.ms()) / 1000.0
-  @seconds_since_tick += seconds
-  while @seconds_since_tick >= tick_seconds {
-    @seconds_since_tick -= tick_seconds
-    announce(@game.pass_time(clock_tick.ms()))
-  }
-}
-
-// In the pool, one binding can bring both a flood and a molt.
-fn announce(flood: Verdict?, has_molted: Bool = false) {
-  var news = List<Text>()
+fn meet(flood: Verdict?, has_molted: Bool = false) {
   if flood is some(verdict) {
     @scene.flood = Flood { verdict }
     sounds.play(:flood)
-    news.push(match verdict {
-      :held => "The case held against the flood."
-      :torn => "Too light! The flood tore an anchor loose."
-    })
   }
 
-  if has_molted {
-    news.push("The larva has molted. Its cases now need {@game.larva.length()} letters.")
-  }
-
-  if not news.is_empty() {
-    show_notice(Advice(if flood == :torn { :bad } else { :good }, news.join(" ")), news_time)
-  }
+  notices.announce(flood, if has_molted { @game.larva.length() } else { none })
 }
 
 fn refuse_letter() {
   sounds.play(:refused)
-  show_notice(Advice(:bad, "The larva can't hold any more. Let a letter go."), 2s)
-}
-
-action show_notice(advice: Advice, time: Duration) {
-  restart if running
-
-  @notice = advice
-  await sleep(time)
-  @notice = none
+  notices.say_mouth_is_full()
 }
