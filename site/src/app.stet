@@ -5,6 +5,8 @@ import ./rules/mouth { Mouth }
 import ./rules/tube { Tube }
 import ./ui/commands
 import ./ui/controls { Controls }
+import ./ui/dailies
+import ./ui/decisions
 import ./ui/diary
 import ./ui/gauges { Gauges }
 import ./ui/help { Help }
@@ -16,8 +18,11 @@ import ./ui/title { Title }
 // A stone reaches the mouth only by way of the function that checks that it's in view.
 claim never uses Tube.hold except [session.catch_stone]
 
-// The case changes only by way of the action that asks before a game is lost.
-claim never uses Tube.rebuild except [session.bind]
+// The case changes only by way of the function that asks before a game is lost.
+claim never uses Tube.rebuild except [decisions.bind]
+
+// No question is left open when another tab plays on, since that stops this action.
+claim never uses dialog.confirm except [decisions.make]
 
 // Nothing is bound unless the search has found that it's no dead end, or the player has said yes.
 claim before Game.bind() {
@@ -38,25 +43,25 @@ claim never uses session.set_up except [
   Title,
   Results,
   session.give_up,
-  session.leave_daily,
-  session.catch_up,
+  dailies.leave,
+  dailies.catch_up,
 ]
 
 claim before session.give_up() { dialog.confirm returned true }
 claim before Game.give_up() { dialog.confirm returned true }
 
 // No daily is left without a yes, unless the title will offer it again.
-claim before session.leave_daily(date) {
+claim before dailies.leave(date) {
   diary.local_date returned date or dialog.confirm returned true
 }
 
 // A daily is taken up only from the title or from another tab, so no other way leads to a case.
-claim never uses Game.resume except [Game.new, session.open_daily, session.catch_up]
+claim never uses Game.resume except [Game.new, dailies.open, dailies.catch_up]
 
 // A tab that's behind neither binds nor hints, and catches up before it gives up.
-claim before Game.bind() { session.catch_up returned false }
-claim before Game.take_hint() { session.catch_up returned false }
-claim before Game.give_up() { session.catch_up returned _ }
+claim before Game.bind() { dailies.catch_up returned false }
+claim before Game.take_hint() { dailies.catch_up returned false }
+claim before Game.give_up() { dailies.catch_up returned _ }
 
 // These are the functions that claim to save the game after they've changed it.
 claim never uses Game.bind except [session.cement]

@@ -1,6 +1,7 @@
 // The keyboard.
 import widgets/shortcuts { Command }
 import ../rules/tube { Letter }
+import ./decisions
 import ./session
 
 pub type Action = bind | let_go | trim | untrim | hint | pause
@@ -53,7 +54,7 @@ fn letter_of(event: KeyEvent) -> Letter? {
 
 fn run(chosen: Action) {
   match chosen {
-    :bind => session.bind()
+    :bind => decisions.make(:bind)
     :let_go => session.let_go()
     :trim => session.trim_more()
     :untrim => session.trim_less()

@@ -4,6 +4,7 @@ import ../rules/draft { openings }
 import ../rules/joining { least_kept }
 import ./advice { advise }
 import ./commands { leave_enter_to_button }
+import ./decisions
 import ./notices
 import ./session
 
@@ -62,7 +63,11 @@ view Buttons() {
       <Icon name={icons.delete}/>"Let go"
     </button>
     <button on.click={session.take_hint()}><Icon name={icons.lightbulb}/>"Hint"</button>
-    <button class="primary" disabled={@game.mouth.draft is not :ready(_)} on.click={session.bind()}>
+    <button
+      class="primary"
+      disabled={@game.mouth.draft is not :ready(_)}
+      on.click={decisions.make(:bind)}
+    >
       <Icon name={icons.corner_down_left}/>"Bind"
     </button>
   </div>

@@ -5,6 +5,7 @@ import ../rules/course { points_per_anchor }
 import ../rules/floods { anchor_count }
 import ./advice { length_limit }
 import ./commands { ignore_held_key }
+import ./decisions
 import ./session
 
 pub view Help() {
@@ -17,9 +18,9 @@ pub view Help() {
     <div class="row">
       <button class="primary" autofocus on.click={session.resume()}>"Resume"</button>
       if session.daily is not none {
-        <button on.click={session.leave_for_now()}>"Leave for now"</button>
+        <button on.click={decisions.make(:leave_for_now)}>"Leave for now"</button>
       }
-      <button on.click={session.ask_to_give_up()}>"Give up"</button>
+      <button on.click={decisions.make(:give_up)}>"Give up"</button>
     </div>
     <p>
       <b>"Building. "</b>

@@ -1,12 +1,8 @@
 // The game that's being played and its scene. Each function here keeps the two in step.
-import storage
 import time { Date }
-import widgets/dialog
 import ../rules/course { Course }
-import ../rules/day { par_of }
 import ../rules/floods { Verdict, Water }
 import ../rules/game { Game }
-import ../rules/joining { Move }
 import ../rules/stream { Slot }
 import ../rules/tube { Letter }
 import ../scene/masonry { Piece }
@@ -14,6 +10,8 @@ import ../scene/point { Point }
 import ../scene/scene { Flood, Scene }
 import ../scene/stage { Stage }
 import ../words/english { built_in_words }
+import ./dailies
+import ./decisions
 import ./diary { Entry }
 import ./flood_clock { FloodClock, tick }
 import ./notices
@@ -44,8 +42,8 @@ var clock = FloodClock()
 tested claim @scene.masonry.pieces.map(piece => piece.letter)
   == @game.word().bytes + @game.loose().bytes
 
-// The stream and the floods also wait while the player is being asked whether to bind.
-pub live is_running = @phase == :playing and not @game.is_over() and not bind.running
+// The stream and the floods also wait while the player is being asked a question.
+pub live is_running = @phase == :playing and not @game.is_over() and not decisions.make.running
 
 pub live letters_in_view =
   @scene.drift.in_view().map(slot => "{Char(@game.larva.stream.letter(slot))}").sorted().join(" ")
@@ -70,100 +68,29 @@ pub fn start(water: Water) {
   resume()
 }
 
-// Begins the date's game, continues it, or shows its results.
-pub fn open_daily(date: Date) {
+pub fn take_up(entry: Entry, daily: Daily) {
   @last_choice = :daily
-  take_up(diary.look_up(@vocabulary, date), Daily { date, par: par_of(@vocabulary, date) })
-  if not @game.is_over() { resume() }
-}
-
-fn take_up(entry: Entry, daily: Daily) {
   set_up(Game.resume(entry.course, entry.progress.hint, new_seed()), daily: daily)
   if @game.is_over() { @phase = :results }
 }
-
-// Only a daily can be left, since it's all in the diary. But the title offers just today's.
-pub action leave_for_now() {
-  skip if running
-
-  date = @daily?.date else return
-  if date == diary.local_date() { return leave_daily(date) }
-  is_sure = await dialog.confirm(
-    "Leave this game for good?",
-    detail: "Its day is over, so you can't come back to this game, and it can't be continued.",
-    accept: "Leave for good",
-    decline: "Keep this game",
-    is_destructive: true,
-  )
-  if is_sure { leave_daily(date) }
-}
-
-fn leave_daily(date: Date) {
-  claim if (old @daily)?.date != date { set_up never called }
-
-  if @daily?.date == date { show_title() }
-}
-
-fn save() {
-  if @daily is some(daily) { diary.save(daily.date, @game.progress()) }
-}
-
-// Takes up what another tab has played. It returns true if this one was behind.
-fn catch_up() -> Bool {
-  claim if old @daily is none { set_up never called }
-
-  current = copy @daily else return false
-  entry = diary.look_up(@vocabulary, current.date)
-  if @game.is_over() or entry.progress.leads_to(@game.progress(), entry.course) { return false }
-  take_up(entry, current)
-  notices.say_caught_up(@game.word())
-  true
-}
-
-// A question that's open was about the game as it stood before.
-fn hear_other_tab() {
-  if not catch_up() { return }
-  bind.stop()
-  ask_to_give_up.stop()
-  leave_for_now.stop()
-}
-
-live other_tabs = storage.watch(diary.key_prefix, on.outside_change: hear_other_tab())
 
 pub fn show_title() {
   set_up(new_game(first_word, @game.floods.water))
   @phase = :title
 }
 
-pub action ask_to_give_up() {
-  skip if running
-
-  is_sure = await dialog.confirm(
-    "Give up this game?",
-    detail: if @daily is none {
-      "Your {@game.score()} points will count toward your best in the {@game.floods.water.name}."
-    } else {
-      "This is the day's only try. It will end with your {@game.score()} points."
-    },
-    accept: "End the game",
-    decline: "Keep this game",
-    is_destructive: true,
-  )
-  if is_sure { give_up() }
-}
-
-fn give_up() {
+pub fn give_up() {
   if @daily is not none { return end_daily() }
   records.note_score(@game.floods.water, @game.score())
   show_title()
 }
 
 fn end_daily() {
-  claim after Game.give_up() returned _ { save called }
+  claim after Game.give_up() returned _ { dailies.save called }
 
-  _ = catch_up()
+  _ = dailies.catch_up()
   @game.give_up()
-  save()
+  dailies.save()
   @phase = :results
 }
 
@@ -236,7 +163,7 @@ fn fill_outlines() {
     slot =
       @scene.drift.in_view().first_where(it => @game.larva.stream.letter(it) == letter) else return
     catch_stone(slot, is_tapped: false)
-    if @game.mouth.waiting is not none and not @game.has_outlines() { bind() }
+    if @game.mouth.waiting is not none and not @game.has_outlines() { decisions.make(:bind) }
   }
 }
 
@@ -264,11 +191,11 @@ pub fn trim_more() { set_trim(@game.shed() + 1) }
 pub fn trim_less() { set_trim(@game.mouth.trim - 1) }
 
 pub fn take_hint() {
-  claim after Game.take_hint() returned _ { save called }
+  claim after Game.take_hint() returned _ { dailies.save called }
 
-  if catch_up() or @game.is_over() { return }
+  if dailies.catch_up() or @game.is_over() { return }
   @game.take_hint()
-  save()
+  dailies.save()
   @scene.masonry.release(@game.word().size + @game.loose().size, @scene.masonry.pieces.size)
   notices.clear()
 }
@@ -285,60 +212,17 @@ fn set_trim(trim: Int) {
   notices.clear()
 }
 
-// For a word with outlines, fill_outlines calls this again when the last is filled.
-pub action bind() {
-  skip if running
-
-  if catch_up() { return }
-  :ready(move) = copy @game.mouth.draft else return
-  if @game.has_outlines() {
-    @game.wait_to_bind()
-    notices.clear()
-    return
-  }
-
-  if question_about(move) is some((question, detail)) {
-    is_sure = await dialog.confirm(
-      question,
-      detail: detail,
-      accept: "Bind it anyway",
-      decline: "Keep building",
-      is_destructive: true,
-    )
-    if not is_sure or catch_up() { return }
-  }
-
-  cement(move.shed)
+pub fn wait_to_bind() {
+  @game.wait_to_bind()
+  notices.clear()
 }
 
-// What to ask before binding, with the reason. Only the gravest question is asked.
-fn question_about(move: Move) -> (Text, Text)? {
-  if @game.would_be_swept_away() {
-    return (
-      "Bind and be swept away?",
-      "{move.word} is too light for the flood that it brings, and this is your last anchor.",
-    )
-  }
+pub fn cement() {
+  claim after Game.bind() returned _ { dailies.save called }
 
-  if @game.is_dead_end(move) {
-    return ("Bind a dead end?", "No words lead from {move.word} to hatching.")
-  }
-
-  reason = match try @game.mouth.doubt() {
-    :refused_letter =>
-      "A letter that you typed didn't fit at the mouth, so this may not be the word that you meant."
-    :typed_on => "You typed on before your last word was bound, so two words may have run together."
-  }
-
-  ("Bind {move.word}?", reason)
-}
-
-fn cement(shed: Int) {
-  claim after Game.bind() returned _ { save called }
-
-  length = @game.larva.length()
+  (shed, length) = (@game.shed(), @game.larva.length())
   verdict = @game.bind()
-  save()
+  dailies.save()
   @scene.masonry.shed(shed)
   @scene.drift.scatter()
   sounds.play(:bound)

@@ -4,6 +4,7 @@ import ../rules/day { gem_of, word_of }
 import ../rules/floods { Water }
 import ../rules/joining { Move }
 import ../rules/progress { no_progress }
+import ./dailies
 import ./diary { local_date }
 import ./lineage { Lineage }
 import ./records { best_score }
@@ -33,7 +34,7 @@ pub view Title() {
 
   fn begin() {
     match @chosen {
-      :daily => session.open_daily(local_date())
+      :daily => dailies.open(local_date())
       :water(water) => session.start(water)
     }
   }
