@@ -1,6 +1,7 @@
 // The Caddis Case: a word game in which the word is a larva's home.
 import widgets/dialog
 import ./rules/game { Game }
+import ./rules/larva { Larva }
 import ./rules/mouth { Mouth }
 import ./rules/tube { Tube }
 import ./ui/commands
@@ -15,8 +16,10 @@ import ./ui/session
 import ./ui/stream_view { StreamView }
 import ./ui/title { Title }
 
-// A stone reaches the mouth only by way of the function that checks that it's in view.
-claim never uses Tube.hold except [session.catch_stone]
+// A stone reaches the mouth only by a tap or by filling an outline, and only once it has been
+// checked to be in view.
+claim never uses Tube.hold except [session.tap_stone, session.fill_outline]
+claim before Larva.catch_stone(_, slot) { session.piece_in_view(slot) returned _ }
 
 // The case changes only by way of the function that asks before a game is lost.
 claim never uses Tube.rebuild except [decisions.bind]

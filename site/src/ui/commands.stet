@@ -1,8 +1,11 @@
-// The keyboard.
+// What the keys, the buttons and a touch on the stream do.
 import widgets/shortcuts { Command }
+import ../rules/game { Game }
 import ../rules/tube { Letter }
+import ../scene/point { Point }
+import ../scene/scene { Scene }
 import ./decisions
-import ./session
+import ./session { Step }
 
 pub type Action = bind | let_go | trim | untrim | hint | pause
 
@@ -27,7 +30,7 @@ pub fn press(event: KeyEvent) {
     run(chosen)
   } else if letter_of(event) is some(letter) {
     event.prevent_default()
-    session.type_letter(letter)
+    session.take_step(:key(letter))
 
     // Enter should now bind the word, and not press a button that was reached with Tab.
     Window.focus("stream")
@@ -52,13 +55,30 @@ fn letter_of(event: KeyEvent) -> Letter? {
   Letter.of(event.key.upper_ascii()[0])
 }
 
-fn run(chosen: Action) {
+// The keys and the buttons share these.
+pub fn run(chosen: Action) {
+  (letter_count, trim) = (session.game.mouth.letters.size, session.game.mouth.trim)
   match chosen {
     :bind => decisions.make(:bind)
-    :let_go => session.let_go()
-    :trim => session.trim_more()
-    :untrim => session.trim_less()
-    :hint => session.take_hint()
+    :let_go => if letter_count > 0 { session.take_step(:let_go(letter_count - 1)) }
+    :trim => session.take_step(:trim(session.game.shed() + 1))
+    :untrim => session.take_step(:trim(trim - 1))
+    :hint => session.take_step(:hint)
     :pause => session.pause()
   }
+}
+
+pub fn touch(point: Point) {
+  if session.is_running and step_at(point, session.scene, session.game) is some(step) {
+    session.take_step(step)
+  }
+}
+
+// A touch catches a drifting stone, lets go of a loose one or an outline, or trims or restores one
+// of the case's.
+fn step_at(point: Point, scene: Scene, game: Game) -> Step? {
+  if scene.drift.stone_at(point, scene.stage) is some(slot) { return :tap(slot) }
+  index = try scene.piece_at(point, game)
+  if index >= game.word().size { return :let_go(index - game.word().size) }
+  :trim(if index < game.shed() { min(index, game.mouth.trim) } else { index + 1 })
 }

@@ -4,7 +4,6 @@ import ../rules/draft { openings }
 import ../rules/joining { least_kept }
 import ./advice { advise }
 import ./commands { leave_enter_to_button }
-import ./decisions
 import ./notices
 import ./session
 
@@ -50,23 +49,23 @@ view Buttons() {
     on.mousedown={event.prevent_default()}
     on.keydown={leave_enter_to_button(event)}
   >
-    <button disabled={@game.mouth.trim == 0} on.click={session.trim_less()}>
+    <button disabled={@game.mouth.trim == 0} on.click={commands.run(:untrim)}>
       <Icon name={icons.undo_2}/>"Untrim"
     </button>
     <button
       disabled={@game.word().size - @game.shed() <= least_kept}
-      on.click={session.trim_more()}
+      on.click={commands.run(:trim)}
     >
       <Icon name={icons.scissors}/>"Trim"
     </button>
-    <button disabled={@game.mouth.letters.is_empty()} on.click={session.let_go()}>
+    <button disabled={@game.mouth.letters.is_empty()} on.click={commands.run(:let_go)}>
       <Icon name={icons.delete}/>"Let go"
     </button>
-    <button on.click={session.take_hint()}><Icon name={icons.lightbulb}/>"Hint"</button>
+    <button on.click={commands.run(:hint)}><Icon name={icons.lightbulb}/>"Hint"</button>
     <button
       class="primary"
       disabled={@game.mouth.draft is not :ready(_)}
-      on.click={decisions.make(:bind)}
+      on.click={commands.run(:bind)}
     >
       <Icon name={icons.corner_down_left}/>"Bind"
     </button>

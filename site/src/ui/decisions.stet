@@ -32,7 +32,7 @@ fn confirm(question: Question) -> Bool {
 fn bind() {
   if dailies.catch_up() { return }
   :ready(move) = copy session.game.mouth.draft else return
-  if session.game.has_outlines() { return session.wait_to_bind() }
+  if session.game.has_outlines() { return session.take_step(:wait_to_bind) }
   if questions.about_binding(session.game, move) is some(question) {
     is_sure = await confirm(question)
     if not is_sure or dailies.catch_up() { return }

@@ -1,4 +1,5 @@
-// The game that's being played and its scene. Each function here keeps the two in step.
+// The game that's being played, its scene, and which screen they're on. Only this file can change
+// them, and each function here keeps the game and the scene in step.
 import time { Date }
 import ../rules/course { Course }
 import ../rules/floods { Verdict, Water }
@@ -6,7 +7,6 @@ import ../rules/game { Game }
 import ../rules/stream { Slot }
 import ../rules/tube { Letter }
 import ../scene/masonry { Piece }
-import ../scene/point { Point }
 import ../scene/scene { Flood, Scene }
 import ../scene/stage { Stage }
 import ../words/english { built_in_words }
@@ -25,6 +25,10 @@ pub type Phase = title | playing | paused | results
 
 pub type Choice = daily | water(Water)
 pub data Daily { date: Date, par: Course }
+
+// What the player can do toward the next case. Binding it may need a question, and so goes through
+// decisions.stet.
+pub type Step = key(Letter) | tap(Slot) | let_go(Size) | trim(Int) | hint | wait_to_bind
 
 pub live vocabulary = built_in_words()
 pub var phase = Phase.title
@@ -56,7 +60,7 @@ pub fn advance(seconds: F64) {
   @scene.advance(seconds, @game)
   if not @is_running { return }
   for slot in @scene.drift.advance(seconds * @scene.current.speed()) { @game.restock(slot) }
-  for _ in 0..@clock.advance(seconds) { meet(@game.pass_time(tick.ms())) }
+  for _ in 0..@clock.advance(seconds) { show_news(@game.pass_time(tick.ms())) }
   fill_outlines()
 }
 
@@ -131,30 +135,23 @@ task pause_when_away {
   }
 }
 
-// A stone either fills the first outline, or was tapped, and then takes the outlines' place.
-fn catch_stone(slot: Slot, is_tapped: Bool) {
-  stone = @scene.drift.stones[slot]
-  if not stone.is_in_view() { panic("only a stone that's in view can be caught") }
-
-  letter = @game.larva.stream.letter(slot)
-  if is_tapped {
-    if not @game.catch_stone(slot) { return refuse_letter() }
-    notices.clear()
-  } else if not @game.fill_outline(slot) {
-    panic("only the awaited letter can fill an outline")
+// Each of the player's steps comes through here, and puts an end to any notice.
+pub fn take_step(step: Step) {
+  notices.clear()
+  match step {
+    :key(letter) => type_letter(letter)
+    :tap(slot) => tap_stone(slot)
+    :let_go(index) => let_go(index)
+    :trim(trim) => @game.set_trim(trim)
+    :hint => take_hint()
+    :wait_to_bind => @game.wait_to_bind()
   }
-
-  @scene.masonry.pieces.push(Piece { letter, shape: stone.shape, at: stone.position(@scene.stage) })
-  @scene.drift.send_upstream(slot)
-  sounds.play(:caught(@game.loose().size))
 }
 
 // Every typed letter starts as an outline, so none can overtake another. One that's in reach, with
 // none ahead of it, is filled before it's ever painted.
-pub fn type_letter(letter: Letter) {
-  if not @game.type_letter(letter) { return refuse_letter() }
-  notices.clear()
-  fill_outlines()
+fn type_letter(letter: Letter) {
+  if @game.type_letter(letter) { fill_outlines() } else { refuse_letter() }
 }
 
 fn fill_outlines() {
@@ -162,61 +159,58 @@ fn fill_outlines() {
     letter = @game.awaited() else return
     slot =
       @scene.drift.in_view().first_where(it => @game.larva.stream.letter(it) == letter) else return
-    catch_stone(slot, is_tapped: false)
+    fill_outline(slot)
     if @game.mouth.waiting is not none and not @game.has_outlines() { decisions.make(:bind) }
   }
 }
 
-// A touch catches a drifting stone, lets go of a loose one or an outline, or trims or restores one
-// of the case's.
-pub fn touch(point: Point) {
-  if not @is_running { return }
-  if @scene.drift.stone_at(point, @scene.stage) is some(slot) {
-    return catch_stone(slot, is_tapped: true)
-  }
-
-  index = @scene.piece_at(point, @game) else return
-  if index >= @game.word().size {
-    let_go_of(index - @game.word().size)
-  } else {
-    set_trim(if index < @game.shed() { min(index, @game.mouth.trim) } else { index + 1 })
-  }
+fn fill_outline(slot: Slot) {
+  piece = piece_in_view(slot)
+  if not @game.fill_outline(slot) { panic("only the awaited letter can fill an outline") }
+  reel_in(slot, piece)
 }
 
-pub fn let_go() {
-  if not @game.mouth.letters.is_empty() { let_go_of(@game.mouth.letters.size - 1) }
+fn tap_stone(slot: Slot) {
+  piece = piece_in_view(slot)
+  if @game.catch_stone(slot) { reel_in(slot, piece) } else { refuse_letter() }
 }
 
-pub fn trim_more() { set_trim(@game.shed() + 1) }
-pub fn trim_less() { set_trim(@game.mouth.trim - 1) }
+// This has to come before the catch, which deals the slot a new letter.
+fn piece_in_view(slot: Slot) -> Piece {
+  stone = @scene.drift.stones[slot]
+  if not stone.is_in_view() { panic("only a stone that's in view can be caught") }
 
-pub fn take_hint() {
+  letter = @game.larva.stream.letter(slot)
+  Piece { letter, shape: stone.shape, at: stone.position(@scene.stage) }
+}
+
+fn reel_in(slot: Slot, take piece: Piece) {
+  @scene.masonry.pieces.push(piece)
+  @scene.drift.send_upstream(slot)
+  sounds.play(:caught(@game.loose().size))
+}
+
+fn refuse_letter() {
+  sounds.play(:refused)
+  notices.say_mouth_is_full()
+}
+
+fn let_go(index: Size) {
+  place = @game.word().size + index
+  if index < @game.loose().size { @scene.masonry.release(place, place + 1) }
+  @game.let_go(index)
+}
+
+fn take_hint() {
   claim after Game.take_hint() returned _ { dailies.save called }
 
   if dailies.catch_up() or @game.is_over() { return }
   @game.take_hint()
   dailies.save()
   @scene.masonry.release(@game.word().size + @game.loose().size, @scene.masonry.pieces.size)
-  notices.clear()
 }
 
-fn let_go_of(index: Size) {
-  place = @game.word().size + index
-  if index < @game.loose().size { @scene.masonry.release(place, place + 1) }
-  @game.let_go(index)
-  notices.clear()
-}
-
-fn set_trim(trim: Int) {
-  @game.set_trim(trim)
-  notices.clear()
-}
-
-pub fn wait_to_bind() {
-  @game.wait_to_bind()
-  notices.clear()
-}
-
+// The binding's own news, if it has any, takes the place of the last notice.
 pub fn cement() {
   claim after Game.bind() returned _ { dailies.save called }
 
@@ -227,19 +221,14 @@ pub fn cement() {
   @scene.drift.scatter()
   sounds.play(:bound)
   notices.clear()
-  meet(verdict, has_molted: @game.larva.length() > length)
+  show_news(verdict, has_molted: @game.larva.length() > length)
 }
 
-fn meet(flood: Verdict?, has_molted: Bool = false) {
+fn show_news(flood: Verdict?, has_molted: Bool = false) {
   if flood is some(verdict) {
     @scene.flood = Flood { verdict }
     sounds.play(:flood)
   }
 
   notices.announce(flood, if has_molted { @game.larva.length() } else { none })
-}
-
-fn refuse_letter() {
-  sounds.play(:refused)
-  notices.say_mouth_is_full()
 }

@@ -4,6 +4,7 @@ import ../paint/backdrop { paint_backdrop }
 import ../paint/picture { paint_picture }
 import ../scene/point { Point }
 import ../scene/stage { Stage }
+import ./commands
 import ./session
 
 // A hidden tab gets no frames, so a long gap between two counts as a short one.
@@ -64,7 +65,7 @@ pub view StreamView() {
     tabindex="-1"
     role="img"
     aria-label="The stream carries {session.letters_in_view}"
-    on.pointerdown={if event.button == 0 { session.touch(Point(event.x, event.y)) }}
+    on.pointerdown={if event.button == 0 { commands.touch(Point(event.x, event.y)) }}
     on.mount={await animate(element)}
   ></canvas>
 }
