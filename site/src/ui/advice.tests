@@ -1,7 +1,8 @@
 import ../rules/course { Course }
 import ../rules/floods { Water }
-import ../rules/playing { roam, roam_from, type_letters }
+import ../rules/playing { catch_letters, course_through, roam, roam_from, type_letters }
 import ../words/english { built_in_words }
+import ../words/vocabulary { Vocabulary }
 
 const all_words = built_in_words()
 
@@ -80,4 +81,48 @@ test "the advice says the same of outlines as of stones, and then names the awai
         .replace("Catch the glowing", "Type")
         .replace("Let a stone go", "Let a letter go")
   })
+}
+
+// Plays through `words`, is given the hint, and catches the letters.
+fn advice_after(water: Water, words: Str, hint: Move, letters: Str) -> Advice {
+  var game = Game.resume(course_through(Course(all_words, "SCAR", water), words), hint, 1)
+  catch_letters(edit game, letters)
+  advise(game)
+}
+
+test "the warning about a light hint is worded to suit the rest of the advice" {
+  area = Move { shed: 2, word: "AREA" }
+  light = "too light: it weighs 4, and 6 is needed."
+  expect advice_after(:brook, "", area, "E")
+    == Advice(:bad, "Try AREA. It's {light} Catch the glowing A next.")
+  expect advice_after(:brook, "", area, "M")
+    == Advice(:good, "ARM weighs 4. After a hint, it scores nothing. The hint, AREA, is {light}")
+  expect advice_after(:brook, "", area, "EA")
+    == Advice(:bad, "AREA is {light} After a hint, it scores nothing.")
+  expect advice_after(:brook, "AREA REAR", area, "EA")
+    == Advice(:bad, "AREA is {light} You've worn it before, so it gives no growth or points.")
+  expect advice_after(:pool, "SCARE", area, "A")
+    == Advice(:bad, "AREA is {light} Binding it brings a flood that needs 6.")
+}
+
+test "a light hint that's a dead end is called that first" {
+  var game = Game(Vocabulary(["ARE"]), "SCAR", :brook, 1)
+  game.take_hint()
+  catch_letters(edit game, "E")
+  expect advise(game) == Advice(
+    :bad,
+    "ARE is a dead end. No words lead from it to hatching. It's also too light: it weighs 3, and 6 is needed.",
+  )
+}
+
+test "on the last anchor, the advice warns of a hinted word, and of one on the way to it" {
+  to_last_anchor = "SCARE RENT RENTS TSAR AREA"
+  expect advice_after(:pool, to_last_anchor, Move { shed: 1, word: "REAL" }, "L") == Advice(
+    :bad,
+    "REAL is too light: it weighs 4, and 8 is needed. Binding it brings a flood that needs 8, and the larva will be swept away.",
+  )
+  expect advice_after(:pool, to_last_anchor, Move { shed: 1, word: "REALLY" }, "L") == Advice(
+    :bad,
+    "If you bind REAL, the larva will be swept away. Try REALLY. Catch the glowing L next.",
+  )
 }
