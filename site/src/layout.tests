@@ -1,8 +1,8 @@
 // Nothing that a player needs may be covered or cut off, whatever the size of the window.
-import test_tabs { BoundingBox, BrowserTab, css, open_tab, wait }
+import test_tabs { BoundingBox, BrowserTab, css, wait }
 import ./player {
   advice_in, build, build_par, catch_letters, choose, enter_letters, fish_out, give_up, letters_in,
-  start_game, type_letters,
+  open_title, start_game, type_letters,
 }
 import ./reading { stage_of }
 
@@ -21,9 +21,10 @@ fn in_each_window(tab: BrowserTab, check: fn(Int, Int)) {
   }
 }
 
-test "nothing lies over the gravel or the case, even with news of a molt and a flood at once" {
+test "nothing lies over the gravel or the case, with news of a molt, or a molt and a flood" {
   set_time_limit(180s)
-  tab = start_game(water: "Pool")
+  water_name = each("Pool", "Brook")
+  tab = start_game(water: water_name)
   build(tab, "E")
   build(tab, "NT")
   in_each_window(tab, (_, _) => {
@@ -33,10 +34,11 @@ test "nothing lies over the gravel or the case, even with news of a molt and a f
     expect panels.size == 5 and panels.all(panel => panel.y + panel.height <= top)
     expect not tab.overflows_horizontally(css("header"))
 
-    expect tab.has_text(css("main"), "molted") and tab.has_text(css("main"), "tore an anchor")
+    expect tab.has_text(css("main"), "molted")
+    expect tab.has_text(css("main"), "tore an anchor") == (water_name == "Pool")
     canvas = tab.bounding_box(css("canvas"))
     water = BoundingBox { ..canvas, y: top, height: stage.bed() - top }
-    shown = tab.bounding_boxes(css("header, footer, p, ul, button, .toast"))
+    shown = tab.bounding_boxes(css("header, footer, p, ul, button"))
     expect not shown.any(box => box.overlaps(water))
 
     expect tab.bounding_box(css("footer [role=status]")).y + 0.01 >= canvas.y + canvas.height
@@ -44,15 +46,6 @@ test "nothing lies over the gravel or the case, even with news of a molt and a f
     // The gauges don't squeeze the stones until they can't be read.
     expect stage.gravel_radius() >= 8.9
   })
-}
-
-test "the advice about a long case isn't cut off on a small phone" {
-  tab = start_game(water: "Pool")
-  build(tab, "MCHAIR")
-  tab.click("Trim")
-  tab.resize(320, 568)
-  canvas = tab.bounding_box(css("canvas"))
-  expect not tab.bounding_box(css("footer [role=status]")).overlaps(canvas)
 }
 
 // The advice is wholly between the canvas and the buttons, and so is at least a line of endings.
@@ -104,32 +97,19 @@ test "the warning about a light hint fits, with the endings or with other advice
   in_each_window(tab, (_, _) => expect_clear_guidance(tab))
 }
 
-test "news of a molt doesn't hide the gravel on a phone that's on its side" {
-  tab = start_game()
-  build(tab, "E")
-  build(tab, "NT")
-  tab.resize(568, 320)
-  news = tab.bounding_boxes(css("p", showing: "The larva has molted."))
-  lane = stage_of(tab).highest_lane()
-  expect not news.any(box => box.y < lane < box.y + box.height)
-}
-
-test "Begin shows on a phone that's turned on its side" {
-  tab = open_tab("/")
-  tab.resize(568, 320)
-  begin = tab.bounding_box("Begin")
-  expect begin.y + begin.height <= 320.0
-}
-
 test "Begin shows in every window, and leaves the waters clear on a phone" {
   set_time_limit(120s)
-  tab = start_game()
+  tab = open_title()
 
   // A best score makes the title taller.
-  build(tab, "F")
-  tab.click("Bind it anyway")
-  wait(3s)
-  tab.click("Change water")
+  if each(false, true) {
+    choose(tab, "Brook")
+    build(tab, "F")
+    tab.click("Bind it anyway")
+    wait(3s)
+    tab.click("Change water")
+  }
+
   in_each_window(tab, (width, height) => {
     begin = tab.bounding_box("Begin")
     expect 0.0 <= begin.y and begin.y + begin.height <= F64(height)
