@@ -1,5 +1,7 @@
 import test_tabs { becomes_true, css, role, wait }
-import ./player { advice_in, build, follow_hint, score_in, start_game }
+import ./player {
+  advice_in, build, catch_letters, follow_hint, give_up, letters_in, score_in, start_game,
+}
 
 with test_tabs
 
@@ -95,4 +97,13 @@ test "a long life's words go on to a second page of the results" {
   expect tab.count(css("tbody tr")) == 25
   tab.click("Next page")
   expect tab.texts(css("tbody td:first-child")) == ["REAR", "ARKS"]
+}
+
+test "giving up leaves nothing behind for the next game" {
+  tab = start_game()
+  build(tab, "E")
+  catch_letters(tab, letters_in(tab)[..1])
+  give_up(tab)
+  tab.click("Begin")
+  expect score_in(tab) == "0 points" and tab.is_disabled("Let go")
 }

@@ -1,5 +1,5 @@
 import test_tabs { BrowserTab, css, wait }
-import ./player { advice_in, build, catch_letters, start_game }
+import ./player { advice_in, build, catch_letters, score_in, start_game }
 
 with test_tabs
 
@@ -10,11 +10,11 @@ test "the gauges follow the case as it's rebuilt" {
   expect gauge(tab, "growth") == "First instar 48 stones to hatching"
   expect gauge(tab, "flood") == "Flood in 60 s Weighs 5, needs 6"
   build(tab, "E")
-  expect gauge(tab, "score") == "24 points" and gauge(tab, "flood p") == "Weighs 6, needs 6"
+  expect score_in(tab) == "24 points" and gauge(tab, "flood p") == "Weighs 6, needs 6"
 
   // RENT weighs 4 and keeps 2.
   build(tab, "NT")
-  expect gauge(tab, "score") == "32 points"
+  expect score_in(tab) == "32 points"
   expect gauge(tab, "growth") == "Second instar 45 stones to hatching"
   expect tab.is_visible("The larva has molted. Its cases now need 4 letters.")
 }
@@ -51,4 +51,16 @@ test "news gives way to the advice at the player's next step, or after a few sec
     == "Too light! The flood tore an anchor loose. The larva has molted. Its cases now need 4 letters."
   if each(true, false) { tab.click("Trim") } else { wait(4s) }
   expect advice_in(tab) == "Catch stones to turn RENT into a word of 4+ letters."
+}
+
+test "the pool counts cases in place of seconds" {
+  tab = start_game(water: "Pool")
+  wait(3s)
+  expect tab.is_visible("Flood in 2 cases")
+  build(tab, "E")
+  expect tab.is_visible("Flood in 1 case")
+  catch_letters(tab, "A")
+  expect advice_in(tab) == "AREA weighs 4. Binding it brings a flood that needs 6."
+  tab.press("enter")
+  expect tab.is_visible("Too light! The flood tore an anchor loose.")
 }

@@ -1,5 +1,5 @@
 import test_tabs { BrowserTab, css, open_tab, wait }
-import ./player { advice_in, build, catch_letters, give_up, letters_in, score_in, start_game }
+import ./player { advice_in, catch_letters, start_game }
 
 with test_tabs
 
@@ -85,25 +85,4 @@ test "the flood comes nearer by just the time that's played, however that's brok
 
     expect tab.texts(css(".flood h2")) == ["Flood in {58 - 2 * round} s"]
   }
-}
-
-test "giving up leaves nothing behind for the next game" {
-  tab = start_game()
-  build(tab, "E")
-  catch_letters(tab, letters_in(tab)[..1])
-  give_up(tab)
-  tab.click("Begin")
-  expect score_in(tab) == "0 points" and tab.is_disabled("Let go")
-}
-
-test "the pool counts cases in place of seconds" {
-  tab = start_game(water: "Pool")
-  wait(3s)
-  expect tab.is_visible("Flood in 2 cases")
-  build(tab, "E")
-  expect tab.is_visible("Flood in 1 case")
-  catch_letters(tab, "A")
-  expect advice_in(tab) == "AREA weighs 4. Binding it brings a flood that needs 6."
-  tab.press("enter")
-  expect tab.is_visible("Too light! The flood tore an anchor loose.")
 }

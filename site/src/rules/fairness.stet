@@ -114,8 +114,9 @@ fn take_step(edit game: Game, step: Step) {
   }
 }
 
-// While there's a legal word, a larva that hasn't hatched, been swept away or given up can drop
-// what it holds, catch stones that are in the stream now, and bind them.
+// The harm to rule out is a player who's stranded though a word exists. While there's a legal word,
+// a larva that hasn't hatched, been swept away or given up can drop what it holds, catch stones
+// that are in the stream now, and bind them.
 pub fn builds_from_stream(take game: Game) -> Bool {
   proved require game.ending() is not some(:hatched | :swept_away | :gave_up)
   proved require any move: Move { is_legal_in(game, move) }

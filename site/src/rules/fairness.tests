@@ -56,6 +56,10 @@ fn with_full_mouth(stones: Int) -> Game {
   game
 }
 
+test "a larva whose mouth is full can still build from the stream" {
+  expect builds_from_stream(with_full_mouth(each(0, 8)))
+}
+
 test "a refused letter is remembered, whatever happens around a full mouth" (
   letter: Letter,
   steps: List<Step>,

@@ -148,7 +148,7 @@ test "outlines are part of the word at once, but it can't be bound until they're
 
 type MouthStep = key(Letter) | fill(Slot) | fill_any | tap(Slot) | drop(u8) | hint
 
-// This keeps its own account of the stones and the outlines, by the ticket's words.
+// This keeps its own account of the stones and the outlines, by the rules in README.md.
 test "the mouth keeps its letters in order, whatever comes and goes" (
   seed: u8,
   steps: List<MouthStep>,

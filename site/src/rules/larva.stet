@@ -130,25 +130,3 @@ pub fn Larva.bind(edit self, move: Move, growth: Int, proposed: Move?) {
   @stream.promised = letters_for(promise, move.word)
   @promise = promise
 }
-
-// The harm to rule out is a player who's stranded though a word exists. Whatever they've caught or
-// wasted so far, they can drop it, catch stones that are in the water now, and bind them.
-pub proof fn is_never_stranded(larva: Larva, possible: Move) {
-  require possible.is_legal(larva.tube.word(), larva.length(), larva.vocabulary.words)
-  claim if can_build_from_water(larva) returns can_build { can_build }
-}
-
-fn can_build_from_water(take larva: Larva) -> Bool {
-  claim result == (old larva.promise is not none)
-
-  move = copy larva.promise else return false
-  needed = copy larva.stream.promised
-  larva.keep_loose(0)
-  for slot in 0..needed.size {
-    invariant larva.tube.loose.bytes == needed.bytes[..slot]
-
-    if not larva.catch_stone(slot) { return false }
-  }
-
-  larva.can_bind(move)
-}

@@ -40,5 +40,4 @@ test "the mouth holds eight stones" {
   var larva = Larva(Course(few_words(), "SCAR", :brook), none)
   for _ in 0..8 { expect larva.catch_stone(0) }
   expect not larva.catch_stone(0)
-  expect can_build_from_water(larva)
 }
