@@ -24,7 +24,7 @@ claim before Larva.catch_stone(_, slot) { session.piece_in_view(slot) returned _
 // The case changes only by way of the function that asks before a game is lost.
 claim never uses Tube.rebuild except [decisions.bind]
 
-// No question is left open when another tab plays on, since that stops this action.
+// Every question is asked within the action that another tab's move stops.
 claim never uses dialog.confirm except [decisions.make]
 
 // Nothing is bound unless the search has found that it's no dead end, or the player has said yes.

@@ -1,7 +1,31 @@
 import test_tabs { css, wait }
-import ./player { advice_in, build, catch_letters, follow_hint, letters_in, score_in, start_game }
+import ./player {
+  advice_in, build, catch_letters, enter_letters, fish_out, follow_hint, letters_in, score_in,
+  start_game, type_letters, wait_for_stones,
+}
 
 with test_tabs
+
+test "README.md's first moves go as it shows, whether or not the first letter is in reach" {
+  set_time_limit(120s)
+  tab = start_game(water: "Pool")
+  if each(false, true) { fish_out(tab, "E") }
+  type_letters(tab, "E")
+  tab.press("right")
+  tab.press("enter")
+  wait_for_stones(tab)
+  expect advice_in(tab).contains("turn CARE into") and score_in(tab) == "15 points"
+
+  enter_letters(tab, "ER")
+  wait_for_stones(tab)
+  expect advice_in(tab).starts_with("The case held against the flood. The larva has molted.")
+  wait(4s)
+  expect advice_in(tab).contains("turn CAREER into") and score_in(tab) == "43 points"
+
+  enter_letters(tab, "RAND")
+  wait_for_stones(tab)
+  expect advice_in(tab).contains("turn ERRAND into") and score_in(tab) == "57 points"
+}
 
 test "SCAR becomes CARE and then AREA" {
   tab = start_game()
